@@ -1,0 +1,16 @@
+// A small test plan that the other tests share.
+import ./plan { Plan }
+
+pub const plan_json = """
+  \{
+    "name": "Trial",
+    "designs": [
+      \{"name": "Lead", "samples": ["A1", "A2"]},
+      \{"name": "Tin", "samples": ["B1", "B2"]}
+    ]
+  }
+  """
+
+pub fn small_plan() -> Plan {
+  plan.parse(plan_json) catch e { panic("the plan is valid: {e}") }
+}

@@ -1,0 +1,42 @@
+// These tests run the real main on a simulated machine, so waiting takes no time.
+import extra/tui
+import server/scenarios { HostProcess, becomes_true, run_command, start_command, write_file }
+import ./fixtures { plan_json }
+
+fn screen(board: HostProcess) -> Text {
+  var pane = tui.Pane.new(80, 24, 0)
+  _ = pane.push(board.terminal_output().bytes)
+  pane.frame(0).text()
+}
+
+fn shows(board: HostProcess, text: Str) -> Bool {
+  becomes_true(2s, () => screen(board).contains(text))
+}
+
+fn start_board() -> HostProcess {
+  board = start_command("trial", has_terminal: true)
+  expect shows(board, "Trial")
+  board
+}
+
+test "q quits, and Ctrl-C isn't a success" with scenarios {
+  (key, exit_code) = each(("q", 0), ("\x03", 130))
+  scenarios.run(main, autostart: false, () => {
+    write_file("trial/plan.json", plan_json)
+    board = start_board()
+    board.type_text(key)
+    expect board.wait_for_exit(1s) == exit_code
+  })
+}
+
+test "it says why it can't start" with scenarios {
+  scenarios.run(main, autostart: false, () => {
+    write_file("trial/plan.json", plan_json.replace("B2", "A1"))
+    refused = run_command("trial", has_terminal: false)
+    expect refused.exit_code == 1 and refused.stderr.contains("the name A1 is used twice")
+
+    write_file("trial/plan.json", plan_json)
+    piped = run_command("trial", has_terminal: false)
+    expect piped.exit_code == 1 and piped.stderr.contains("can't use the terminal")
+  })
+}

@@ -1,0 +1,37 @@
+// The plan of a test, as the lab writes it in plan.json.
+import json { Json }
+
+pub type Name = Text where not it.is_blank(), "can't be blank"
+
+pub data Design { name: Name, samples: List<Name> }
+  where samples.size > 0, "needs at least one sample"
+
+pub data Plan { name: Name, designs: List<Design> }
+  where designs.size > 0, "needs at least one design"
+
+pub Plan is Json
+
+pub data RepeatedName { name: Text }
+
+pub RepeatedName is Shown {
+  fn text(self) -> LogLine { "the name {@name} is used twice" }
+}
+
+// An unknown field is refused, so that a misspelled setting can't go unnoticed.
+pub fn parse(bytes: [u8]) -> Plan {
+  plan = json.decode_strict<Plan>(bytes)
+  check_distinct(plan.designs.map(design => design.name))
+  check_distinct(plan.sample_names())
+  plan
+}
+
+// The samples of every design, in the plan's order.
+pub fn Plan.sample_names(self) -> List<Name> { @designs.flat_map(design => design.samples) }
+
+fn check_distinct(names: [Name]) {
+  var seen = Set<Text>()
+  for name in names {
+    if seen.has(name) { fail RepeatedName { name } }
+    seen.add(name)
+  }
+}
