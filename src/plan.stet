@@ -1,12 +1,13 @@
 // The plan of a test, as the lab writes it in plan.json.
 import json { Json }
+import ./cycles { Profile }
 
 pub type Name = Text where not it.is_blank(), "can't be blank"
 
 pub data Design { name: Name, samples: List<Name> }
   where samples.size > 0, "needs at least one sample"
 
-pub data Plan { name: Name, designs: List<Design> }
+pub data Plan { name: Name, cycle: Profile, designs: List<Design> }
   where designs.size > 0, "needs at least one design"
 
 pub Plan is Json

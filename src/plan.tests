@@ -9,6 +9,8 @@ test "a name can't be used twice" {
 
 test "a plan that makes no sense is refused" {
   (right, wrong) = each(
+    ("125", "-40"),
+    ("120", "0"),
     (`"A1"`, `" "`),
     (`["A1", "A2"]`, "[]"),
     (`"name": "Trial"`, `"name": "Trial", "colour": 1`),
