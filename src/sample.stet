@@ -1,0 +1,80 @@
+// What has become of one sample, from its readings and the technicians' decisions.
+
+pub type Outcome = running | failed | removed
+
+pub type Verdict = good | bad
+
+pub type RunLength = Size where it >= 1
+
+pub type Sample {
+  bad_readings_to_fail: RunLength,
+  pub readonly outcome: Outcome = :running,
+  // The cycles that were complete at its last good reading on test. A sample that's unplugged or
+  // unmeasured therefore gains no age.
+  pub readonly age: Size = 0,
+  pub readonly bad_run: Size = 0,
+  pub readonly faults_dismissed: Size = 0,
+  // For the proof: its readings on test, since the start or the last dismissal.
+  verdicts: ProofOnly<List<Verdict>> = proof_only([]),
+}
+  // **A failure takes the required run of bad readings,** and such a run always confirms one.
+  claim ends_in_bad_run(@verdicts, @bad_run)
+  claim if @outcome is :failed { @bad_run == @bad_readings_to_fail }
+  claim if @outcome is :running { @bad_run < @bad_readings_to_fail }
+  // **Removal is final.** Nothing changes a removed sample's outcome or age.
+  claim every method {
+    if old @outcome is :removed { @outcome is :removed and @age == old @age }
+  }
+
+// Whether exactly the last `length` verdicts are bad.
+spec fn ends_in_bad_run(verdicts: [Verdict], length: Int) -> Bool {
+  start = verdicts.size - length
+  0 <= start <= verdicts.size
+    and (start == 0 or verdicts[start - 1] is :good)
+    and every i in start..verdicts.size { verdicts[i] is :bad }
+}
+
+pub fn Sample.new(bad_readings_to_fail: RunLength) -> Sample { Sample { bad_readings_to_fail } }
+
+// Takes a reading that was made when `cycles` were complete.
+pub fn Sample.observe(edit self, verdict: Verdict, cycles: Size) {
+  claim if old @outcome is :running {
+    @verdicts == old @verdicts + [verdict]
+      and @outcome is not :removed
+      and @age == if verdict is :good { cycles } else { old @age }
+  } else {
+    identical(self, old self)
+  }
+
+  if @outcome is not :running { return }
+  @verdicts = proof_only(@verdicts + [verdict])
+  match verdict {
+    :good => (@age, @bad_run) = (cycles, 0)
+    :bad => {
+      @bad_run += 1
+      if @bad_run == @bad_readings_to_fail { @outcome = :failed }
+    }
+  }
+}
+
+// Records that the sample came out intact. That overrides bad readings, which unplugging it causes.
+pub fn Sample.remove(edit self) {
+  claim @outcome is :removed and @age == old @age
+
+  @outcome = :removed
+}
+
+// Puts a failed sample back on test, since its bad readings came from the fixture.
+pub fn Sample.dismiss_fault(edit self) {
+  claim @age == old @age
+  claim if old @outcome is :failed {
+    @outcome is :running and @verdicts.is_empty()
+  } else {
+    identical(self, old self)
+  }
+
+  if @outcome is not :failed { return }
+  (@outcome, @bad_run) = (:running, 0)
+  @faults_dismissed += 1
+  @verdicts = proof_only([])
+}
