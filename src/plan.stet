@@ -1,8 +1,10 @@
 // The plan of a test, as the lab writes it in plan.json.
 import json { Json }
 import ./cycles { Profile }
+import ./readings { temperature_column, time_column }
 
-pub type Name = Text where not it.is_blank(), "can't be blank"
+pub type Name = Text
+  where not it.is_empty() and it == it.trim(), "can't be blank, or begin or end with a space"
 
 pub data Design { name: Name, samples: List<Name> }
   where samples.size > 0, "needs at least one sample"
@@ -22,7 +24,9 @@ pub RepeatedName is Shown {
 pub fn parse(bytes: [u8]) -> Plan {
   plan = json.decode_strict<Plan>(bytes)
   check_distinct(plan.designs.map(design => design.name))
-  check_distinct(plan.sample_names())
+
+  // Each sample has a column of its own in the log.
+  check_distinct(plan.sample_names() + [time_column, temperature_column])
   plan
 }
 

@@ -4,6 +4,7 @@ expect parse(plan_json).sample_names() == ["A1", "A2", "B1", "B2"]
 
 test "a name can't be used twice" {
   expect parse(plan_json.replace("B2", "A1")) fails RepeatedName { name: "A1" }
+  expect parse(plan_json.replace("B2", "time")) fails RepeatedName { name: "time" }
   expect parse(plan_json.replace("Tin", "Lead")) fails RepeatedName { name: "Lead" }
 }
 

@@ -1,0 +1,148 @@
+// Reads the data logger's CSV file, which arrives in pieces as it's written.
+import csv
+import time
+import ./cycles { Celsius }
+
+pub const time_column = "time"
+pub const temperature_column = "celsius"
+
+pub type Ohms = F64 where it >= 0.0
+
+pub type Resistance = ohms(Ohms) | open
+
+// One row of the log. A none is a cell that's blank or unreadable.
+pub data Reading { time: Moment, celsius: Celsius?, resistances: List<Resistance?> }
+
+// Something in the log that had to be left out.
+pub data Problem { line: Size, reason: Text }
+
+// Where each value is in a row.
+data Columns { count: Size, time: Size, celsius: Size, samples: List<Size> }
+
+type Header = awaited | found(Columns) | unusable(Text)
+
+pub type Parser {
+  sample_names: List<Text>,
+  header: Header = :awaited,
+  unfinished_line: List<u8> = [],
+  line_number: Size = 0,
+  latest_time: Moment? = none,
+  pub readonly problem_count: Size = 0,
+  pub readonly latest_problem: Problem? = none,
+}
+
+data Unusable { reason: Text }
+
+pub fn Parser.new(take sample_names: List<Text>) -> Parser { Parser { sample_names } }
+
+// Returns the readings that these bytes complete, each later than all before it. A line isn't read
+// until its line break arrives, since half of a number looks like a whole one.
+pub fn Parser.add(edit self, bytes: [u8]) -> List<Reading> {
+  var readings = List<Reading>()
+  (finished, some(rest)) = bytes.cut_last('\n') else {
+    @unfinished_line.extend(bytes)
+    return readings
+  }
+
+  lines = concat([@unfinished_line, finished])
+  @unfinished_line = copy rest
+  for line in lines.split('\n') {
+    @line_number += 1
+    @add_line(line.utf8_lossy().trim(), edit readings) catch unusable {
+      if @header is :awaited {
+        @header = :unusable(unusable.reason)
+      } else {
+        @note_problem(@line_number, unusable.reason)
+      }
+    }
+  }
+
+  readings
+}
+
+// Why none of this log can be read.
+pub fn Parser.header_problem(self) -> Text? {
+  if @header is :unusable(reason) { reason } else { none }
+}
+
+fn Parser.add_line(edit self, line: Str, edit readings: List<Reading>) {
+  if line.is_empty() { return }
+  match @header {
+    :awaited => @header = :found(find_columns(split_cells(line), @sample_names))
+    :found(columns) => @put_in_order(@read_row(split_cells(line), columns), edit readings)
+    :unusable(_) => {}
+  }
+}
+
+fn split_cells(line: Str) -> List<Text> {
+  var rows = csv.rows(line, ',') catch e { fail Unusable { reason: "{e.kind.message()}" } }
+  rows.pop() else []
+}
+
+fn find_columns(names: [Text], sample_names: [Text]) -> Columns {
+  var samples = List<Size>()
+  for name in sample_names { samples.push(find_column(names, name)) }
+  Columns {
+    count: names.size,
+    time: find_column(names, time_column),
+    celsius: find_column(names, temperature_column),
+    samples,
+  }
+}
+
+fn find_column(names: [Text], wanted: Str) -> Size {
+  if names.count(name => name.trim() == wanted) > 1 {
+    fail Unusable { reason: "it has two columns named {wanted}" }
+  }
+
+  names.find_where(name => name.trim() == wanted)
+    else fail Unusable { reason: "it has no column named {wanted}" }
+}
+
+// An unreadable cell is left out by itself, so that one dead channel doesn't stop the whole test.
+fn Parser.read_row(edit self, cells: [Text], columns: Columns) -> Reading {
+  if cells.size != columns.count {
+    fail Unusable { reason: "expected {columns.count} cells, but found {cells.size}" }
+  }
+
+  moment = time.parse(cells[columns.time].trim())
+    else fail Unusable { reason: "its time isn't like 2027-01-08T14:30:00Z" }
+
+  celsius = read_celsius(cells[columns.celsius].trim())
+  if celsius is none and not cells[columns.celsius].is_blank() {
+    @note_problem(@line_number, "its temperature is unreadable")
+  }
+
+  resistances = columns.samples.map(column => read_resistance(cells[column].trim()))
+  for index, column in columns.samples {
+    if resistances[index] is none and not cells[column].is_blank() {
+      @note_problem(@line_number, "the resistance of {@sample_names[index]} is unreadable")
+    }
+  }
+
+  Reading { time: moment, celsius, resistances }
+}
+
+fn read_celsius(cell: Str) -> Celsius? { Celsius.of(try cell.to_float()) }
+
+// Meters report an open circuit as a word, or as 9.9E+37.
+fn read_resistance(cell: Str) -> Resistance? {
+  if cell.equals_no_case_ascii("open") or cell.equals_no_case_ascii("OL") { return :open }
+  ohms = try Ohms.of(try cell.to_float())
+  if ohms >= 9.9e37 { :open } else { :ohms(ohms) }
+}
+
+// A row that's repeated mustn't count as a second bad reading.
+fn Parser.put_in_order(edit self, take reading: Reading, edit readings: List<Reading>) {
+  if @latest_time is some(latest) and reading.time <= latest {
+    fail Unusable { reason: "its time isn't after {latest}" }
+  }
+
+  @latest_time = reading.time
+  readings.push(reading)
+}
+
+fn Parser.note_problem(edit self, line: Size, reason: Str) {
+  @problem_count += 1
+  @latest_problem = Problem { line, reason }
+}

@@ -1,0 +1,67 @@
+const header = "time,celsius,A1,A2\n"
+
+fn new_parser() -> Parser { Parser.new(["A1", "A2"]) }
+
+fn at(minute: Int) -> Moment { Moment.epoch() + 1m * minute }
+
+fn read_all(log: [u8]) -> (List<Reading>, Parser) {
+  var parser = new_parser()
+  readings = parser.add(log)
+  (readings, parser)
+}
+
+test "columns are found by name, as a spreadsheet or a logger writes them" {
+  (readings, parser) = read_all(
+    "\u{feff}A2,note, celsius,time,A1\r\n\r\n+1.5E+00,\"a, b\", -40.5,1970-01-01T01:01:00+01:00,0.25\r\n"
+  )
+  expect readings
+    == [Reading { time: at(1), celsius: -40.5, resistances: [:ohms(0.25), :ohms(1.5)] }]
+  expect parser.problem_count == 0
+}
+
+test "a header has to name each column once" {
+  (names, reason) = each(
+    ("time,celsius,A1", "it has no column named A2"),
+    ("time,A1,A2", "it has no column named celsius"),
+    ("time,celsius,A1,A2,A1", "it has two columns named A1"),
+  )
+  (readings, parser) = read_all("{names}\n{header}{at(1)},20,1,1\n")
+  expect readings.is_empty() and parser.header_problem() == reason
+}
+
+expect read_resistance(each("open", "OPEN", "OL", "9.9E+37")) == :open
+expect read_resistance(each("", "NaN", "-0.2", "1,5", "ERR")) is none
+expect read_celsius(each("9.9E+37", "-9.9E+37", "NaN", "inf")) is none
+
+test "a blank cell is just missing, and an unreadable one is reported" {
+  (readings, parser) = read_all("{header}{at(1)},,,1\n{at(2)},20,1,ERR\n")
+  expect readings == [
+    Reading { time: at(1), celsius: none, resistances: [none, :ohms(1.0)] },
+    Reading { time: at(2), celsius: 20.0, resistances: [:ohms(1.0), none] },
+  ]
+  expect parser.problem_count == 1
+  expect parser.latest_problem == Problem { line: 3, reason: "the resistance of A2 is unreadable" }
+}
+
+test "a damaged, repeated or backward row is left out and reported" {
+  damaged =
+    each("{at(2)},20,1", "noon,20,1,1", "{at(2)},\"20,1,1", "{at(1)},20,1,1", "{at(0)},20,1,1")
+  (readings, parser) =
+    read_all("{header}{at(0)},20,1,1\n{at(1)},20,1,1\n{damaged}\n{at(2)},20,1,1\n")
+  expect readings.map(reading => reading.time) == [at(0), at(1), at(2)]
+  expect parser.problem_count == 1 and parser.latest_problem?.line == 4
+}
+
+test "it doesn't matter where the log is cut into pieces" {
+  log = "{header}{at(1)},125,0.5,open\r\n{at(2)},12.5,10.25,1\n{at(3)},20,1,1"
+  cut = each(0..log.size)
+  var parser = new_parser()
+  first = parser.add(log.bytes[..cut])
+  expect first + parser.add(log.bytes[cut..]) == read_all(log).0
+  expect read_all(log).0.size == 2
+}
+
+test "no bytes stop it from reading the rows after them" (noise: List<u8>) {
+  (readings, _) = read_all(concat([header, noise, "\n{at(1)},20,1,1\n{at(2)},20,1,1\n"]))
+  expect readings.last()?.time == at(2)
+}
