@@ -19,21 +19,27 @@ pub data Problem { line: Size, reason: Text }
 // Where each value is in a row.
 data Columns { count: Size, time: Size, celsius: Size, samples: List<Size> }
 
+data Row { line: Size, reading: Reading }
+
 type Header = awaited | found(Columns) | unusable(Text)
 
 pub type Parser {
   sample_names: List<Text>,
+  max_gap: Duration,
   header: Header = :awaited,
   unfinished_line: List<u8> = [],
   line_number: Size = 0,
   latest_time: Moment? = none,
+  after_gap: Row? = none,
   pub readonly problem_count: Size = 0,
   pub readonly latest_problem: Problem? = none,
 }
 
 data Unusable { reason: Text }
 
-pub fn Parser.new(take sample_names: List<Text>) -> Parser { Parser { sample_names } }
+pub fn Parser.new(take sample_names: List<Text>, max_gap: Duration) -> Parser {
+  Parser { sample_names, max_gap }
+}
 
 // Returns the readings that these bytes complete, each later than all before it. A line isn't read
 // until its line break arrives, since half of a number looks like a whole one.
@@ -132,14 +138,28 @@ fn read_resistance(cell: Str) -> Resistance? {
   if ohms >= 9.9e37 { :open } else { :ohms(ohms) }
 }
 
-// A row that's repeated mustn't count as a second bad reading.
+// A row that's repeated mustn't count as a second bad reading. A row that comes after a gap waits
+// for the next one to bear it out, since one time far in the future would shut out all the rest.
 fn Parser.put_in_order(edit self, take reading: Reading, edit readings: List<Reading>) {
   if @latest_time is some(latest) and reading.time <= latest {
     fail Unusable { reason: "its time isn't after {latest}" }
   }
 
-  @latest_time = reading.time
-  readings.push(reading)
+  if @after_gap.take() is some(waiting) {
+    if waiting.reading.time < reading.time {
+      @latest_time = waiting.reading.time
+      readings.push(waiting.reading)
+    } else {
+      @note_problem(waiting.line, "its time isn't before the next row's")
+    }
+  }
+
+  if @latest_time is some(latest) and reading.time - latest <= @max_gap {
+    @latest_time = reading.time
+    readings.push(reading)
+  } else {
+    @after_gap = Row { line: @line_number, reading }
+  }
 }
 
 fn Parser.note_problem(edit self, line: Size, reason: Str) {

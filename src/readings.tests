@@ -1,6 +1,6 @@
 const header = "time,celsius,A1,A2\n"
 
-fn new_parser() -> Parser { Parser.new(["A1", "A2"]) }
+fn new_parser() -> Parser { Parser.new(["A1", "A2"], 90s) }
 
 fn at(minute: Int) -> Moment { Moment.epoch() + 1m * minute }
 
@@ -11,11 +11,12 @@ fn read_all(log: [u8]) -> (List<Reading>, Parser) {
 }
 
 test "columns are found by name, as a spreadsheet or a logger writes them" {
-  (readings, parser) = read_all(
-    "\u{feff}A2,note, celsius,time,A1\r\n\r\n+1.5E+00,\"a, b\", -40.5,1970-01-01T01:01:00+01:00,0.25\r\n"
-  )
-  expect readings
-    == [Reading { time: at(1), celsius: -40.5, resistances: [:ohms(0.25), :ohms(1.5)] }]
+  row = "+1.5E+00,\"a, b\", -40.5,1970-01-01T01:01:00+01:00,0.25\r\n"
+  (readings, parser) = read_all("\u{feff}A2,note, celsius,time,A1\r\n\r\n{row},,,{at(2)},\r\n")
+  expect readings == [
+    Reading { time: at(1), celsius: -40.5, resistances: [:ohms(0.25), :ohms(1.5)] },
+    Reading { time: at(2), celsius: none, resistances: [none, none] },
+  ]
   expect parser.problem_count == 0
 }
 
@@ -50,6 +51,30 @@ test "a damaged, repeated or backward row is left out and reported" {
     read_all("{header}{at(0)},20,1,1\n{at(1)},20,1,1\n{damaged}\n{at(2)},20,1,1\n")
   expect readings.map(reading => reading.time) == [at(0), at(1), at(2)]
   expect parser.problem_count == 1 and parser.latest_problem?.line == 4
+}
+
+fn log_at(minutes: [Int]) -> Text {
+  header + minutes.map(minute => "{at(minute)},20,1,1\n").join("")
+}
+
+fn times_read(minutes: [Int]) -> List<Moment> {
+  read_all(log_at(minutes)).0.map(reading => reading.time)
+}
+
+test "a lone time in the future is left out, and not the rows after it" {
+  minutes = each([999_999, 0, 1, 2], [0, 999_999, 1, 2], [0, 1, 999_999, 2])
+  expect times_read(minutes) == [at(0), at(1), at(2)]
+  expect read_all(log_at(minutes)).1.problem_count == 1
+}
+
+test "a real gap delays one row, and loses none" {
+  expect times_read([0, 1, 60]) == [at(0), at(1)]
+  expect times_read([0, 1, 60, 120, 121]) == [at(0), at(1), at(60), at(120), at(121)]
+}
+
+test "readings always come out in order of time" (minutes: List<u8>) {
+  times = times_read(minutes.map(minute => Int(minute % 8)))
+  for i in 1..times.size { expect times[i - 1] < times[i] }
 }
 
 test "it doesn't matter where the log is cut into pieces" {
