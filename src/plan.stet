@@ -1,15 +1,17 @@
 // The plan of a test, as the lab writes it in plan.json.
 import json { Json }
 import ./cycles { Profile }
-import ./readings { temperature_column, time_column }
+import ./readings { Ohms, temperature_column, time_column }
+import ./sample { RunLength }
 
 pub type Name = Text
   where not it.is_empty() and it == it.trim(), "can't be blank, or begin or end with a space"
 
-pub data Design { name: Name, samples: List<Name> }
+// A reading above `max_ohms` is bad.
+pub data Design { name: Name, max_ohms: Ohms, samples: List<Name> }
   where samples.size > 0, "needs at least one sample"
 
-pub data Plan { name: Name, cycle: Profile, designs: List<Design> }
+pub data Plan { name: Name, cycle: Profile, bad_readings_to_fail: RunLength, designs: List<Design> }
   where designs.size > 0, "needs at least one design"
 
 pub Plan is Json

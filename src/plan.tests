@@ -12,6 +12,8 @@ test "a plan that makes no sense is refused" {
   (right, wrong) = each(
     ("125", "-40"),
     ("120", "0"),
+    (": 3,", ": 0,"),
+    ("1.2", "-1.2"),
     (`"A1"`, `" "`),
     (`["A1", "A2"]`, "[]"),
     (`"name": "Trial"`, `"name": "Trial", "colour": 1`),

@@ -1,0 +1,28 @@
+import ./fixtures { readings_of, small_plan, time_of_row }
+
+fn after(cycle_marks: [Str]) -> Board {
+  var board = Board.new(small_plan())
+  for reading in readings_of(cycle_marks) { board.add(reading) }
+  board
+}
+
+test "each design gets the lives of its own samples" {
+  board = after(["....", "....", "x...", "x.. ", "x.x "])
+  expect board.counter.completed == 5
+  expect board.lives(0) == [Life { age: 2, has_failed: true }, Life { age: 5, has_failed: false }]
+  expect board.lives(1) == [Life { age: 4, has_failed: true }, Life { age: 3, has_failed: false }]
+  expect board.channels[0].ended == time_of_row(14)
+}
+
+test "a reading is bad only above the limit of its own design" {
+  var board = Board.new(small_plan())
+  resistances: List<Resistance?> = [:ohms(1.2), :ohms(1.21), :ohms(2.4), :ohms(2.41)]
+  board.add(Reading { time: time_of_row(0), celsius: none, resistances })
+  expect board.channels.map(channel => channel.sample.bad_run) == [0, 1, 0, 1]
+}
+
+test "without temperatures, failures are still found but no cycle counts" {
+  var board = Board.new(small_plan())
+  for reading in readings_of(["....", "x..."]) { board.add(Reading { ..reading, celsius: none }) }
+  expect board.lives(0) == [Life { age: 0, has_failed: true }, Life { age: 0, has_failed: false }]
+}
