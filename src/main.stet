@@ -12,7 +12,7 @@ import ./view
 
 // Follows a thermal cycling test, and draws a survival curve for each design.
 data Options {
-  folder: cli.File,  // the test's folder, which holds plan.json
+  folder: cli.File,  // the test's folder, which holds plan.json and readings.csv
 }
 
 Options is cli.Cli { folder as "FOLDER" }
@@ -22,10 +22,11 @@ const time_to_stop = 5s
 
 type Failure { message: LogLine }
 
-fn run_on_screen(edit state: App) -> ui.Ending {
+fn run_on_screen(take test: App) -> ui.Ending {
+  var state = (test, Size(0))
   (ending, received) = terminal.full_screen(time_to_stop, screen => with ScreenIo = screen.io() {
     ui.run(edit state, (edit draft, edit provider) => with ui.View = edit provider {
-      view.show(edit draft)
+      view.show(edit draft.0, edit draft.1)
     })
   })
 
@@ -35,12 +36,13 @@ fn run_on_screen(edit state: App) -> ui.Ending {
 }
 
 fn run(folder: Path) -> ui.Ending {
-  test_plan = plan.parse(io.read("{folder}/plan.json")) catch e {
-    fail Failure { message: "can't read plan.json: {e}" }
+  test_plan = plan.parse(io.read("{folder}/{app.plan_file}")) catch e {
+    fail Failure { message: "can't read {app.plan_file}: {e}" }
   }
 
-  var state = App.new(test_plan)
-  run_on_screen(edit state) catch e { fail Failure { message: "can't use the terminal: {e}" } }
+  run_on_screen(App.new(folder, test_plan)) catch e {
+    fail Failure { message: "can't use the terminal: {e}" }
+  }
 }
 
 fn main() -> u8 {

@@ -1,7 +1,7 @@
 // These tests run the real main on a simulated machine, so waiting takes no time.
 import extra/tui
 import server/scenarios { HostProcess, becomes_true, run_command, start_command, write_file }
-import ./fixtures { plan_json }
+import ./fixtures { log_header, log_rows, plan_json }
 
 fn screen(board: HostProcess) -> Text {
   var pane = tui.Pane.new(80, 24, 0)
@@ -38,5 +38,17 @@ test "it says why it can't start" with scenarios {
     write_file("trial/plan.json", plan_json)
     piped = run_command("trial", has_terminal: false)
     expect piped.exit_code == 1 and piped.stderr.contains("can't use the terminal")
+  })
+}
+
+test "the screen follows the log as it grows" with scenarios {
+  scenarios.run(main, autostart: false, () => {
+    write_file("trial/plan.json", plan_json)
+    board = start_board()
+    expect shows(board, "Waiting for readings.csv")
+    write_file("trial/readings.csv", log_header + log_rows(["....", "...."]))
+    expect shows(board, "2 cycles")
+    write_file("trial/readings.csv", log_header + log_rows(["....", "....", "x..."]))
+    expect shows(board, "3 cycles") and shows(board, "failed")
   })
 }

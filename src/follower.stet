@@ -1,0 +1,48 @@
+// Follows a file that another program appends to, and notices if it's replaced or edited instead.
+import io
+
+// Small enough that keys are still answered while a long file is read.
+const max_piece_bytes = 1 << 20
+
+const tail_bytes = 512
+
+pub type Follower {
+  offset: Size = 0,
+  // The bytes just before `offset`, and the file's details when they were read.
+  tail: List<u8> = [],
+  stat: io.Stat? = none,
+}
+
+// `rewritten` means that what was read before no longer stands, and the next piece starts over.
+pub type Update = piece(List<u8>) | rewritten
+
+pub fn Follower.new() -> Follower { Follower {} }
+
+pub fn Follower.next(edit self, path: Path) -> Update {
+  file = io.open(path)
+  stat = file.stat()
+  if not @has_only_grown(stat) { return @start_over() }
+
+  wanted = min(stat.size - @offset, max_piece_bytes)
+  bytes = file.read_exact(@offset - @tail.size, @tail.size + wanted) else return @start_over()
+  piece = bytes.strip_prefix(@tail) else return @start_over()
+  self = Follower { offset: @offset + piece.size, tail: copy bytes.last_items(tail_bytes), stat }
+  :piece(copy piece)
+}
+
+// How much of the file has been read. It's 100 only when all of it has.
+pub fn Follower.percent_read(self) -> Int {
+  stat = @stat else return 0
+  if @offset == stat.size { 100 } else { @offset * 100 / stat.size }
+}
+
+fn Follower.has_only_grown(self, now: io.Stat) -> Bool {
+  before = @stat else return true
+  now.is_same_file(before)
+    and (now.size > before.size or (now.size == before.size and now.modified == before.modified))
+}
+
+fn Follower.start_over(edit self) -> Update {
+  self = Follower.new()
+  :rewritten
+}

@@ -1,0 +1,39 @@
+import system { FakeDisk }
+
+with Fs, Disk, FileInfo, FileControl = FakeDisk.new()
+
+fn write_over(text: Str) {
+  Fs.time += 1_000_000_000
+  file = io.open_to_write("log")
+  file.resize(0)
+  file.add(text)
+}
+
+fn piece(text: Str) -> Update { :piece(copy text.bytes) }
+
+test "it returns each byte once" {
+  var log = Follower.new()
+  write_over("one\n")
+  expect log.next("log") == piece("one\n") and log.next("log") == piece("")
+  io.append_lines("log", "two\n")
+  expect log.next("log") == piece("two\n") and log.percent_read() == 100
+}
+
+test "a long file comes in pieces" {
+  var log = Follower.new()
+  write_over("x".repeat(max_piece_bytes + 1))
+  _ = log.next("log")
+  expect log.percent_read() == 99
+  expect log.next("log") == piece("x") and log.percent_read() == 100
+}
+
+test "a file that's cut, edited or replaced is read again" {
+  var log = Follower.new()
+  padding = ".".repeat(tail_bytes)
+  write_over("one{padding}")
+  _ = log.next("log")
+
+  text = each("on", "two{padding}", "three{padding}")
+  if each(true, false) { io.save("log", text) } else { write_over(text) }
+  expect log.next("log") == :rewritten and log.next("log") == piece(text)
+}
