@@ -23,10 +23,10 @@ const time_to_stop = 5s
 type Failure { message: LogLine }
 
 fn run_on_screen(take test: App) -> ui.Ending {
-  var state = (test, Size(0))
+  var state = (test, view.Controls {})
   (ending, received) = terminal.full_screen(time_to_stop, screen => with ScreenIo = screen.io() {
     ui.run(edit state, (edit draft, edit provider) => with ui.View = edit provider {
-      view.show(edit draft.0, edit draft.1)
+      view.show(edit draft.0, edit draft.1, Clock.now())
     })
   })
 

@@ -49,6 +49,6 @@ test "the screen follows the log as it grows" with scenarios {
     write_file("trial/readings.csv", log_header + log_rows(["....", "...."]))
     expect shows(board, "2 cycles")
     write_file("trial/readings.csv", log_header + log_rows(["....", "....", "x..."]))
-    expect shows(board, "3 cycles") and shows(board, "failed")
+    expect shows(board, "3 cycles") and shows(board, "FAILED")
   })
 }

@@ -1,22 +1,59 @@
 // What the screen shows, and what each key does.
+import time
 import extra/term_ui as ui
 import extra/tui { Style }
 import ./app { App }
+import ./chamber_panel
+import ./sample_panel
+import ./styles
 
 const poll_interval = 250ms
 
-pub fn show(edit state: App, edit selected: Size) {
+// What only the screen needs to remember. `selected` is a position among the board's channels.
+pub data Controls { selected: Size = 0 }
+
+pub fn show(edit state: App, edit controls: Controls, now: Moment) {
   if ui.every("poll", if state.is_catching_up() { 1ms } else { poll_interval }) { state.poll() }
 
-  ui.label(state.board.plan.name, style: Style { bold: true })
-  ui.label(state.hold_up() else "{state.board.counter.completed.with_noun("cycle", "cycles")}")
-  channels = state.board.channels
-  ui.panel("Samples", () => {
-    selected = ui.list("samples", channels.size, selected, row => {
-      ui.label("{channels[row].name} {channels[row].sample.outcome}")
-    })
-  })
+  heading(state)
+  if state.hold_up() is some(reason) {
+    ui.column(height: :fill, padding: (2, 1), () => ui.text(reason))
+  } else {
+    chamber_panel.show(state.board)
+    sample_panel.show(state.board, edit controls.selected)
+    ui.label(sample_panel.details(state.board, controls.selected))
+  }
 
+  for warning in warnings(state, now) { ui.label(warning, style: styles.warning) }
   if ui.is_pressed(:char('q'), help: "quit") { ui.quit() }
   ui.key_help()
+}
+
+fn heading(state: App) {
+  ui.row(gap: 2, () => {
+    ui.label(state.board.plan.name, style: Style { bold: true }, width: :fill)
+    if state.board.time is some(latest) {
+      ui.label("Last reading {styles.timestamp(latest)}", style: styles.muted)
+    }
+  })
+}
+
+fn warnings(state: App, now: Moment) -> List<Text> {
+  var lines = List<Text>()
+  if state.parser.latest_problem is some(problem) {
+    count = state.parser.problem_count.with_noun("problem", "problems")
+    lines.push("{count} in the log. Line {problem.line}: {problem.reason}")
+  }
+
+  if state.hold_up() is not none { return lines }
+  if state.log_error is some(reason) {
+    lines.push(reason)
+  } else if state.board.time is some(latest)
+      and now - latest > state.board.plan.cycle.max_gap_seconds + 1m {
+    // The extra minute allows for a logger that writes late.
+    silence = Duration.from_seconds((now - latest).seconds() / 60 * 60)
+    lines.push("No reading for {time.format_duration(silence)}. Is the logger running?")
+  }
+
+  lines
 }

@@ -1,15 +1,84 @@
 // A Session runs the view with no terminal.
+import io
 import system { FakeDisk }
-import ./fixtures { small_plan }
+import ./fixtures { log_header, log_rows, small_plan, time_of_row }
 
 with Fs, Disk, FileInfo, FileControl = FakeDisk.new()
 
-test "the arrows choose a sample" {
-  var state = App.new(".", small_plan()), selected: Size = 0, session = ui.Session.new((80, 24))
-  session.send_keys("\x1b[B")
-  frame = session.render((edit provider) => with ui.View = edit provider {
-    show(edit state, edit selected)
+const down = "\x1b[B"
+
+type Bench {
+  state: App,
+  controls: Controls = Controls {},
+  session: ui.Session,
+  now: Moment = Moment.epoch(),
+}
+
+// A board that has read these cycles, as `log_rows` writes them.
+fn bench_after(cycles: [Str], size: (Int, Int) = (80, 24)) -> Bench {
+  io.save(app.log_file, log_header + log_rows(cycles))
+  var bench = Bench { state: App.new(".", small_plan()), session: ui.Session.new(size) }
+  _ = bench.press("")
+  _ = bench.wait()
+  bench
+}
+
+// Returns the screen, with each run of spaces made into one.
+fn Bench.press(edit self, keys: Str) -> Text {
+  @session.send_keys(keys)
+  frame = @session.render((edit provider) => with ui.View = edit provider {
+    show(edit @state, edit @controls, @now)
   })
 
-  expect frame.text().contains("Trial") and ui.highlighted_text(frame).trim() == "A2 running"
+  frame.text().lines().map(line => line.words().list().join(" ")).join("\n")
+}
+
+fn Bench.wait(edit self) -> Text {
+  @session.advance(poll_interval)
+  @press("")
+}
+
+fn Bench.log(edit self, rows: Str) -> Text {
+  io.append_lines(app.log_file, rows)
+  @wait()
+}
+
+test "each sample shows its reading, age and state" {
+  var bench = bench_after(["....", "x..."])
+  screen = bench.log("{time_of_row(12)},20,open,0.01234,7.5,\n")
+  expect screen.contains("Samples: 1 failed, latest A1")
+  expect screen.contains("A1 Lead open 1 FAILED") and screen.contains("A2 Lead 0.0123 2 running")
+  expect screen.contains("B1 Tin 7.50 2 bad 1/3") and screen.contains("B2 Tin 2 no data")
+  expect screen.contains("A1 failed after 1 cycle, confirmed on 1970-01-01 00:08:00 UTC.")
+}
+
+test "the chamber shows its count, its hold and what didn't count" {
+  var bench = bench_after(["...."])
+  expect bench.press("").contains("1 cycle Between cycles -40.0 °C")
+  var rows = ""
+  for step, celsius in [125, -40, 126, 127] {
+    rows.add("{time_of_row(6 + step)},{celsius},1,1,1,1\n")
+  }
+
+  expect bench.log(rows).contains("1 cycle 1 not counted Holding hot 1:00 of 2:00 127.0 °C")
+  expect bench.log("{time_of_row(10)},,1,1,1,1\n").contains("No temperature")
+}
+
+test "the arrows choose a sample, and n goes round the ones that need a look" {
+  var bench = bench_after(["....", ".x..", "... "])
+  expect bench.press("n").contains("A2 failed after 1 cycle, but reads good now.")
+  expect bench.press("n").contains("B2 has survived 2 cycles.")
+  expect bench.press("n{down}").contains("B1 has survived 3 cycles.")
+}
+
+test "trouble with the log is shown" {
+  var bench = bench_after(["...."])
+  expect bench.log("oops\n").contains("1 problem in the log. Line 8: expected 6 cells, but found 1")
+  expect not bench.wait().contains("No reading")
+  bench.now = time_of_row(5) + 90m + 20s
+  expect bench.wait().contains("No reading for 1h30m")
+}
+
+test "a screen of any size can be drawn" (columns: u8, rows: u8) {
+  _ = bench_after(["....", "x..."], (Int(columns), Int(rows)))
 }

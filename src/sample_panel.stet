@@ -1,0 +1,97 @@
+// The table of samples, with each one's latest reading, age and state.
+import extra/term_ui as ui
+import extra/tui { Style }
+import ./board { Board, Channel }
+import ./styles
+
+const columns = [
+  ui.TableColumn { title: "Sample" },
+  ui.TableColumn { title: "Design" },
+  ui.TableColumn { title: "Ohms", width: :fixed(6), align: :right },
+  ui.TableColumn { title: "Age", width: :fixed(5), align: :right },
+  ui.TableColumn { title: "State", width: :fixed(8) },
+]
+
+pub fn show(test_board: Board, edit selected: Size, width: ui.Length = :fill) {
+  channels = test_board.channels
+  ui.panel(title(channels), width: width, () => {
+    selected = ui.table_list("samples", columns, channels.size, selected, (row, column) => {
+      cell(test_board, channels[row], column)
+    })
+
+    if ui.is_pressed(:char('n'), help: "next alarm") { selected = next_alarm(channels, selected) }
+  })
+}
+
+// A sentence about the selected sample.
+pub fn details(test_board: Board, selected: Size) -> Text {
+  channel = test_board.channels[selected]
+  age = styles.cycles(channel.sample.age)
+  ended = if channel.ended is some(moment) { styles.timestamp(moment) } else { "" }
+  match channel.sample.outcome {
+    :running => "{channel.name} has survived {age}. Readings above {channel.max_ohms} ohms are bad."
+    :removed => "{channel.name} was removed intact after {age}, on {ended}."
+    :failed if channel.verdict() == :good => {
+      "{channel.name} failed after {age}, but reads good now. Check its fixture."
+    }
+    :failed => "{channel.name} failed after {age}, confirmed on {ended}."
+  }
+}
+
+// The newest failure is named, since its row may be out of sight.
+fn title(channels: [Channel]) -> Text {
+  failed = channels.filter(channel => channel.sample.outcome is :failed)
+  newest = failed.max_by(channel => channel.ended else Moment.epoch()) else return "Samples"
+  "Samples: {failed.size} failed, latest {newest.name}"
+}
+
+fn cell(test_board: Board, channel: Channel, column: Size) {
+  match column {
+    0 => ui.label(channel.name)
+    1 => ui.label(
+      test_board.plan.designs[channel.design].name,
+      style: styles.of_design(channel.design),
+    )
+    2 => ui.label(resistance(channel), align: :right)
+    3 => ui.label("{channel.sample.age}", align: :right)
+    else => {
+      (word, style) = state(channel, test_board.plan.bad_readings_to_fail)
+      ui.label(word, style: style)
+    }
+  }
+}
+
+fn resistance(channel: Channel) -> Text {
+  if channel.sample.outcome is :removed { return "" }
+  match channel.resistance else return "" {
+    :open => "open"
+    :ohms(ohms) if ohms < 1.0 => ohms.to_fixed(4)
+    :ohms(ohms) if ohms < 1000.0 => ohms.to_fixed(2)
+    :ohms(ohms) if ohms < 999_999.0 => ohms.to_fixed(0)
+    :ohms(_) => ">999k"
+  }
+}
+
+fn state(channel: Channel, bad_readings_to_fail: Size) -> (Text, Style) {
+  bad_run = channel.sample.bad_run
+  match channel.sample.outcome {
+    :failed => ("FAILED", styles.alarm)
+    :removed => ("removed", styles.muted)
+    :running if bad_run > 0 => ("bad {bad_run}/{bad_readings_to_fail}", styles.warning)
+    :running if channel.resistance is none => ("no data", styles.warning)
+    :running => ("running", Style {})
+  }
+}
+
+// The next sample down, wrapping round, that has failed or isn't reading good.
+fn next_alarm(channels: [Channel], selected: Size) -> Size {
+  for step in 1..channels.size {
+    row = (selected + step) % channels.size
+    outcome = channels[row].sample.outcome
+    if outcome is :failed or (outcome is :running and channels[row].verdict() != :good) {
+      return row
+    }
+  }
+
+  selected
+}

@@ -1,0 +1,21 @@
+// The colors and formats that the panels share.
+import time
+import extra/tui { Color, Style }
+
+pub const muted = Style { dim: true }
+pub const warning = Style { color: :yellow }
+pub const alarm = Style { color: :red, bold: true }
+
+// Red and yellow are left for failures and warnings.
+const design_colors: [Color; 6] = [:cyan, :magenta, :green, :numbered(208), :numbered(69), :usual]
+
+pub fn of_design(design: Size) -> Style {
+  Style { color: design_colors[design % design_colors.size] }
+}
+
+pub fn timestamp(moment: Moment) -> Text {
+  clock = time.time_of_day(moment)
+  "{time.date(moment)} {clock.hour.zero_pad(2)}:{clock.minute.zero_pad(2)}:{clock.second.zero_pad(2)} UTC"
+}
+
+pub fn cycles(count: Int) -> Text { count.with_noun("cycle", "cycles") }
