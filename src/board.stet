@@ -2,7 +2,7 @@
 import ./cycles { Celsius, Counter, Point }
 import ./plan { Plan }
 import ./readings { Ohms, Reading, Resistance }
-import ./sample { Sample, Verdict }
+import ./sample { Outcome, Sample, Verdict }
 import ./survival { Life }
 
 // Enough to fill the width of a large terminal.
@@ -71,6 +71,13 @@ pub fn Board.lives(self, design: Size) -> List<Life> {
   @channels
     .filter(channel => channel.design == design)
     .map(channel => Life { age: channel.sample.age, has_failed: channel.sample.outcome is :failed })
+}
+
+// The ages of one design's samples that have this outcome.
+pub fn Board.ages(self, design: Size, outcome: Outcome) -> List<Size> {
+  @channels
+    .filter(channel => channel.design == design and channel.sample.outcome == outcome)
+    .map(channel => channel.sample.age)
 }
 
 // How the latest reading looks, whatever has become of the sample.

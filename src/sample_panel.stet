@@ -12,7 +12,7 @@ const columns = [
   ui.TableColumn { title: "State", width: :fixed(8) },
 ]
 
-pub fn show(test_board: Board, edit selected: Size, width: ui.Length = :fill) {
+pub fn show(test_board: Board, edit selected: Size, width: ui.Length) {
   channels = test_board.channels
   ui.panel(title(channels), width: width, () => {
     selected = ui.table_list("samples", columns, channels.size, selected, (row, column) => {

@@ -6,11 +6,12 @@ import ./app { App }
 import ./chamber_panel
 import ./sample_panel
 import ./styles
+import ./survival_panel
 
 const poll_interval = 250ms
 
 // What only the screen needs to remember. `selected` is a position among the board's channels.
-pub data Controls { selected: Size = 0 }
+pub data Controls { selected: Size = 0, is_zoomed: Bool = false }
 
 pub fn show(edit state: App, edit controls: Controls, now: Moment) {
   if ui.every("poll", if state.is_catching_up() { 1ms } else { poll_interval }) { state.poll() }
@@ -19,14 +20,35 @@ pub fn show(edit state: App, edit controls: Controls, now: Moment) {
   if state.hold_up() is some(reason) {
     ui.column(height: :fill, padding: (2, 1), () => ui.text(reason))
   } else {
-    chamber_panel.show(state.board)
-    sample_panel.show(state.board, edit controls.selected)
-    ui.label(sample_panel.details(state.board, controls.selected))
+    panels(state, edit controls)
   }
 
   for warning in warnings(state, now) { ui.label(warning, style: styles.warning) }
   if ui.is_pressed(:char('q'), help: "quit") { ui.quit() }
   ui.key_help()
+}
+
+fn panels(state: App, edit controls: Controls) {
+  if not controls.is_zoomed { chamber_panel.show(state.board) }
+  ui.with_size((columns, _) => ui.row(height: :fill, () => {
+    if not controls.is_zoomed {
+      sample_panel.show(
+        state.board,
+        edit controls.selected,
+        :fixed((columns * 2 / 5).clamp(41, 60)),
+      )
+    }
+
+    survival_panel.show(state.board, state.board.channels[controls.selected].design)
+  }))
+
+  if not controls.is_zoomed {
+    ui.label(sample_panel.details(state.board, controls.selected))
+  }
+
+  if ui.is_pressed(:char('z'), help: if controls.is_zoomed { "back" } else { "zoom" }) {
+    controls.is_zoomed = not controls.is_zoomed
+  }
 }
 
 fn heading(state: App) {

@@ -71,6 +71,26 @@ test "the arrows choose a sample, and n goes round the ones that need a look" {
   expect bench.press("n{down}").contains("B1 has survived 3 cycles.")
 }
 
+test "a median appears only when its design's curve reaches one half" {
+  var bench = bench_after(["....", "....", "...."])
+  expect bench.press("").contains("1 Lead 2 0 0 100.0% -")
+  screen = bench.log(log_rows(["x..."], 3))
+  expect screen.contains("1 Lead 1 1 0 50.0% 3") and screen.contains("2 Tin 2 0 0 100.0% -")
+}
+
+test "z gives the curves the whole screen, and takes it back" {
+  var bench = bench_after(["...."])
+  zoomed = bench.press("z")
+  expect zoomed.contains("Median") and not zoomed.contains("Samples")
+  expect bench.press("z{down}").contains("A2 has survived")
+}
+
+test "the selected sample's design stays in a table that's too short for all" {
+  var bench = bench_after(["...."], (80, 14))
+  expect not bench.press("").contains("2 Tin 2 0 0")
+  expect bench.press(down + down).contains("2 Tin 2 0 0")
+}
+
 test "trouble with the log is shown" {
   var bench = bench_after(["...."])
   expect bench.log("oops\n").contains("1 problem in the log. Line 8: expected 6 cells, but found 1")

@@ -1,0 +1,60 @@
+// Every design's curve, above a table of its counts and its median life.
+import extra/term_ui as ui
+import extra/tui { Style }
+import ./board { Board }
+import ./chart { Series }
+import ./styles
+import ./survival
+
+const headings = ["Run", "Fail", "Rem", "Surv.", "Median"]
+const widths = [3, 4, 3, 6, 6]
+
+// The design in front is drawn over the others, and is always in the table.
+pub fn show(test_board: Board, in_front: Size) {
+  all_series = List.filled_by(test_board.plan.designs.size, design => series_of(test_board, design))
+  ui.panel("Share surviving, by cycles", width: :fill, () => ui.with_size((_, rows) => {
+    ui.canvas((edit frame) => {
+      chart.draw(
+        edit frame,
+        all_series[..in_front] + all_series[in_front + 1..] + [all_series[in_front]],
+      )
+    })
+
+    table_row("  Design", headings.map(heading => copy heading), Style { bold: true })
+    room = min(max(rows / 3, 1), all_series.size)
+    first = max(in_front + 1 - room, 0)
+    for design in first..first + room {
+      series = all_series[design]
+      name = "{series.label} {test_board.plan.designs[design].name}"
+      table_row(name, figures(test_board, design, series.curve), series.style)
+    }
+  }))
+}
+
+fn series_of(test_board: Board, design: Size) -> Series {
+  lives = test_board.lives(design)
+  Series {
+    curve: survival.estimate(lives),
+    oldest: lives.map(life => life.age).max() else panic("a design has a sample"),
+    removals: test_board.ages(design, :removed),
+    label: "{design + 1}",
+    style: styles.of_design(design),
+  }
+}
+
+fn figures(test_board: Board, design: Size, curve: survival.Curve) -> List<Text> {
+  [
+    "{test_board.ages(design, :running).size}",
+    "{test_board.ages(design, :failed).size}",
+    "{test_board.ages(design, :removed).size}",
+    "{(curve.latest().to_float() * 100.0).to_fixed(1)}%",
+    if curve.median is some(median) { "{median}" } else { "-" },
+  ]
+}
+
+fn table_row(name: Str, cells: [Text], style: Style) {
+  ui.row(gap: 1, () => {
+    ui.label(name, style: style, width: :fill)
+    for column, cell in cells { ui.label(cell.pad_start(widths[column]), style: style) }
+  })
+}
