@@ -21,7 +21,7 @@ pub fn App.new(take folder: Path, take test_plan: Plan) -> App {
     folder,
     log: Follower.new(),
     parser: Parser.new(test_plan.sample_names(), test_plan.cycle.max_gap_seconds),
-    board: Board.new(test_plan),
+    board: Board.new(test_plan, []),
   }
 }
 

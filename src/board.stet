@@ -1,5 +1,6 @@
-// The whole test, as the readings so far leave it.
+// The whole test, as the readings and decisions so far leave it.
 import ./cycles { Celsius, Counter, Point }
+import ./decisions { Decision }
 import ./plan { Plan }
 import ./readings { Ohms, Reading, Resistance }
 import ./sample { Outcome, Sample, Verdict }
@@ -26,9 +27,11 @@ pub type Board {
   // The time of the latest reading.
   pub readonly time: Moment? = none,
   pub readonly temperatures: Deque<Celsius> = Deque(),
+  // Earlier runs' decisions that the log hasn't reached yet, in order.
+  pub readonly pending: List<Decision>,
 }
 
-pub fn Board.new(take test_plan: Plan) -> Board {
+pub fn Board.new(take test_plan: Plan, made: [Decision]) -> Board {
   var channels = List<Channel>()
   for index, design in test_plan.designs {
     for name in design.samples {
@@ -37,12 +40,56 @@ pub fn Board.new(take test_plan: Plan) -> Board {
     }
   }
 
-  Board { counter: Counter.new(test_plan.cycle), channels, plan: test_plan }
+  pending =
+    made.filter(decision => decision.undone is none).sorted_by(decision => decision.after_reading)
+  Board { counter: Counter.new(test_plan.cycle), channels, plan: test_plan, pending }
 }
 
 pub fn Board.add(edit self, reading: Reading) {
   require reading.resistances.size == @channels.size
 
+  // **Removal is final.** No reading changes a removed sample's outcome or age.
+  claim keeps_removals(old @channels, @channels)
+
+  // A decision's own reading may be gone, if the log has been corrected since.
+  while @pending.first() is some(next) and next.after_reading < reading.time { @apply_next() }
+  @measure(reading)
+  while @pending.first() is some(next) and next.after_reading == reading.time { @apply_next() }
+}
+
+// Puts a decision into effect. The caller has checked that its sample is in the plan.
+pub fn Board.apply(edit self, decision: Decision) {
+  claim keeps_removals(old @channels, @channels)
+
+  edit channel = @channels.first_where(channel => channel.name == decision.sample)
+    else panic("a decision names a sample of the plan")
+
+  match decision.action {
+    :removed_intact | :unplugged_intact => {
+      channel.sample.remove()
+      channel.ended = decision.after_reading
+    }
+    :fault_dismissed => {
+      channel.sample.dismiss_fault()
+      if channel.sample.outcome is :running { channel.ended = none }
+    }
+  }
+}
+
+spec fn keeps_removals(before: [Channel], after: [Channel]) -> Bool {
+  after.size == before.size and every i, channel in before {
+    if channel.sample.outcome is :removed {
+      after[i].sample.outcome is :removed and after[i].sample.age == channel.sample.age
+    }
+  }
+}
+
+fn Board.apply_next(edit self) {
+  next = @pending.remove(0)
+  @apply(next)
+}
+
+fn Board.measure(edit self, reading: Reading) {
   @time = reading.time
   if reading.celsius is some(celsius) {
     @counter.add(Point { time: reading.time, celsius })

@@ -1,7 +1,11 @@
 import ./fixtures { readings_of, small_plan, time_of_row }
 
-fn after(cycle_marks: [Str]) -> Board {
-  var board = Board.new(small_plan())
+fn decided(name: Str, action: decisions.Action, row: Int) -> Decision {
+  Decision { sample: name, action, after_reading: time_of_row(row), recorded: Moment.epoch() }
+}
+
+fn after(cycle_marks: [Str], made: [Decision] = []) -> Board {
+  var board = Board.new(small_plan(), made)
   for reading in readings_of(cycle_marks) { board.add(reading) }
   board
 }
@@ -15,14 +19,40 @@ test "each design gets the lives of its own samples" {
 }
 
 test "a reading is bad only above the limit of its own design" {
-  var board = Board.new(small_plan())
+  var board = Board.new(small_plan(), [])
   resistances: List<Resistance?> = [:ohms(1.2), :ohms(1.21), :ohms(2.4), :ohms(2.41)]
   board.add(Reading { time: time_of_row(0), celsius: none, resistances })
   expect board.channels.map(channel => channel.sample.bad_run) == [0, 1, 0, 1]
 }
 
 test "without temperatures, failures are still found but no cycle counts" {
-  var board = Board.new(small_plan())
+  var board = Board.new(small_plan(), [])
   for reading in readings_of(["....", "x..."]) { board.add(Reading { ..reading, celsius: none }) }
   expect board.lives(0) == [Life { age: 0, has_failed: true }, Life { age: 0, has_failed: false }]
+}
+
+test "a removal takes effect just after its reading" {
+  board = after(["....", "....", "x...", "x..."], [decided("A1", :removed_intact, 5)])
+  expect board.lives(0) == [Life { age: 1, has_failed: false }, Life { age: 4, has_failed: false }]
+}
+
+test "a dismissal covers only the bad readings before it" {
+  marks = ["....", "x...", "...."]
+  expect after(marks, [decided("A1", :fault_dismissed, 9)]).ages(0, :running) == [3, 3]
+  expect after(marks, [decided("A1", :fault_dismissed, 8)]).ages(0, :failed) == [1]
+}
+
+test "a decision that was undone does nothing" {
+  undone = Decision { ..decided("A1", :removed_intact, 5), undone: Moment.epoch() }
+  expect after(["....", "x..."], [undone]).ages(0, :failed) == [1]
+}
+
+test "decisions apply in order of time, even without their own readings" {
+  between_rows = Decision {
+    ..decided("A1", :removed_intact, 0),
+    after_reading: time_of_row(5) + 1s,
+  }
+
+  board = after(["....", "...."], [decided("A2", :removed_intact, 99), between_rows])
+  expect board.ages(0, :removed) == [1] and board.pending.size == 1
 }
