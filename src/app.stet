@@ -1,27 +1,59 @@
 // The state of the program, and its dealings with the test's folder.
+import io
 import ./board { Board }
+import ./decisions { Action, Decision }
 import ./follower { Follower }
 import ./plan { Plan }
 import ./readings { Parser }
 
 pub const plan_file = "plan.json"
 pub const log_file = "readings.csv"
+pub const decisions_file = "decisions.json"
 
 pub type App {
   folder: Path,
   log: Follower,
+  made: List<Decision>,
   pub readonly parser: Parser,
   pub readonly board: Board,
   // Why the last attempt to read the log failed.
   pub readonly log_error: Text? = none,
 }
 
-pub fn App.new(take folder: Path, take test_plan: Plan) -> App {
+pub data Unreadable { message: LogLine }
+
+// Why something that a technician asked for wasn't done.
+pub data Refusal { reason: Text }
+
+pub fn App.open(take folder: Path) -> App {
+  test_plan = plan.parse(io.read("{folder}/{plan_file}")) catch e {
+    fail Unreadable { message: "can't read {plan_file}: {e}" }
+  }
+
+  made = read_decisions(folder) catch e {
+    fail Unreadable { message: "can't read {decisions_file}: {e}" }
+  }
+
+  names = test_plan.sample_names().map(name => Text(name))
+  if made.first_where(decision => not names.has(decision.sample)) is some(stray) {
+    fail Unreadable { message: "{decisions_file} names {stray.sample}, which isn't in {plan_file}" }
+  }
+
+  App.new(folder, test_plan, made)
+}
+
+fn read_decisions(folder: Path) -> List<Decision> {
+  bytes = io.read("{folder}/{decisions_file}") catch io.Error { reason: :missing, .. } { return [] }
+  decisions.decode(bytes)
+}
+
+fn App.new(take folder: Path, take test_plan: Plan, take made: List<Decision>) -> App {
   App {
     folder,
     log: Follower.new(),
     parser: Parser.new(test_plan.sample_names(), test_plan.cycle.max_gap_seconds),
-    board: Board.new(test_plan, []),
+    board: Board.new(test_plan, made),
+    made,
   }
 }
 
@@ -47,8 +79,67 @@ pub fn App.hold_up(self) -> Text? {
   if @parser.header_problem() is some(reason) { return "Can't use {log_file}: {reason}." }
   percent = @log.percent_read()
   if percent < 100 { return @log_error else "Reading {log_file}: {percent}%" }
+  if @board.pending.last() is some(last) {
+    return "{log_file} ends before a decision made at {last.after_reading}. Restore the whole log."
+  }
+
   if @board.time is none { return "Waiting for the first readings." }
   none
 }
 
-fn App.start_over(edit self) { self = App.new(@folder, @board.plan) }
+// Why this can't be done to the sample in this row right now.
+pub fn App.objection(self, row: Size, action: Action) -> Text? {
+  if @hold_up() is some(reason) { return reason }
+  channel = @board.channels[row]
+  match channel.sample.outcome {
+    :removed => "{channel.name} has been removed."
+    :failed if not action.applies_to_failed => {
+      "{channel.name} has failed, so it can't be removed intact. For a false alarm, press d."
+    }
+    :running if action.applies_to_failed => "{channel.name} has no failure to dismiss."
+    :failed | :running => none
+  }
+}
+
+pub fn App.decide(edit self, row: Size, action: Action, now: Moment) {
+  // **Saved first.** The board changes only once the decision is on the disk.
+  claim before Board.apply(_, _) { io.save returned _ }
+  claim if fails { identical(self, old self) }
+
+  if @objection(row, action) is some(reason) { fail Refusal { reason } }
+  after_reading = @board.time else panic("a board with no hold-up has a reading")
+  decision = Decision { sample: @board.channels[row].name, action, after_reading, recorded: now }
+  @save_decisions(@made + [decision])
+  @board.apply(decision)
+}
+
+// The latest decision that still stands for the sample in this row.
+pub fn App.last_decision(self, row: Size) -> Decision? { @made[try @find_last_decision(row)] }
+
+// Takes back that decision. The log is then read again, so that the sample gets the age and the
+// outcome that it would have had.
+pub fn App.undo(edit self, row: Size, now: Moment) {
+  claim before App.start_over(_) { io.save returned _ }
+  claim if fails { identical(self, old self) }
+
+  index = @find_last_decision(row) else fail Refusal { reason: "There's nothing to undo." }
+  var made = @made
+  made[index].undone = now
+  @save_decisions(made)
+  @start_over()
+}
+
+fn App.find_last_decision(self, row: Size) -> Size? {
+  name = @board.channels[row].name
+  @made.find_last_where(decision => decision.sample == name and decision.undone is none)
+}
+
+fn App.save_decisions(edit self, take made: List<Decision>) {
+  io.save("{@folder}/{decisions_file}", decisions.encode(made)) catch e {
+    fail Refusal { reason: "Not recorded: {e}" }
+  }
+
+  @made = made
+}
+
+fn App.start_over(edit self) { self = App.new(@folder, @board.plan, @made) }

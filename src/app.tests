@@ -1,6 +1,5 @@
-import io
 import system { FakeDisk }
-import ./fixtures { log_header, log_rows, small_plan }
+import ./fixtures { log_header, log_rows, plan_json, small_plan }
 
 with Fs, Disk, FileInfo, FileControl = FakeDisk.new()
 
@@ -10,7 +9,7 @@ fn catch_up(edit state: App) {
 }
 
 test "there are no results until the log has been read" {
-  var state = App.new(".", small_plan())
+  var state = App.new(".", small_plan(), [])
   expect state.hold_up() == "Reading readings.csv: 0%"
   catch_up(edit state)
   expect state.hold_up() == "Waiting for readings.csv."
@@ -29,10 +28,108 @@ test "there are no results until the log has been read" {
 }
 
 test "a log that's corrected is counted again from the start" {
-  var state = App.new(".", small_plan())
+  var state = App.new(".", small_plan(), [])
   io.save(log_file, log_header + log_rows(["....", "x..."]))
   catch_up(edit state)
   io.save(log_file, log_header + log_rows(["....", "....", "...."]))
   catch_up(edit state)
   expect state.board.counter.completed == 3 and state.board.channels[0].sample.outcome is :running
+}
+
+const noon = Moment.epoch() + 12h
+
+fn reopened() -> App {
+  var state = App.open(".")
+  catch_up(edit state)
+  state
+}
+
+fn opened_after(cycles: [Str]) -> App {
+  io.save(plan_file, plan_json)
+  io.save(log_file, log_header + log_rows(cycles))
+  reopened()
+}
+
+test "a failure can't be passed off as a removal, nor a sound sample's fault dismissed" {
+  var state = opened_after(["....", "x..."])
+  state.decide(2, :removed_intact, noon)
+  (row, action) = each(
+    (0, Action.removed_intact),
+    (1, Action.fault_dismissed),
+    (1, Action.unplugged_intact),
+    (2, Action.removed_intact),
+    (2, Action.fault_dismissed),
+  )
+  expect state.decide(row, action, noon) fails Refusal { .. }
+}
+
+test "a decision that can't be saved isn't made" {
+  var state = opened_after(["...."])
+  Fs.free_bytes = 0
+  expect state.decide(0, :removed_intact, noon) fails Refusal { .. }
+  expect state.board.ages(0, :running) == [1, 1] and reopened().board.ages(0, :running) == [1, 1]
+}
+
+test "undoing a removal brings back what happened to the sample since" {
+  var state = opened_after(["...."])
+  state.decide(0, :removed_intact, noon)
+  io.append_lines(log_file, log_rows(["....", "x..."], 1))
+  catch_up(edit state)
+  state.undo(0, noon)
+  catch_up(edit state)
+  expect state.board.ages(0, :failed) == [2] and state.last_decision(0) is none
+  expect read_decisions(".").map(decision => decision.undone) == [noon]
+}
+
+test "a log that ends before a decision gives no results" {
+  var state = opened_after(["....", "x...", "x..."])
+  state.decide(0, :unplugged_intact, noon)
+  state = opened_after(["....", "x..."])
+  expect state.hold_up() is some(reason) and reason.contains("ends before a decision")
+  expect state.decide(1, :removed_intact, noon) fails Refusal { .. }
+}
+
+test "decisions that don't fit stop the start, so that they aren't saved over" {
+  var state = opened_after(["...."])
+  state.decide(0, :removed_intact, noon)
+  saved = io.read_text(decisions_file)
+  io.save(
+    decisions_file,
+    each("", saved.replace("A1", "Z9"), saved.replace("A1", ""), saved.replace("action", "act")),
+  )
+  expect App.open(".") fails Unreadable { .. }
+}
+
+fn summary(state: App) -> List<(Text, Int, Int, Moment?)> {
+  state.board.channels.map(
+    channel => (
+      "{channel.sample.outcome}",
+      channel.sample.age,
+      channel.sample.bad_run,
+      channel.ended,
+    )
+  )
+}
+
+type Step = log_row(u8) | decide(Bool, Action) | undo(Bool)
+
+test "a restart always shows what the board showed" (steps: List<Step>) {
+  var state = opened_after(["...."]), row = 6
+  for step in steps.first_items(60) {
+    match step {
+      :log_row(bits) => {
+        cells = ["1", "open", "open", ""]
+        celsius = if row % 6 < 3 { 125 } else { -40 }
+        line = "{fixtures.time_of_row(row)},{celsius},{cells[bits % 4]},{cells[bits / 4 % 4]},1,1\n"
+        io.append_lines(log_file, line)
+        row += 1
+      }
+      :decide(is_second, action) => state.decide(Int(is_second), action, noon) catch Refusal(_) {}
+      :undo(is_second) => state.undo(Int(is_second), noon) catch Refusal(_) {}
+    }
+
+    catch_up(edit state)
+  }
+
+  expect summary(reopened()) == summary(state)
 }

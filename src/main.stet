@@ -7,7 +7,6 @@ import screen_io { ScreenIo }
 import terminal
 import extra/term_ui as ui
 import ./app { App }
-import ./plan
 import ./view
 
 // Follows a thermal cycling test, and draws a survival curve for each design.
@@ -36,13 +35,17 @@ fn run_on_screen(take test: App) -> ui.Ending {
 }
 
 fn run(folder: Path) -> ui.Ending {
-  test_plan = plan.parse(io.read("{folder}/{app.plan_file}")) catch e {
-    fail Failure { message: "can't read {app.plan_file}: {e}" }
+  // Two boards on one test would save over each other's decisions.
+  _lock = io.lock("{folder}/", 0s) catch e {
+    if e.reason is :busy {
+      fail Failure { message: "another board already has that test open" }
+    }
+
+    fail Failure { message: "can't open the test: {e}" }
   }
 
-  run_on_screen(App.new(folder, test_plan)) catch e {
-    fail Failure { message: "can't use the terminal: {e}" }
-  }
+  test = App.open(folder) catch unreadable { fail Failure { message: unreadable.message } }
+  run_on_screen(test) catch e { fail Failure { message: "can't use the terminal: {e}" } }
 }
 
 fn main() -> u8 {

@@ -52,3 +52,14 @@ test "the screen follows the log as it grows" with scenarios {
     expect shows(board, "3 cycles") and shows(board, "FAILED")
   })
 }
+
+test "a second board can't open the same test until the first has gone" with scenarios {
+  scenarios.run(main, autostart: false, () => {
+    write_file("trial/plan.json", plan_json)
+    first = start_board()
+    second = run_command("trial")
+    expect second.exit_code == 1 and second.stderr.contains("another board")
+    first.signal(:kill)
+    _ = start_board()
+  })
+}

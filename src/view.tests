@@ -1,7 +1,7 @@
 // A Session runs the view with no terminal.
 import io
 import system { FakeDisk }
-import ./fixtures { log_header, log_rows, small_plan, time_of_row }
+import ./fixtures { log_header, log_rows, plan_json, time_of_row }
 
 with Fs, Disk, FileInfo, FileControl = FakeDisk.new()
 
@@ -16,8 +16,9 @@ type Bench {
 
 // A board that has read these cycles, as `log_rows` writes them.
 fn bench_after(cycles: [Str], size: (Int, Int) = (80, 24)) -> Bench {
+  io.save(app.plan_file, plan_json)
   io.save(app.log_file, log_header + log_rows(cycles))
-  var bench = Bench { state: App.new(".", small_plan()), session: ui.Session.new(size) }
+  var bench = Bench { state: App.open("."), session: ui.Session.new(size) }
   _ = bench.press("")
   _ = bench.wait()
   bench
