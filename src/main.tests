@@ -63,3 +63,23 @@ test "a second board can't open the same test until the first has gone" with sce
     _ = start_board()
   })
 }
+
+fn write_trial(cycles: [Str]) {
+  write_file("trial/plan.json", plan_json)
+  write_file("trial/readings.csv", log_header + log_rows(cycles))
+}
+
+test "a removal that was confirmed survives a power cut" with scenarios {
+  scenarios.run(main, autostart: false, () => {
+    write_trial(["....", "...."])
+    board = start_board()
+    expect shows(board, "2 cycles")
+    board.type_text("ry")
+    expect shows(board, "Recorded the removal of A1.")
+    scenarios.power_loss()
+
+    write_trial(["....", "....", "x..."])
+    restarted = start_board()
+    expect shows(restarted, "3 cycles") and shows(restarted, "A1 was removed intact after 2 cycles")
+  })
+}

@@ -3,6 +3,7 @@ import time
 import extra/tui { Color, Style }
 
 pub const muted = Style { dim: true }
+pub const success = Style { color: :green }
 pub const warning = Style { color: :yellow }
 pub const alarm = Style { color: :red, bold: true }
 

@@ -2,6 +2,7 @@
 import time
 import extra/term_ui as ui
 import extra/tui { Style }
+import ./actions { Exchange }
 import ./app { App }
 import ./chamber_panel
 import ./sample_panel
@@ -9,9 +10,10 @@ import ./styles
 import ./survival_panel
 
 const poll_interval = 250ms
+const notice_time = 8s
 
 // What only the screen needs to remember. `selected` is a position among the board's channels.
-pub data Controls { selected: Size = 0, is_zoomed: Bool = false }
+pub data Controls { selected: Size = 0, is_zoomed: Bool = false, exchange: Exchange = Exchange {} }
 
 pub fn show(edit state: App, edit controls: Controls, now: Moment) {
   if ui.every("poll", if state.is_catching_up() { 1ms } else { poll_interval }) { state.poll() }
@@ -21,11 +23,25 @@ pub fn show(edit state: App, edit controls: Controls, now: Moment) {
     ui.column(height: :fill, padding: (2, 1), () => ui.text(reason))
   } else {
     panels(state, edit controls)
+    if ui.has_changed("selection", "{controls.selected}") { controls.exchange.notice = none }
   }
 
   for warning in warnings(state, now) { ui.label(warning, style: styles.warning) }
+  status_line(state, edit controls)
   if ui.is_pressed(:char('q'), help: "quit") { ui.quit() }
   ui.key_help()
+  actions.ask(edit state, controls.selected, edit controls.exchange, now)
+}
+
+fn status_line(state: App, edit controls: Controls) {
+  if controls.exchange.notice is some(notice) {
+    ui.text(notice.text, style: if notice.is_refusal { styles.alarm } else { styles.success })
+
+    // The timer is named after the notice, so a new notice gets its full time.
+    if ui.after(notice.text, notice_time) { controls.exchange.notice = none }
+  } else if state.hold_up() is none and not controls.is_zoomed {
+    ui.label(sample_panel.details(state.board, controls.selected))
+  }
 }
 
 fn panels(state: App, edit controls: Controls) {
@@ -43,7 +59,7 @@ fn panels(state: App, edit controls: Controls) {
   }))
 
   if not controls.is_zoomed {
-    ui.label(sample_panel.details(state.board, controls.selected))
+    actions.listen(state, controls.selected, edit controls.exchange)
   }
 
   if ui.is_pressed(:char('z'), help: if controls.is_zoomed { "back" } else { "zoom" }) {

@@ -92,6 +92,53 @@ test "the selected sample's design stays in a table that's too short for all" {
   expect bench.press(down + down).contains("2 Tin 2 0 0")
 }
 
+test "a removal is asked about first, and then outlasts the empty channel's readings" {
+  var bench = bench_after(["....", "...."])
+  expect bench.press("r").contains("Was it removed intact, after 2 cycles?")
+  expect bench.press(each("n", "\x1b")).contains("A1 Lead 1.00 2 running")
+  expect bench.press("ry").contains("Recorded the removal of A1.")
+  screen = bench.log(log_rows(["x..."], 2))
+  expect screen.contains("A1 Lead 2 removed") and screen.contains("1 Lead 1 0 1 100.0% -")
+
+  bench.session.advance(notice_time)
+  expect bench.press("").contains("A1 was removed intact after 2 cycles")
+}
+
+test "dismissing a fault takes the failure and its median off the board" {
+  (key, figures) = each(("y", "1 Lead 2 0 0 100.0% -"), ("i", "1 Lead 1 0 1 100.0% -"))
+  var bench = bench_after(["....", "x...", "...."])
+  expect bench.press("r").contains("A1 has failed, so it can't be removed intact.")
+  expect bench.press("d{key}").contains(figures)
+
+  _ = bench.press("uy")
+  expect bench.wait().contains("1 Lead 1 1 0 50.0% 1")
+  expect bench.press("u").contains("There's nothing to undo for A1.")
+}
+
+test "a notice gives way when another sample is chosen" {
+  var bench = bench_after(["...."])
+  expect bench.press("d").contains("A1 has no failure to dismiss.")
+  expect bench.press(down).contains("A2 has survived 1 cycle.")
+}
+
+test "a sample that fails while its removal is being asked about stays failed" {
+  var bench = bench_after(["...."])
+  _ = bench.press("r")
+  _ = bench.log(log_rows(["x..."], 1))
+  screen = bench.press("y")
+  expect screen.contains("A1 has failed") and screen.contains("A1 Lead open 1 FAILED")
+}
+
+test "no keys or clicks turn a sound sample into a failure" (choices: List<u8>) {
+  var bench = bench_after(["....", "x..."])
+  for choice in choices.first_items(25) {
+    events = bench.session.active_events()
+    bench.session.send_event(events[choice % events.size])
+    _ = bench.wait()
+    expect bench.state.board.channels[1..].all(channel => channel.sample.outcome is not :failed)
+  }
+}
+
 test "trouble with the log is shown" {
   var bench = bench_after(["...."])
   expect bench.log("oops\n").contains("1 problem in the log. Line 8: expected 6 cells, but found 1")

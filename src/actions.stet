@@ -1,0 +1,98 @@
+// The keys that a technician acts with, and the questions that come before each decision.
+import extra/term_ui as ui
+import ./app { App, Refusal }
+import ./board { Channel }
+import ./decisions { Action }
+import ./styles
+
+pub type Question = remove | dismiss | undo
+
+// The answer to the last key, which is shown for a few seconds.
+pub data Notice { text: Text, is_refusal: Bool = false }
+
+pub data Exchange { question: Question? = none, notice: Notice? = none }
+
+const dialog_width = 60
+
+// `row` is the selected sample's, which can't change while a question is open.
+pub fn listen(state: App, row: Size, edit exchange: Exchange) {
+  if ui.is_pressed(:char('r'), help: "remove") {
+    exchange.ask_unless(state.objection(row, :removed_intact), :remove)
+  }
+
+  if ui.is_pressed(:char('d'), help: "dismiss fault") {
+    exchange.ask_unless(state.objection(row, :fault_dismissed), :dismiss)
+  }
+
+  if ui.is_pressed(:char('u'), help: "undo") {
+    if state.last_decision(row) is none {
+      exchange.refuse("There's nothing to undo for {state.board.channels[row].name}.")
+    } else {
+      exchange.question = :undo
+    }
+  }
+}
+
+// The log is still followed behind a question, so the answer is checked again when it comes.
+pub fn ask(edit state: App, row: Size, edit exchange: Exchange, now: Moment) {
+  question = exchange.question else return
+  channel = state.board.channels[row]
+  ui.dialog("question", channel.name, width: :fixed(dialog_width), gap: 1, () => {
+    ui.text(wording(question, channel, state.last_decision(row)?.action))
+    answer(edit state, row, question, edit exchange, now) catch refusal {
+      exchange.refuse(refusal.reason)
+    }
+
+    if ui.is_pressed(:escape, help: "cancel") or ui.is_pressed(:char('n')) {
+      exchange.question = none
+    }
+
+    ui.key_help()
+  })
+}
+
+fn wording(question: Question, channel: Channel, last_action: Action?) -> Text {
+  age = styles.cycles(channel.sample.age)
+  match question {
+    :remove if channel.sample.bad_run > 0 => {
+      "Its latest reading was bad. Was it really removed intact, after {age}?"
+    }
+    :remove => "Was it removed intact, after {age}? It won't count as a failure."
+    :dismiss => {
+      "Did the fixture cause its bad readings? If it's still on test, repair the fixture first, "
+        + "or it will fail again. If it was unplugged and taken out intact, it keeps its {age}."
+    }
+    :undo => "Undo its last {last_action?.noun else "decision"}?"
+  }
+}
+
+fn answer(edit state: App, row: Size, question: Question, edit exchange: Exchange, now: Moment) {
+  name = state.board.channels[row].name
+  match question {
+    :remove => if ui.is_pressed(:char('y'), help: "removed intact") {
+      state.decide(row, :removed_intact, now)
+      exchange.confirm("Recorded the removal of {name}.")
+    }
+    :dismiss => if ui.is_pressed(:char('y'), help: "still on test") {
+      state.decide(row, :fault_dismissed, now)
+      exchange.confirm("Dismissed the fault. {name} is back on test.")
+    } else if ui.is_pressed(:char('i'), help: "taken out intact") {
+      state.decide(row, :unplugged_intact, now)
+      exchange.confirm("Dismissed the fault, and recorded the removal of {name}.")
+    }
+    :undo => if ui.is_pressed(:char('y'), help: "undo") {
+      state.undo(row, now)
+      exchange.confirm("Undid the last decision about {name}.")
+    }
+  }
+}
+
+fn Exchange.ask_unless(edit self, objection: Text?, question: Question) {
+  if objection is some(reason) { @refuse(reason) } else { @question = question }
+}
+
+fn Exchange.confirm(edit self, text: Str) { self = Exchange { notice: Notice { text } } }
+
+fn Exchange.refuse(edit self, text: Str) {
+  self = Exchange { notice: Notice { text, is_refusal: true } }
+}
