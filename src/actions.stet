@@ -1,6 +1,6 @@
 // The keys that a technician acts with, and the questions that come before each decision.
 import extra/term_ui as ui
-import ./app { App, Refusal }
+import ./app { App }
 import ./board { Channel }
 import ./decisions { Action }
 import ./styles
@@ -31,6 +31,12 @@ pub fn listen(state: App, row: Size, edit exchange: Exchange) {
       exchange.question = :undo
     }
   }
+}
+
+pub fn listen_for_save(state: App, edit exchange: Exchange) {
+  if not ui.is_pressed(:char('s'), help: "save") { return }
+  state.save_results() catch refusal { return exchange.refuse(refusal.reason) }
+  exchange.confirm("Saved {app.results_file} at {styles.cycles(state.board.counter.completed)}.")
 }
 
 // The log is still followed behind a question, so the answer is checked again when it comes.
@@ -93,6 +99,6 @@ fn Exchange.ask_unless(edit self, objection: Text?, question: Question) {
 
 fn Exchange.confirm(edit self, text: Str) { self = Exchange { notice: Notice { text } } }
 
-fn Exchange.refuse(edit self, text: Str) {
+pub fn Exchange.refuse(edit self, text: Str) {
   self = Exchange { notice: Notice { text, is_refusal: true } }
 }

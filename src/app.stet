@@ -5,10 +5,12 @@ import ./decisions { Action, Decision }
 import ./follower { Follower }
 import ./plan { Plan }
 import ./readings { Parser }
+import ./results
 
 pub const plan_file = "plan.json"
 pub const log_file = "readings.csv"
 pub const decisions_file = "decisions.json"
+pub const results_file = "results.csv"
 
 pub type App {
   folder: Path,
@@ -127,6 +129,13 @@ pub fn App.undo(edit self, row: Size, now: Moment) {
   made[index].undone = now
   @save_decisions(made)
   @start_over()
+}
+
+pub fn App.save_results(self) {
+  if @hold_up() is some(reason) { fail Refusal { reason } }
+  io.save("{@folder}/{results_file}", results.to_csv(@board)) catch e {
+    fail Refusal { reason: "Not saved: {e}" }
+  }
 }
 
 fn App.find_last_decision(self, row: Size) -> Size? {

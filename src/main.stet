@@ -1,4 +1,4 @@
-// survival-board FOLDER
+// survival-board [--demo] FOLDER
 //
 // Shows the life test that FOLDER holds until the user quits.
 import cli
@@ -7,11 +7,13 @@ import screen_io { ScreenIo }
 import terminal
 import extra/term_ui as ui
 import ./app { App }
+import ./demo { Rig }
 import ./view
 
 // Follows a thermal cycling test, and draws a survival curve for each design.
 data Options {
   folder: cli.File,  // the test's folder, which holds plan.json and readings.csv
+  demo: Bool,        // run a simulated test, in a new or empty folder
 }
 
 Options is cli.Cli { folder as "FOLDER" }
@@ -21,11 +23,20 @@ const time_to_stop = 5s
 
 type Failure { message: LogLine }
 
-fn run_on_screen(take test: App) -> ui.Ending {
-  var state = (test, view.Controls {})
+type State { test: App, rig: Rig?, controls: view.Controls = view.Controls {} }
+
+fn run_rig(edit state: State) {
+  edit rig = state.rig else return
+  if not rig.is_finished() and ui.every("demo", demo.tick) {
+    rig.advance() catch e { state.controls.exchange.refuse("The demo can't log: {e}") }
+  }
+}
+
+fn run_on_screen(take state: State) -> ui.Ending {
   (ending, received) = terminal.full_screen(time_to_stop, screen => with ScreenIo = screen.io() {
     ui.run(edit state, (edit draft, edit provider) => with ui.View = edit provider {
-      view.show(edit draft.0, edit draft.1, Clock.now())
+      run_rig(edit draft)
+      view.show(edit draft.test, edit draft.controls, Clock.now())
     })
   })
 
@@ -34,7 +45,22 @@ fn run_on_screen(take test: App) -> ui.Ending {
   ending
 }
 
-fn run(folder: Path) -> ui.Ending {
+fn set_up_demo(folder: Path) -> Rig {
+  io.make_folders(folder)
+  Rig.set_up(folder, Moment.from_seconds(Clock.now().seconds()))
+}
+
+fn run(folder: Path, is_demo: Bool) -> ui.Ending {
+  // Made-up readings are written only on request.
+  claim if not is_demo { Rig.set_up never called }
+
+  var rig: Rig? = none
+  if is_demo {
+    rig = set_up_demo(folder) catch e {
+      fail Failure { message: "the demo needs a new or empty folder: {e}" }
+    }
+  }
+
   // Two boards on one test would save over each other's decisions.
   _lock = io.lock("{folder}/", 0s) catch e {
     if e.reason is :busy {
@@ -45,12 +71,14 @@ fn run(folder: Path) -> ui.Ending {
   }
 
   test = App.open(folder) catch unreadable { fail Failure { message: unreadable.message } }
-  run_on_screen(test) catch e { fail Failure { message: "can't use the terminal: {e}" } }
+  run_on_screen(State { test, rig }) catch e {
+    fail Failure { message: "can't use the terminal: {e}" }
+  }
 }
 
 fn main() -> u8 {
   options = cli.read<Options>("survival-board") catch e { return cli.report(e) }
-  ending = run(options.folder.path()) catch failure {
+  ending = run(options.folder.path(), options.demo) catch failure {
     return io.report(1, "survival-board: {failure.message}")
   }
 

@@ -83,3 +83,34 @@ test "a removal that was confirmed survives a power cut" with scenarios {
     expect shows(restarted, "3 cycles") and shows(restarted, "A1 was removed intact after 2 cycles")
   })
 }
+
+test "s saves each sample's age and outcome, and the log is left as it was" with scenarios {
+  scenarios.run(main, autostart: false, () => {
+    cycles = ["....", "..x.", "x...", "xx..", "xx.."]
+    write_trial(cycles)
+    board = start_board()
+    expect shows(board, "5 cycles")
+    board.type_text("ndindys")
+    expect shows(board, "Saved results.csv at 5 cycles.")
+    expect scenarios.read_file("trial/results.csv")?.lines() == [
+      "sample,design,age_cycles,outcome,failed,ended,faults_dismissed",
+      "A1,Lead,2,failed,1,1970-01-01T00:14:00.000Z,0",
+      "A2,Lead,3,removed,0,1970-01-01T00:29:00.000Z,0",
+      "B1,Tin,1,running,0,,1",
+      "B2,Tin,5,running,0,,0",
+    ]
+    expect scenarios.read_file("trial/readings.csv") == log_header + log_rows(cycles)
+  })
+}
+
+test "the demo runs by itself, but never in a real test's folder" with scenarios {
+  scenarios.run(main, autostart: false, () => {
+    write_trial(["...."])
+    refused = run_command("--demo trial")
+    expect refused.exit_code == 1 and refused.stderr.contains("new or empty folder")
+    expect scenarios.read_file("trial/readings.csv") == log_header + log_rows(["...."])
+
+    board = start_command("--demo new", has_terminal: true)
+    expect shows(board, "1 cycle") and shows(board, "2 cycles") and shows(board, "SAC305")
+  })
+}

@@ -28,6 +28,7 @@ pub fn show(edit state: App, edit controls: Controls, now: Moment) {
 
   for warning in warnings(state, now) { ui.label(warning, style: styles.warning) }
   status_line(state, edit controls)
+  actions.listen_for_save(state, edit controls.exchange)
   if ui.is_pressed(:char('q'), help: "quit") { ui.quit() }
   ui.key_help()
   actions.ask(edit state, controls.selected, edit controls.exchange, now)

@@ -139,6 +139,21 @@ test "no keys or clicks turn a sound sample into a failure" (choices: List<u8>) 
   }
 }
 
+test "a table that can't be saved, or would be incomplete, leaves the last one alone" {
+  var bench = bench_after(["...."])
+  io.save(app.results_file, "earlier")
+  if each(true, false) {
+    Fs.free_bytes = 0
+    expect bench.press("s").contains("Not saved")
+  } else {
+    io.save(app.log_file, log_header)
+    _ = bench.wait()
+    expect not bench.press("s").contains("Saved")
+  }
+
+  expect io.read_text(app.results_file) == "earlier"
+}
+
 test "trouble with the log is shown" {
   var bench = bench_after(["...."])
   expect bench.log("oops\n").contains("1 problem in the log. Line 8: expected 6 cells, but found 1")
