@@ -5,7 +5,7 @@ import ./board { Board }
 import ./cycles { Celsius, Counter, Profile }
 import ./styles
 
-const trace_height = 100
+const trace_height = 80
 
 pub fn show(test_board: Board) {
   counter = test_board.counter

@@ -65,8 +65,8 @@ fn resistance(channel: Channel) -> Text {
   if channel.sample.outcome is :removed { return "" }
   match channel.resistance else return "" {
     :open => "open"
-    :ohms(ohms) if ohms < 1.0 => ohms.to_fixed(4)
-    :ohms(ohms) if ohms < 1000.0 => ohms.to_fixed(2)
+    :ohms(ohms) if ohms < 9.9999 => ohms.to_fixed(4)
+    :ohms(ohms) if ohms < 999.99 => ohms.to_fixed(2)
     :ohms(ohms) if ohms < 999_999.0 => ohms.to_fixed(0)
     :ohms(_) => ">999k"
   }

@@ -49,13 +49,14 @@ test "each sample shows its reading, age and state" {
   screen = bench.log("{time_of_row(12)},20,open,0.01234,7.5,\n")
   expect screen.contains("Samples: 1 failed, latest A1")
   expect screen.contains("A1 Lead open 1 FAILED") and screen.contains("A2 Lead 0.0123 2 running")
-  expect screen.contains("B1 Tin 7.50 2 bad 1/3") and screen.contains("B2 Tin 2 no data")
+  expect screen.contains("B1 Tin 7.5000 2 bad 1/3") and screen.contains("B2 Tin 2 no data")
   expect screen.contains("A1 failed after 1 cycle, confirmed on 1970-01-01 00:08:00 UTC.")
 }
 
 test "the chamber shows its count, its hold and what didn't count" {
   var bench = bench_after(["...."])
   expect bench.press("").contains("1 cycle Between cycles -40.0 °C")
+  expect bench.press("").contains("███▁▁▁")
   var rows = ""
   for step, celsius in [125, -40, 126, 127] {
     rows.add("{time_of_row(6 + step)},{celsius},1,1,1,1\n")
@@ -95,7 +96,7 @@ test "the selected sample's design stays in a table that's too short for all" {
 test "a removal is asked about first, and then outlasts the empty channel's readings" {
   var bench = bench_after(["....", "...."])
   expect bench.press("r").contains("Was it removed intact, after 2 cycles?")
-  expect bench.press(each("n", "\x1b")).contains("A1 Lead 1.00 2 running")
+  expect bench.press(each("n", "\x1b")).contains("A1 Lead 1.0000 2 running")
   expect bench.press("ry").contains("Recorded the removal of A1.")
   screen = bench.log(log_rows(["x..."], 2))
   expect screen.contains("A1 Lead 2 removed") and screen.contains("1 Lead 1 0 1 100.0% -")
