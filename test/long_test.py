@@ -1,0 +1,121 @@
+#!/usr/bin/env python3
+"""Opens a four-month test in the built program, $PROGRAM, on a pseudo-terminal.
+
+The saved table is compared with the lives that the log was made from, and the screen with a
+Kaplan-Meier estimate that's worked out here.
+"""
+import csv
+import datetime
+import fcntl
+import json
+import os
+import pty
+import random
+import re
+import select
+import struct
+import subprocess
+import termios
+import time
+from fractions import Fraction
+
+CYCLES = 6000
+TEMPERATURES = [40] * 3 + [126] * 12 + [40] * 3 + [-41] * 12
+START = datetime.datetime(2027, 1, 1)
+
+rng = random.Random(1)
+designs = {name: [f"{name}{n}" for n in range(24)] for name in "ABCD"}
+scales = {"A": 1500, "B": 3000, "C": 5000, "D": 12000}
+cracks = {s: int(rng.weibullvariate(scales[d], 3)) for d in designs for s in designs[d]}
+removals = {s: cracks[s] // 2 + 1 for d in designs for s in designs[d][1:4] if cracks[s] < CYCLES}
+
+
+def stamp(row):
+    return f"{(START + datetime.timedelta(minutes=row)).isoformat()}Z"
+
+
+def fate(sample):
+    if sample in removals:
+        return removals[sample], "removed"
+    return (cracks[sample], "failed") if cracks[sample] < CYCLES else (CYCLES, "running")
+
+
+def write_files():
+    plan = {
+        "name": "Long test",
+        "cycle": {"hot_celsius": 125, "cold_celsius": -40, "dwell_seconds": 600, "max_gap_seconds": 90},
+        "bad_readings_to_fail": 5,
+        "designs": [{"name": d, "max_ohms": 1.2, "samples": designs[d]} for d in designs],
+    }
+    with open("plan.json", "w") as file:
+        json.dump(plan, file)
+
+    with open("readings.csv", "w") as file:
+        file.write(",".join(["time", "celsius", *cracks]) + "\n")
+        for cycle in range(CYCLES):
+            cells = ",".join("0.9876" if cycle < fate(s)[0] else "9.9E+37" for s in cracks)
+            for step, celsius in enumerate(TEMPERATURES):
+                file.write(f"{stamp(cycle * len(TEMPERATURES) + step)},{celsius},{cells}\n")
+
+    times = {sample: stamp(age * len(TEMPERATURES) - 1) for sample, age in removals.items()}
+    decisions = [
+        {"sample": s, "action": "removed_intact", "after_reading": at, "recorded": at}
+        for s, at in times.items()
+    ]
+    with open("decisions.json", "w") as file:
+        json.dump({"decisions": decisions}, file)
+
+
+def expected_figures(design):
+    fates = [fate(sample) for sample in designs[design]]
+    surviving, median = Fraction(1), None
+    for age in sorted({age for age, outcome in fates if outcome == "failed"}):
+        surviving *= 1 - Fraction(fates.count((age, "failed")), sum(a >= age for a, _ in fates))
+        if median is None and surviving <= Fraction(1, 2):
+            median = age
+    counts = [sum(o == outcome for _, o in fates) for outcome in ("running", "failed", "removed")]
+    return "{} {} {} {} {:.1f}% {}".format(design, *counts, float(surviving * 100), median or "-")
+
+
+write_files()
+keyboard, terminal = pty.openpty()
+fcntl.ioctl(terminal, termios.TIOCSWINSZ, struct.pack("4H", 40, 120, 0, 0))
+program = subprocess.Popen([os.environ["PROGRAM"], "."], stdin=terminal, stdout=terminal)
+os.close(terminal)
+output = b""
+
+
+def wait_for(text, seconds=10):
+    global output
+    deadline = time.monotonic() + seconds
+    while True:
+        words = re.sub(r"\x1b\[[0-9;?]*[a-zA-Z]", " ", output.decode(errors="replace")).split()
+        if text in " ".join(words):
+            return
+        assert time.monotonic() < deadline, f"it didn't show {text}, but {words[-300:]}"
+        if select.select([keyboard], [], [], 1)[0]:
+            output += os.read(keyboard, 65536)
+
+
+try:
+    began = time.monotonic()
+    wait_for(f"{CYCLES:,} cycles", seconds=120)
+    print(f"read {os.path.getsize('readings.csv') >> 20} MiB in {time.monotonic() - began:.1f} s")
+    for design in designs:
+        wait_for(expected_figures(design))
+
+    os.write(keyboard, b"s")
+    wait_for("Saved")
+    os.write(keyboard, b"q")
+    try:
+        while os.read(keyboard, 65536):
+            pass
+    except OSError:
+        pass  # On Linux, this is how a read says that the program has closed the terminal.
+    assert program.wait(10) == 0
+finally:
+    program.kill()
+
+with open("results.csv", newline="") as file:
+    saved = {row["sample"]: (int(row["age_cycles"]), row["outcome"]) for row in csv.DictReader(file)}
+assert saved == {sample: fate(sample) for sample in cracks}, saved
