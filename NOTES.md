@@ -14,3 +14,20 @@
 5. No median life is shown until the curve reaches one half.
 6. A decision that the board has accepted is never lost, and a restart shows the same results.
 7. The board never changes a real test's readings.
+
+## Other rules
+- A sample's age is the number of cycles that were complete at its last good reading, whether it has failed, been removed or is still running.
+- A sample that's removed or running at the very age of a failure counts as at risk at that age.
+- A curve that lands on exactly one half has its median at that step, and not midway to the next.
+- A new swing begins when the chamber returns from the far third of its range to the starting third. If the last swing lacked a hold, it's shown as "not counted", and adds to no sample's age.
+- A blank or unreadable cell neither extends a run of bad readings nor ends it. A negative resistance is unreadable, and so is a temperature outside -273.15 to 1000 °C.
+- A failed sample can't be removed with r, so taking a cracked joint out for analysis leaves it a failure.
+- A dismissal starts the run of bad readings afresh, so a fixture that's still faulty fails the sample again. Cycles during the fault count once the sample reads good.
+- A decision takes effect at the log's latest reading. One that's undone stays in decisions.json, marked with the time.
+- A decision whose save fails is refused. If the disk kept it anyway, it appears after a restart, unless another decision was saved first.
+- The plan is read at the start, and a changed one applies to the whole log. A recorded removal stands, whatever the new limits say.
+- A row that's damaged, or isn't later than the one before, is left out, and the screen gives its line. A line isn't read until its line break is written.
+- The first row, and any row after a gap, waits for the next one. It's left out if that one is no later, so that a wrong date can't shut out the rest.
+- A log that's replaced, cut or edited is read again from the start. An edit that keeps the length, made while a row is being added, may go unnoticed until a restart.
+- No results are shown or saved, and no decision is taken, until the log has been read to its end and reaches every decision.
+- Only one board at a time can have a test open. Times are shown in UTC.
