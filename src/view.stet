@@ -1,5 +1,4 @@
 // What the screen shows, and what each key does.
-import time
 import extra/term_ui as ui
 import extra/tui { Style }
 import ./actions { Exchange }
@@ -90,8 +89,8 @@ fn warnings(state: App, now: Moment) -> List<Text> {
   } else if state.board.time is some(latest)
       and now - latest > state.board.plan.cycle.max_gap_seconds + 1m {
     // The extra minute allows for a logger that writes late.
-    silence = Duration.from_seconds((now - latest).seconds() / 60 * 60)
-    lines.push("No reading for {time.format_duration(silence)}. Is the logger running?")
+    minutes = (now - latest).seconds() / 60
+    lines.push("No reading for {minutes / 60} h {minutes % 60} min. Is the logger running?")
   }
 
   lines

@@ -160,7 +160,7 @@ test "trouble with the log is shown" {
   expect bench.log("oops\n").contains("1 problem in the log. Line 8: expected 6 cells, but found 1")
   expect not bench.wait().contains("No reading")
   bench.now = time_of_row(5) + 90m + 20s
-  expect bench.wait().contains("No reading for 1h30m")
+  expect bench.wait().contains("No reading for 1 h 30 min.")
 }
 
 test "a screen of any size can be drawn" (columns: u8, rows: u8) {
