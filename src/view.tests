@@ -1,6 +1,7 @@
 // A Session runs the view with no terminal.
 import io
 import system { FakeDisk }
+import time
 import ./fixtures { log_header, log_rows, plan_json, time_of_row }
 
 with Fs, Disk, FileInfo, FileControl = FakeDisk.new()
@@ -18,6 +19,10 @@ type Bench {
 fn bench_after(cycles: [Str], size: (Int, Int) = (80, 24)) -> Bench {
   io.save(app.plan_file, plan_json)
   io.save(app.log_file, log_header + log_rows(cycles))
+  opened_bench(size)
+}
+
+fn opened_bench(size: (Int, Int) = (80, 24)) -> Bench {
   var bench = Bench { state: App.open("."), session: ui.Session.new(size) }
   _ = bench.press("")
   _ = bench.wait()
@@ -165,4 +170,134 @@ test "trouble with the log is shown" {
 
 test "a screen of any size can be drawn" (columns: u8, rows: u8) {
   _ = bench_after(["....", "x..."], (Int(columns), Int(rows)))
+}
+
+// The plan in README.md.
+const lot_plan = """
+  \{
+    "name": "Lot 7",
+    "cycle": \{"hot_celsius": 125, "cold_celsius": -40, "dwell_seconds": 600, "max_gap_seconds": 180},
+    "bad_readings_to_fail": 5,
+    "designs": [
+      \{"name": "SnPb", "max_ohms": 1.2, "samples": ["A1", "A2"]},
+      \{"name": "SAC305", "max_ohms": 1.2, "samples": ["B1"]}
+    ]
+  }
+  """
+
+// A row a minute and 30 to a cycle. `b1` gives B1's cell in each cycle, counted from 1.
+fn lot_rows(first: Int, count: Int, b1: fn(Int) -> Text) -> Text {
+  start = time.parse("2027-01-01T00:00:00Z") else panic("the time is valid")
+  var rows = ""
+  for row in first..first + count {
+    celsius = match row % 30 {
+      3..=14 => 126
+      18..=29 => -41
+      else => 40
+    }
+
+    rows.add("{start + 1m * row},{celsius},1.0,1.0,{b1(row / 30 + 1)}\n")
+  }
+
+  rows
+}
+
+fn loose_in_21(cycle: Int) -> Text {
+  if cycle == 21 { "open" } else { "1.0" }
+}
+
+// A board that has read 100 cycles of that plan, with B1 selected.
+fn lot_bench(b1: fn(Int) -> Text) -> Bench {
+  io.save(app.plan_file, lot_plan)
+  io.save(app.log_file, "time,celsius,A1,A2,B1\n" + lot_rows(0, 3000, b1))
+  lot_restarted()
+}
+
+fn lot_restarted() -> Bench {
+  var bench = opened_bench()
+  _ = bench.press(down + down)
+  bench
+}
+
+// Saves the results, and returns the last sample's row.
+fn Bench.saved_row(edit self) -> Text {
+  expect @press("s").contains("Saved")
+  io.read_text(app.results_file).lines().last() else panic("the table has rows")
+}
+
+test "a sample taken out long after a fixture fault keeps the cycles that it survived since" {
+  var bench = lot_bench(loose_in_21)
+  expect bench.saved_row() == "B1,SAC305,20,failed,1,2027-01-01T10:04:00.000Z,0"
+  expect bench.press("").contains("2 SAC305 0 1 0 0.0% 20")
+
+  expect bench.press("di").contains("2 SAC305 0 0 1 100.0% -")
+  removed = "B1,SAC305,100,removed,0,2027-01-03T01:59:00.000Z,0"
+  expect bench.saved_row() == removed
+  expect bench.log(lot_rows(3000, 300, loose_in_21)).contains("110 cycles")
+  expect bench.saved_row() == removed
+}
+
+test "the question about a fault gives the age that the sample would get" {
+  var bench = lot_bench(loose_in_21)
+  expect bench.press("d").contains("its age will be 100 cycles")
+}
+
+test "a dismissal gives the sample its age at once, with no further reading" {
+  var bench = lot_bench(loose_in_21)
+  expect bench.press("dy").contains("B1 SAC305 1.0000 100 running")
+  expect bench.saved_row() == "B1,SAC305,100,running,0,,1"
+  expect bench.press("r").contains("Was it removed intact, after 100 cycles?")
+  _ = bench.press("y")
+  expect bench.saved_row() == "B1,SAC305,100,removed,0,2027-01-03T01:59:00.000Z,1"
+}
+
+test "a sample that cracked behind an old fault fails again at the age of its crack" {
+  var bench = lot_bench(cycle => if cycle >= 61 { "open" } else { loose_in_21(cycle) })
+  _ = bench.press("dy")
+  expect bench.saved_row() == "B1,SAC305,60,running,0,,1"
+  _ = bench.log(lot_rows(3000, 4, _ => "open"))
+  expect bench.saved_row() == "B1,SAC305,60,running,0,,1"
+  _ = bench.log(lot_rows(3004, 1, _ => "open"))
+
+  if each(false, true) { bench = lot_restarted() }
+  expect bench.saved_row() == "B1,SAC305,60,failed,1,2027-01-03T02:04:00.000Z,1"
+  expect bench.press("").contains("2 SAC305 0 1 0 0.0% 60")
+}
+
+test "a dismissal gives no age for cycles in which the sample wasn't measured" {
+  var bench = lot_bench(cycle => if cycle >= 71 { "" } else { loose_in_21(cycle) })
+  _ = bench.press("dy")
+  expect bench.saved_row() == "B1,SAC305,70,running,0,,1"
+}
+
+test "a sample that never read good again is taken out at the age of its failure" {
+  var bench = lot_bench(cycle => if cycle >= 51 { "open" } else { "1.0" })
+  _ = bench.press("di")
+  expect bench.saved_row() == "B1,SAC305,50,removed,0,2027-01-03T01:59:00.000Z,0"
+}
+
+test "undo brings back a failure with its old age and time" {
+  var bench = lot_bench(loose_in_21)
+  _ = bench.press(each("diuy", "dyuy"))
+  _ = bench.wait()
+  expect bench.saved_row() == "B1,SAC305,20,failed,1,2027-01-01T10:04:00.000Z,0"
+}
+
+test "a saved decision gives the cycles that were survived up to its own reading" {
+  saved = """
+    \{
+      "decisions": [
+        \{
+          "sample": "B1",
+          "action": "unplugged_intact",
+          "after_reading": "2027-01-02T15:59:00.000Z",
+          "recorded": "2027-01-08T17:34:30.211663Z"
+        }
+      ]
+    }
+    """
+
+  io.save(app.decisions_file, saved)
+  var bench = lot_bench(loose_in_21)
+  expect bench.saved_row() == "B1,SAC305,80,removed,0,2027-01-02T15:59:00.000Z,0"
 }
