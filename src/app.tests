@@ -1,5 +1,6 @@
 import system { FakeDisk }
 import ./fixtures { log_header, log_rows, plan_json, small_plan }
+import ./sample { Outcome, Verdict }
 
 with Fs, Disk, FileInfo, FileControl = FakeDisk.new()
 
@@ -132,4 +133,78 @@ test "a restart always shows what the board showed" (steps: List<Step>) {
   }
 
   expect summary(reopened()) == summary(state)
+}
+
+// What a sample's channel read, with the cycles that were complete, or a decision that stands.
+type Event = measured(Verdict, Int) | decided(Action)
+
+fn cycles_at_last_good(history: [Event]) -> Int {
+  for event in reverse history {
+    if event is :measured(:good, cycles) { return cycles }
+  }
+
+  0
+}
+
+// A plain model of a sample's outcome and age, which looks back over its whole history.
+fn fate(history: [Event]) -> (Outcome, Int) {
+  removal = history.find_where(event => event is :decided(:removed_intact | :unplugged_intact))
+  if removal is some(at) { return (:removed, cycles_at_last_good(history[..at])) }
+
+  dismissal = history.find_last_where(event => event is :decided(:fault_dismissed))
+  for at in (dismissal else 0)..history.size - 2 {
+    if history[at..at + 3].all(event => event is :measured(:bad, _)) {
+      return (:failed, cycles_at_last_good(history[..at]))
+    }
+  }
+
+  (:running, cycles_at_last_good(history))
+}
+
+// Some rows that all read alike. With none, the cells are blank.
+data Stretch { verdict: Verdict?, rows: Rows }
+type Rows = Int where 1 <= it <= 9
+type Stretches = List<Stretch> where it.size <= 4
+type Response = decide(Action) | undo | restart
+
+// A technician comes by after each few stretches.
+type Visits = List<(Stretches, Response)> where it.size <= 10
+
+test "a sample has every cycle that it was seen to survive, and no others" (visits: Visits) {
+  // It begins as failed, so that most histories have a failure to set aside.
+  var state = opened_after(["....", "x..."]), row = 12
+  var history: List<Event> = [Event.measured(:good, 1)] + List.filled(6, Event.measured(:bad, 1))
+  for (stretches, response) in visits {
+    for stretch in stretches {
+      cell = match stretch.verdict {
+        some(:good) => "1"
+        some(:bad) => "open"
+        none => ""
+      }
+
+      for _ in 0..stretch.rows {
+        celsius = if row % 6 < 3 { 125 } else { -40 }
+        io.append_lines(log_file, "{fixtures.time_of_row(row)},{celsius},{cell},1,1,1\n")
+        row += 1
+        if stretch.verdict is some(verdict) { history.push(:measured(verdict, row / 6)) }
+      }
+    }
+
+    catch_up(edit state)
+    match response {
+      :decide(action) => if state.objection(0, action) is none {
+        state.decide(0, action, noon)
+        history.push(:decided(action))
+      }
+      :undo => if history.find_last_where(event => event is :decided(_)) is some(at) {
+        state.undo(0, noon)
+        _ = history.remove(at)
+      }
+      :restart => state = App.open(".")
+    }
+
+    catch_up(edit state)
+    joint = state.board.channels[0].sample
+    expect (joint.outcome, Int(joint.age)) == fate(history)
+  }
 }

@@ -14,6 +14,8 @@ pub type Sample {
   pub readonly age: Size = 0,
   pub readonly bad_run: Size = 0,
   pub readonly faults_dismissed: Size = 0,
+  // For the proof: the cycles that were complete at its last good reading before any removal.
+  seen_to_survive: ProofOnly<Size> = proof_only(0),
   // For the proof: its readings on test, since the start or the last dismissal.
   verdicts: ProofOnly<List<Verdict>> = proof_only([]),
 }
@@ -21,6 +23,12 @@ pub type Sample {
   claim ends_in_bad_run(@verdicts, @bad_run)
   claim if @outcome is :failed { @bad_run == @bad_readings_to_fail }
   claim if @outcome is :running { @bad_run < @bad_readings_to_fail }
+  // **No survived cycle is lost, and none is made up,** unless a failure stands.
+  claim if @outcome is not :failed { @age == @seen_to_survive }
+  // **A failure that stands keeps its age.**
+  claim every method {
+    if old @outcome is :failed and @outcome is :failed { @age == old @age }
+  }
   // **Removal is final.** Nothing changes a removed sample's outcome or age.
   claim every method {
     if old @outcome is :removed { @outcome is :removed and @age == old @age }
@@ -38,14 +46,17 @@ pub fn Sample.new(bad_readings_to_fail: RunLength) -> Sample { Sample { bad_read
 
 // Takes a reading that was made when `cycles` were complete.
 pub fn Sample.observe(edit self, verdict: Verdict, cycles: Size) {
+  claim @seen_to_survive
+    == if verdict is :good and old @outcome is not :removed { cycles } else { old @seen_to_survive }
   claim if old @outcome is :running {
     @verdicts == old @verdicts + [verdict]
       and @outcome is not :removed
       and @age == if verdict is :good { cycles } else { old @age }
   } else {
-    identical(self, old self)
+    identical(self, Sample { ..old self, seen_to_survive: @seen_to_survive })
   }
 
+  if verdict is :good and @outcome is not :removed { @seen_to_survive = proof_only(cycles) }
   if @outcome is not :running { return }
   @verdicts = proof_only(@verdicts + [verdict])
   match verdict {
@@ -59,14 +70,14 @@ pub fn Sample.observe(edit self, verdict: Verdict, cycles: Size) {
 
 // Records that the sample came out intact. That overrides bad readings, which unplugging it causes.
 pub fn Sample.remove(edit self) {
-  claim @outcome is :removed and @age == old @age
+  claim @outcome is :removed and @seen_to_survive == old @seen_to_survive
 
   @outcome = :removed
 }
 
 // Puts a failed sample back on test, since its bad readings came from the fixture.
 pub fn Sample.dismiss_fault(edit self) {
-  claim @age == old @age
+  claim @seen_to_survive == old @seen_to_survive
   claim if old @outcome is :failed {
     @outcome is :running and @verdicts.is_empty()
   } else {
