@@ -1,31 +1,31 @@
 # Notes
 
 ## Open questions
-- **Where do readings come from?** The spec names no instrument. The board follows a CSV file that the lab's data logger appends to.
-- **What is "repeated"?** It's taken as a number of bad readings in a row, which the plan gives. A joint that only flickers, with good readings in between, isn't confirmed.
-- **How old is a sample that fails partway through a cycle?** The cycles that were complete at its last good reading, so a crack during cycle 301 is a failure at 300. Some labs would report 301.
-- **Can a sample join late?** It's assumed not. Every sample's age counts from the start of the log, so a new batch needs a test of its own.
+None.
 
 ## Rules that must always hold
 1. A cycle counts only if the chamber was seen to hold both temperatures for the required time, and no hold counts twice.
-2. A sample fails after the required number of bad readings in a row, and never sooner. It stays failed until a technician says otherwise.
-3. A sample removed intact keeps the cycles that it survived, and never counts as a failure.
+2. A sample fails after the required number of bad readings in a row, and never sooner. It stays failed, at the same age, until a technician says otherwise.
+3. A sample removed intact keeps the cycles that it survived, and never counts as a failure. Readings after a removal never change its age or outcome.
 4. Each curve is the Kaplan-Meier estimate. Removed and running samples count for as long as they were seen to survive, and no longer.
 5. No median life is shown until the curve reaches one half.
 6. A decision that the board has accepted is never lost, and a restart shows the same results.
 7. The board never changes a real test's readings.
+8. A sample whose failure is set aside gets every cycle that it was seen to survive, and no others.
 
 ## Other rules
-- A sample's age is the number of cycles that were complete at its last good reading, whether it has failed, been removed or is still running.
+- A sample's age is the number of cycles that were complete at its last good reading before any removal, or before a failure that stands. So a crack during cycle 301 is a failure at 300.
+- A decision that sets a failure aside gives the sample that age at once, counting good readings made while it stood as failed. The question gives the age first, and saved decisions follow the same rule. Undo brings back the failure with its old age and time.
+- Every sample's age counts from the start of the log. None can join late, so a new batch needs a test of its own.
 - A sample that's removed or running at the very age of a failure counts as at risk at that age.
 - A curve that lands on exactly one half has its median at that step, and not midway to the next.
 - A new swing begins when the chamber returns from the far third of its range to the starting third. If the last swing lacked a hold, it's shown as "not counted", and adds to no sample's age.
 - A blank or unreadable cell neither extends a run of bad readings nor ends it. A negative resistance is unreadable, and so is a temperature outside -273.15 to 1000 °C.
 - A failed sample can't be removed with r, so taking a cracked joint out for analysis leaves it a failure.
-- A dismissal starts the run of bad readings afresh, so a fixture that's still faulty fails the sample again. Cycles during the fault count once the sample reads good.
+- A dismissal covers every bad reading before it and starts the run afresh, so a fixture that's still faulty fails the sample again. Cycles during the fault count once the sample reads good.
 - A decision takes effect at the log's latest reading. One that's undone stays in decisions.json, marked with the time.
 - A decision whose save fails is refused. If the disk kept it anyway, it appears after a restart, unless another decision was saved first.
-- The plan is read at the start, and a changed one applies to the whole log. A recorded removal stands, whatever the new limits say.
+- The plan is read at the start, and a changed one applies to the whole log. A recorded removal stands, whatever the new limits say, and sets aside any failure that they put before it.
 - A row that's damaged, or isn't later than the one before, is left out, and the screen gives its line. A line isn't read until its line break is written.
 - The first row, and any row after a gap, waits for the next one. It's left out if that one is no later, so that a wrong date can't shut out the rest.
 - A log that's replaced, cut or edited is read again from the start. An edit that keeps the length, made while a row is being added, may go unnoticed until a restart.

@@ -65,8 +65,10 @@ fn wording(question: Question, channel: Channel, last_action: Action?) -> Text {
     }
     :remove => "Was it removed intact, after {age}? It won't count as a failure."
     :dismiss => {
-      "Did the fixture cause its bad readings? If it's still on test, repair the fixture first, "
-        + "or it will fail again. If it was unplugged and taken out intact, it keeps its {age}."
+      "Did the fixture cause its bad readings?\n"
+        + "If so, its age will be {styles.cycles(channel.sample.seen_to_survive)}, whether it's "
+        + "still on test or was unplugged and taken out intact. If it's still on test, repair the "
+        + "fixture first, or it will fail again."
     }
     :undo => "Undo its last {last_action?.noun else "decision"}?"
   }

@@ -42,6 +42,11 @@ test "a dismissal covers only the bad readings before it" {
   expect after(marks, [decided("A1", :fault_dismissed, 8)]).ages(0, :failed) == [1]
 }
 
+test "a removal that overrides a failure, as after a change of limits, keeps the cycles since" {
+  board = after(["....", "x...", "....", "...."], [decided("A1", :removed_intact, 17)])
+  expect board.ages(0, :removed) == [3]
+}
+
 test "a decision that was undone does nothing" {
   undone = Decision { ..decided("A1", :removed_intact, 5), undone: Moment.epoch() }
   expect after(["....", "x..."], [undone]).ages(0, :failed) == [1]

@@ -96,7 +96,7 @@ test "s saves each sample's age and outcome, and the log is left as it was" with
       "sample,design,age_cycles,outcome,failed,ended,faults_dismissed",
       "A1,Lead,2,failed,1,1970-01-01T00:14:00.000Z,0",
       "A2,Lead,3,removed,0,1970-01-01T00:29:00.000Z,0",
-      "B1,Tin,1,running,0,,1",
+      "B1,Tin,5,running,0,,1",
       "B2,Tin,5,running,0,,0",
     ]
     expect scenarios.read_file("trial/readings.csv") == log_header + log_rows(cycles)

@@ -9,13 +9,13 @@ pub type RunLength = Size where it >= 1
 pub type Sample {
   bad_readings_to_fail: RunLength,
   pub readonly outcome: Outcome = :running,
-  // The cycles that were complete at its last good reading on test. A sample that's unplugged or
-  // unmeasured therefore gains no age.
+  // The cycles that were complete at its last good reading before any removal, even one made while
+  // it stood as failed. A sample that's unplugged or unmeasured therefore gains none.
+  pub readonly seen_to_survive: Size = 0,
+  // The same, except that it stays where it was for as long as a failure stands.
   pub readonly age: Size = 0,
   pub readonly bad_run: Size = 0,
   pub readonly faults_dismissed: Size = 0,
-  // For the proof: the cycles that were complete at its last good reading before any removal.
-  seen_to_survive: ProofOnly<Size> = proof_only(0),
   // For the proof: its readings on test, since the start or the last dismissal.
   verdicts: ProofOnly<List<Verdict>> = proof_only([]),
 }
@@ -56,7 +56,7 @@ pub fn Sample.observe(edit self, verdict: Verdict, cycles: Size) {
     identical(self, Sample { ..old self, seen_to_survive: @seen_to_survive })
   }
 
-  if verdict is :good and @outcome is not :removed { @seen_to_survive = proof_only(cycles) }
+  if verdict is :good and @outcome is not :removed { @seen_to_survive = cycles }
   if @outcome is not :running { return }
   @verdicts = proof_only(@verdicts + [verdict])
   match verdict {
@@ -72,7 +72,7 @@ pub fn Sample.observe(edit self, verdict: Verdict, cycles: Size) {
 pub fn Sample.remove(edit self) {
   claim @outcome is :removed and @seen_to_survive == old @seen_to_survive
 
-  @outcome = :removed
+  (@outcome, @age) = (:removed, @seen_to_survive)
 }
 
 // Puts a failed sample back on test, since its bad readings came from the fixture.
@@ -85,7 +85,7 @@ pub fn Sample.dismiss_fault(edit self) {
   }
 
   if @outcome is not :failed { return }
-  (@outcome, @bad_run) = (:running, 0)
+  (@outcome, @age, @bad_run) = (:running, @seen_to_survive, 0)
   @faults_dismissed += 1
   @verdicts = proof_only([])
 }

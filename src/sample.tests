@@ -34,6 +34,13 @@ test "a removed sample keeps its age, whatever its empty channel reads" {
   expect after("...xxxxr") == (:removed, 2)
 }
 
+test "a failure that's set aside leaves the age of the last good reading before the decision" {
+  expect after("..xxx..d") == (:running, 6)
+  expect after("..xxx..x d") == (:running, 6)
+  expect after("..xxx..xr..r") == (:removed, 6)
+  expect after("..xxx..xxxdxxx..") == (:failed, 6)
+}
+
 test "after a dismissal a sample ages again, and needs a whole new run to fail" {
   expect after("..xxxd..") == (:running, 7)
   expect after("..xxxdxx") == (:running, 1)
