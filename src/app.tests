@@ -82,6 +82,17 @@ test "undoing a removal brings back what happened to the sample since" {
   expect read_decisions(".").map(decision => decision.undone) == [noon]
 }
 
+test "a dismissal covers its bad readings even if a changed plan no longer fails them" {
+  var state = opened_after(["....", "x..."])
+  state.decide(0, :fault_dismissed, noon)
+  io.save(plan_file, plan_json.replace(`"bad_readings_to_fail": 3`, `"bad_readings_to_fail": 7`))
+  io.append_lines(log_file, log_rows(["x..."], 2))
+  expect reopened().board.ages(0, :running) == [1, 3]
+
+  io.append_lines(log_file, "{fixtures.time_of_row(18)},125,open,1,1,1\n")
+  expect reopened().board.ages(0, :failed) == [1]
+}
+
 test "a log that ends before a decision gives no results" {
   var state = opened_after(["....", "x...", "x..."])
   state.decide(0, :unplugged_intact, noon)
