@@ -78,7 +78,8 @@ pub fn Sample.remove(edit self) {
 // Puts a failed sample back on test, since its bad readings came from the fixture.
 pub fn Sample.dismiss_fault(edit self) {
   claim @seen_to_survive == old @seen_to_survive
-  claim if old @outcome is :failed {
+  // **A dismissal covers every bad reading before it,** so a failure takes a whole new run.
+  claim if old @outcome is not :removed {
     @outcome is :running and @verdicts.is_empty()
   } else {
     identical(self, old self)
