@@ -75,9 +75,12 @@ pub fn Sample.remove(edit self) {
   (@outcome, @age) = (:removed, @seen_to_survive)
 }
 
-// Puts a failed sample back on test, since its bad readings came from the fixture.
+// Puts a failed sample back on test, since its bad readings came from the fixture. It may not
+// have failed yet, if the plan or the log has changed since the decision was saved.
 pub fn Sample.dismiss_fault(edit self) {
   claim @seen_to_survive == old @seen_to_survive
+  claim @faults_dismissed == old @faults_dismissed + if old @outcome is :failed { 1 } else { 0 }
+
   // **A dismissal covers every bad reading before it,** so a failure takes a whole new run.
   claim if old @outcome is not :removed {
     @outcome is :running and @verdicts.is_empty()
@@ -85,8 +88,8 @@ pub fn Sample.dismiss_fault(edit self) {
     identical(self, old self)
   }
 
-  if @outcome is not :failed { return }
+  if @outcome is :removed { return }
+  if @outcome is :failed { @faults_dismissed += 1 }
   (@outcome, @age, @bad_run) = (:running, @seen_to_survive, 0)
-  @faults_dismissed += 1
   @verdicts = proof_only([])
 }
