@@ -1,5 +1,6 @@
 // A trace has a character for each minute. H and C are at the limits, h and c just short of them,
-// a dash is in the middle, and a space has no reading. A hold takes three readings.
+// a dash is in the middle, and a space has no reading. A hold takes three readings. The hot and
+// cold thirds of the range begin at W and K, and w and k are just outside them.
 
 const hot_first = Profile {
   hot_celsius: 125.0,
@@ -11,7 +12,11 @@ const hot_first = Profile {
 table temperature(mark: Char) -> Celsius? {
   'H'  => 125.0
   'h'  => 124.99
+  'W'  => 70.0
+  'w'  => 69.99
   '-'  => 40.0
+  'k'  => 15.01
+  'K'  => 15.0
   'c'  => -39.99
   'C'  => -40.0
   else => none
@@ -56,6 +61,11 @@ test "a long or repeated hold counts once" {
 
 test "a wobble after a hold doesn't spoil it" { expect counts("HHHhH-h-c-CCC") == (1, 0) }
 
+test "a swing ends only on a return from the far third to the starting third" {
+  expect counts("HHH-KW-CCC") == (0, 1)
+  expect counts(each("HHH-kW-CCC", "HHH-Kw-CCC")) == (1, 0)
+}
+
 test "a gap of exactly the limit is allowed" {
   expect after("H H-C C", Profile { ..hot_first, max_gap_seconds: 2m }).completed == 1
 }
@@ -86,4 +96,8 @@ test "the count agrees with a plain model" (runs: List<u8>) {
   pieces = ["HHH", "CCC", "HHH", "CCC", "H", "C", "h", "c", "-", " "]
   trace = runs.map(run => pieces[run % pieces.size]).join("")
   expect after(trace).completed == plain_count(trace)
+
+  mirrored = trace.bytes.map(mark => "CcHh- "["HhCc- ".find(mark) else panic("a mark of a piece")])
+  cold_first = Profile { ..hot_first, starts: :cold }
+  expect after(mirrored.utf8_lossy(), cold_first).completed == plain_count(trace)
 }
