@@ -50,6 +50,8 @@ fn read_decisions(folder: Path) -> List<Decision> {
 }
 
 fn App.new(take folder: Path, take test_plan: Plan, take made: List<Decision>) -> App {
+  proved require plan.are_distinct(test_plan.listed_samples())
+
   App {
     folder,
     log: Follower.new(),

@@ -1,7 +1,8 @@
 // The whole test, as the readings and decisions so far leave it.
 import ./cycles { Celsius, Counter, Point }
 import ./decisions { Decision }
-import ./plan { Plan }
+import ./fate { Fate, verdict_on }
+import ./plan { Plan, are_distinct }
 import ./readings { Ohms, Reading, Resistance }
 import ./sample { Outcome, Sample, Verdict }
 import ./survival { Life }
@@ -30,11 +31,46 @@ pub type Board {
   // Earlier runs' decisions that the log hasn't reached yet, in order.
   pub readonly pending: List<Decision>,
 }
+  // **The board follows the plan.** Each sample has one channel, with its own design's limit.
+  claim @channels.map(channel => channel.name) == @plan.listed_samples()
+  claim are_distinct(@plan.listed_samples())
+  claim every channel in @channels { channel.follows(@plan) }
+  claim identical(@counter.profile, @plan.cycle)
+
+spec fn Channel.follows(self, test_plan: Plan) -> Bool {
+  @design < test_plan.designs.size
+    and test_plan.designs[@design].samples.has(@name)
+    and identical(@max_ohms, test_plan.designs[@design].max_ohms)
+    and @sample.bad_readings_to_fail == test_plan.bad_readings_to_fail
+    and (@ended is none) == (@sample.outcome is :running)
+}
+
+pub spec fn Channel.fate(self) -> Fate {
+  Fate {
+    outcome: @sample.outcome,
+    age: @sample.age,
+    seen_to_survive: @sample.seen_to_survive,
+    bad_run: @sample.bad_run,
+    faults_dismissed: @sample.faults_dismissed,
+    ended: @ended,
+  }
+}
 
 pub fn Board.new(take test_plan: Plan, made: [Decision]) -> Board {
+  proved require are_distinct(test_plan.listed_samples())
+
+  claim identical(result.plan, test_plan)
+  claim every channel in result.channels { channel.fate() == Fate {} }
+
   var channels = List<Channel>()
   for index, design in test_plan.designs {
-    for name in design.samples {
+    invariant channels.map(channel => channel.name)
+      == test_plan.designs[..index].flat_map(design => design.samples)
+
+    spec earlier = channels.map(channel => channel.name)
+    for at, name in design.samples {
+      invariant channels.map(channel => channel.name) == earlier + design.samples[..at]
+
       fresh = Sample.new(test_plan.bad_readings_to_fail)
       channels.push(Channel { name, design: index, max_ohms: design.max_ohms, sample: fresh })
     }
@@ -60,6 +96,16 @@ pub fn Board.add(edit self, reading: Reading) {
 // Puts a decision into effect. The caller has checked that its sample is in the plan.
 pub fn Board.apply(edit self, decision: Decision) {
   claim keeps_removals(old @channels, @channels)
+
+  // **It does what was decided** to the sample that it names, and changes nothing else.
+  claim identical(self, Board { ..old self, channels: @channels })
+  claim every row, before in old @channels {
+    if before.name == decision.sample {
+      @channels[row].fate() == before.fate().after_decision(decision)
+    } else {
+      identical(@channels[row], before)
+    }
+  }
 
   edit channel = @channels.first_where(channel => channel.name == decision.sample)
     else panic("a decision names a sample of the plan")
@@ -90,6 +136,19 @@ fn Board.apply_next(edit self) {
 }
 
 fn Board.measure(edit self, reading: Reading) {
+  require reading.resistances.size == @channels.size
+
+  // Each sample gets its own cell, judged by its own limit, and the count that this reading leaves.
+  claim @channels.size == old @channels.size
+  claim every row, before in old @channels {
+    @channels[row].fate() == before.fate().after_reading(
+      verdict_on(reading.resistances[row], before.max_ohms),
+      reading.time,
+      @counter.completed,
+      @plan.bad_readings_to_fail,
+    )
+  }
+
   @time = reading.time
   if reading.celsius is some(celsius) {
     @counter.add(Point { time: reading.time, celsius })
@@ -129,6 +188,8 @@ pub fn Board.ages(self, design: Size, outcome: Outcome) -> List<Size> {
 
 // How the latest reading looks, whatever has become of the sample.
 pub fn Channel.verdict(self) -> Verdict? {
+  claim result == verdict_on(@resistance, @max_ohms)
+
   match try @resistance {
     :ohms(ohms) if ohms <= @max_ohms => :good
     :ohms(_) | :open => :bad

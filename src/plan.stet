@@ -24,6 +24,8 @@ pub RepeatedName is Shown {
 
 // An unknown field is refused, so that a misspelled setting can't go unnoticed.
 pub fn parse(bytes: [u8]) -> Plan {
+  claim if succeeds { are_distinct(result.listed_samples()) }
+
   plan = json.decode_strict<Plan>(bytes)
   check_distinct(plan.designs.map(design => design.name))
 
@@ -33,11 +35,28 @@ pub fn parse(bytes: [u8]) -> Plan {
 }
 
 // The samples of every design, in the plan's order.
-pub fn Plan.sample_names(self) -> List<Name> { @designs.flat_map(design => design.samples) }
+pub fn Plan.sample_names(self) -> List<Name> {
+  claim result == @listed_samples()
+
+  @designs.flat_map(design => design.samples)
+}
+
+pub spec fn Plan.listed_samples(self) -> [Name] { @designs.flat_map(design => design.samples) }
+
+pub spec fn are_distinct(names: [Name]) -> Bool {
+  every later in 0..names.size {
+    every earlier in 0..later { names[earlier] != names[later] }
+  }
+}
 
 fn check_distinct(names: [Name]) {
+  claim if succeeds { are_distinct(names) }
+
   var seen = Set<Text>()
-  for name in names {
+  for at, name in names {
+    invariant every earlier in 0..at { seen.has(names[earlier]) }
+    invariant are_distinct(names[..at])
+
     if seen.has(name) { fail RepeatedName { name } }
     seen.add(name)
   }

@@ -7,7 +7,7 @@ pub type Verdict = good | bad
 pub type RunLength = Size where it >= 1
 
 pub type Sample {
-  bad_readings_to_fail: RunLength,
+  pub readonly bad_readings_to_fail: RunLength,
   pub readonly outcome: Outcome = :running,
   // The cycles that were complete at its last good reading before any removal, even one made while
   // it stood as failed. A sample that's unplugged or unmeasured therefore gains none.
