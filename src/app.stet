@@ -21,6 +21,7 @@ pub type App {
   // Why the last attempt to read the log failed.
   pub readonly log_error: Text? = none,
 }
+  claim @board.is_up_to_date()
 
 pub data Unreadable { message: LogLine }
 

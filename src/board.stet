@@ -1,7 +1,7 @@
 // The whole test, as the readings and decisions so far leave it.
 import ./cycles { Celsius, Counter, Point }
-import ./decisions { Decision }
-import ./fate { Fate, verdict_on }
+import ./decisions { Decision, is_in_order, standing }
+import ./fate { Fate, Subject, fate_of, points_in, verdict_on }
 import ./plan { Plan, are_distinct }
 import ./readings { Ohms, Reading, Resistance }
 import ./sample { Outcome, Sample, Verdict }
@@ -30,12 +30,42 @@ pub type Board {
   pub readonly temperatures: Deque<Celsius> = Deque(),
   // Earlier runs' decisions that the log hasn't reached yet, in order.
   pub readonly pending: List<Decision>,
+  // For the proof: every reading so far, and the decisions that have taken effect.
+  pub readonly readings: ProofOnly<List<Reading>> = proof_only([]),
+  pub readonly applied: ProofOnly<List<Decision>> = proof_only([]),
 }
+  // **Each temperature reaches the counter,** and nothing else does.
+  claim identical(@counter.seen, points_in(@readings))
+  // **Each sample is as the readings and the decisions leave it.**
+  claim every row, channel in @channels {
+    channel.fate() == fate_of(channel.subject(row, @plan), @readings, @applied)
+  }
   // **The board follows the plan.** Each sample has one channel, with its own design's limit.
   claim @channels.map(channel => channel.name) == @plan.listed_samples()
   claim are_distinct(@plan.listed_samples())
   claim every channel in @channels { channel.follows(@plan) }
   claim identical(@counter.profile, @plan.cycle)
+  claim @time == @readings.last()?.time
+  claim if @counter.latest is some(point) { @time is some(time) and point.time <= time }
+  claim is_in_order(@applied + @pending)
+
+// Whether just the decisions that the log has reached are in effect.
+pub spec fn Board.is_up_to_date(self) -> Bool {
+  (every decision in @applied { @time is some(time) and decision.after_reading <= time })
+    and every decision in @pending {
+      if @time is some(time) { decision.after_reading > time }
+    }
+}
+
+pub spec fn Channel.subject(self, row: Int, test_plan: Plan) -> Subject {
+  Subject {
+    name: @name,
+    column: row,
+    max_ohms: @max_ohms,
+    bad_readings_to_fail: test_plan.bad_readings_to_fail,
+    cycle: test_plan.cycle,
+  }
+}
 
 spec fn Channel.follows(self, test_plan: Plan) -> Bool {
   @design < test_plan.designs.size
@@ -60,7 +90,8 @@ pub fn Board.new(take test_plan: Plan, made: [Decision]) -> Board {
   proved require are_distinct(test_plan.listed_samples())
 
   claim identical(result.plan, test_plan)
-  claim every channel in result.channels { channel.fate() == Fate {} }
+  claim result.readings.is_empty() and result.applied.is_empty()
+  claim result.pending == standing(made)
 
   var channels = List<Channel>()
   for index, design in test_plan.designs {
@@ -76,38 +107,62 @@ pub fn Board.new(take test_plan: Plan, made: [Decision]) -> Board {
     }
   }
 
-  pending =
-    made.filter(decision => decision.undone is none).sorted_by(decision => decision.after_reading)
+  pending = decisions.in_effect(made)
   Board { counter: Counter.new(test_plan.cycle), channels, plan: test_plan, pending }
 }
 
 pub fn Board.add(edit self, reading: Reading) {
   require reading.resistances.size == @channels.size
+  require if @time is some(latest) { latest < reading.time }
+  proved require @is_up_to_date()
+
+  claim identical(@readings, old @readings + [reading]) and identical(@plan, old @plan)
+
+  // **No decision is lost or made up,** and each takes effect as soon as the log reaches it.
+  claim @applied + @pending == old @applied + old @pending and @is_up_to_date()
 
   // **Removal is final.** No reading changes a removed sample's outcome or age.
   claim keeps_removals(old @channels, @channels)
 
   // A decision's own reading may be gone, if the log has been corrected since.
-  while @pending.first() is some(next) and next.after_reading < reading.time { @apply_next() }
+  while @pending.first() is some(next) and next.after_reading < reading.time {
+    invariant @applied + @pending == old @applied + old @pending
+    invariant every decision in @applied { decision.after_reading < reading.time }
+    invariant every decision in @pending {
+      if @time is some(time) { decision.after_reading > time }
+    }
+
+    @apply_next()
+  }
+
   @measure(reading)
-  while @pending.first() is some(next) and next.after_reading == reading.time { @apply_next() }
+  while @pending.first() is some(next) and next.after_reading == reading.time {
+    invariant @applied + @pending == old @applied + old @pending
+    invariant every decision in @applied { decision.after_reading <= reading.time }
+    invariant every decision in @pending { decision.after_reading >= reading.time }
+
+    @apply_next()
+  }
 }
 
-// Puts a decision into effect. The caller has checked that its sample is in the plan.
+// Puts a new decision into effect. The caller has checked that its sample is in the plan.
 pub fn Board.apply(edit self, decision: Decision) {
+  proved require @is_up_to_date() and @pending.is_empty() and @time == decision.after_reading
+
   claim keeps_removals(old @channels, @channels)
 
   // **It does what was decided** to the sample that it names, and changes nothing else.
-  claim identical(self, Board { ..old self, channels: @channels })
-  claim every row, before in old @channels {
-    if before.name == decision.sample {
-      @channels[row].fate() == before.fate().after_decision(decision)
-    } else {
-      identical(@channels[row], before)
-    }
-  }
+  claim is_carried_out(decision, old @channels, @channels)
+  claim identical(self, Board { ..old self, channels: @channels, applied: @applied })
+  claim @applied == old @applied + [decision]
 
-  edit channel = @channels.first_where(channel => channel.name == decision.sample)
+  proof names_differ(@channels, @plan)
+  carry_out(decision, edit @channels)
+  @applied = proof_only(@applied + [decision])
+}
+
+fn carry_out(decision: Decision, edit channels: [Channel]) {
+  edit channel = channels.first_where(channel => channel.name == decision.sample)
     else panic("a decision names a sample of the plan")
 
   match decision.action {
@@ -122,6 +177,16 @@ pub fn Board.apply(edit self, decision: Decision) {
   }
 }
 
+pub spec fn is_carried_out(decision: Decision, before: [Channel], after: [Channel]) -> Bool {
+  after.size == before.size and every row, channel in before {
+    if channel.name == decision.sample {
+      after[row].fate() == channel.fate().after_decision(decision)
+    } else {
+      identical(after[row], channel)
+    }
+  }
+}
+
 spec fn keeps_removals(before: [Channel], after: [Channel]) -> Bool {
   after.size == before.size and every i, channel in before {
     if channel.sample.outcome is :removed {
@@ -131,12 +196,21 @@ spec fn keeps_removals(before: [Channel], after: [Channel]) -> Bool {
 }
 
 fn Board.apply_next(edit self) {
+  proved require @pending.first() is some(next)
+    and (if @time is some(time) { time <= next.after_reading })
+
+  claim @pending == (old @pending)[1..] and @applied == old @applied + [(old @pending)[0]]
+
   next = @pending.remove(0)
-  @apply(next)
+  proof names_differ(@channels, @plan)
+  carry_out(next, edit @channels)
+  @applied = proof_only(@applied + [next])
 }
 
 fn Board.measure(edit self, reading: Reading) {
-  require reading.resistances.size == @channels.size
+  proved require reading.resistances.size == @channels.size
+  proved require if @time is some(latest) { latest < reading.time }
+  proved require every decision in @applied { decision.after_reading < reading.time }
 
   // Each sample gets its own cell, judged by its own limit, and the count that this reading leaves.
   claim @channels.size == old @channels.size
@@ -150,6 +224,7 @@ fn Board.measure(edit self, reading: Reading) {
   }
 
   @time = reading.time
+  @readings = proof_only(@readings + [reading])
   if reading.celsius is some(celsius) {
     @counter.add(Point { time: reading.time, celsius })
     @temperatures.push_back(celsius)
@@ -200,4 +275,13 @@ fn Channel.measure(edit self, resistance: Resistance?, time: Moment, completed: 
   @resistance = resistance
   if @verdict() is some(verdict) { @sample.observe(verdict, completed) }
   if @sample.outcome is :failed and @ended is none { @ended = time }
+}
+
+proof fn names_differ(channels: [Channel], test_plan: Plan) {
+  require channels.map(channel => channel.name) == test_plan.listed_samples()
+  require are_distinct(test_plan.listed_samples())
+
+  claim every later in 0..channels.size {
+    every earlier in 0..later { channels[earlier].name != channels[later].name }
+  }
 }

@@ -26,3 +26,42 @@ pub fn encode(decisions: [Decision]) -> Text {
 }
 
 pub fn decode(bytes: [u8]) -> List<Decision> { json.decode_saved<Saved>(bytes).decisions }
+
+// The decisions that haven't been undone, in order of time. Ties stay in the order they were made.
+pub fn in_effect(made: [Decision]) -> List<Decision> {
+  claim result == standing(made)
+
+  var ordered = List<Decision>()
+  for at, decision in made {
+    invariant ordered == standing(made[..at])
+
+    if decision.undone is not none { continue }
+    later = ordered.find_where(other => other.after_reading > decision.after_reading)
+    ordered.insert(later else ordered.size, decision)
+  }
+
+  ordered
+}
+
+pub spec fn standing(made: [Decision]) -> [Decision] {
+  claim is_in_order(result)
+
+  // **None is lost or made up.**
+  claim every decision: Decision {
+    result.count_of(decision) == if decision.undone is none { made.count_of(decision) } else { 0 }
+  }
+
+  last = made.last() else return []
+  earlier = standing(made[..made.size - 1])
+  if last.undone is not none { return earlier }
+  at = earlier.find_where(other => other.after_reading > last.after_reading) else earlier.size
+  earlier[..at] + [last] + earlier[at..]
+}
+
+pub spec fn is_in_order(decisions: [Decision]) -> Bool {
+  every later in 0..decisions.size {
+    every earlier in 0..later {
+      decisions[earlier].after_reading <= decisions[later].after_reading
+    }
+  }
+}

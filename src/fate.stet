@@ -1,6 +1,7 @@
 // The rules that the board is proved to follow for each sample. Nothing here is run.
+import ./cycles { Point, Profile, cycles_in }
 import ./decisions { Decision }
-import ./readings { Ohms, Resistance }
+import ./readings { Ohms, Reading, Resistance }
 import ./sample { Outcome, Verdict }
 
 // All that the readings and decisions have made of one sample.
@@ -56,5 +57,55 @@ pub spec fn Fate.after_decision(self, decision: Decision) -> Fate {
       faults_dismissed: @faults_dismissed + if @outcome is :failed { 1 } else { 0 },
       ended: none,
     }
+  }
+}
+
+// The fate of the sample in one column of these readings, given the decisions, in order of time.
+// Each decision comes after every reading up to its own, and before the rest.
+pub spec fn fate_of(sample: Subject, readings: [Reading], decisions: [Decision]) -> Fate {
+  decreases readings.size + decisions.size
+
+  if decisions.last() is some(decision) and not is_past(readings, decision) {
+    before = fate_of(sample, readings, decisions[..decisions.size - 1])
+    return if decision.sample == sample.name { before.after_decision(decision) } else { before }
+  }
+
+  reading = readings.last() else return Fate {}
+  fate_of(sample, readings[..readings.size - 1], decisions).after_reading(
+    verdict_on(
+      if 0 <= sample.column < reading.resistances.size {
+        reading.resistances[sample.column]
+      } else {
+        none
+      },
+      sample.max_ohms,
+    ),
+    reading.time,
+    cycles_in(sample.cycle, points_in(readings)),
+    sample.bad_readings_to_fail,
+  )
+}
+
+// What the plan says about one sample. `column` is its place in each reading.
+pub spec data Subject {
+  name: Text,
+  column: Int,
+  max_ohms: Ohms,
+  bad_readings_to_fail: Int,
+  cycle: Profile,
+}
+
+spec fn is_past(readings: [Reading], decision: Decision) -> Bool {
+  readings.last() is some(reading) and reading.time > decision.after_reading
+}
+
+// Every temperature that was read, with its time.
+pub spec fn points_in(readings: [Reading]) -> [Point] {
+  reading = readings.last() else return []
+  earlier = points_in(readings[..readings.size - 1])
+  if reading.celsius is some(celsius) {
+    earlier + [Point { time: reading.time, celsius }]
+  } else {
+    earlier
   }
 }
