@@ -22,6 +22,8 @@ pub type App {
   pub readonly log_error: Text? = none,
 }
   claim @board.is_up_to_date()
+  // The parser's samples are the board's, in the same order.
+  claim @parser.sample_names == @board.plan.listed_samples() and @parser.latest_time == @board.time
 
 pub data Unreadable { message: LogLine }
 
@@ -64,6 +66,11 @@ fn App.new(take folder: Path, take test_plan: Plan, take made: List<Decision>) -
 
 // Takes in the next piece of the log.
 pub fn App.poll(edit self) {
+  // **Every reading reaches the board,** once and in order.
+  claim every Parser.add(_, _) returned parsed {
+    identical(@board.readings, old @board.readings + parsed)
+  }
+
   update = @log.next("{@folder}/{log_file}") catch e {
     @log_error = if e.reason is :missing { "Waiting for {log_file}." } else { "Can't read {e}." }
     return
@@ -71,7 +78,15 @@ pub fn App.poll(edit self) {
 
   @log_error = none
   match update {
-    :piece(bytes) => for reading in @parser.add(bytes) { @board.add(reading) }
+    :piece(bytes) => {
+      parsed = @parser.add(bytes)
+      for at, reading in parsed {
+        invariant identical(@board.readings, old @board.readings + parsed[..at])
+        invariant @board.time == if at > 0 { parsed[at - 1].time } else { old @board.time }
+
+        @board.add(reading)
+      }
+    }
     :rewritten => @start_over()
   }
 }

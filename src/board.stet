@@ -112,8 +112,8 @@ pub fn Board.new(take test_plan: Plan, made: [Decision]) -> Board {
 }
 
 pub fn Board.add(edit self, reading: Reading) {
-  require reading.resistances.size == @channels.size
-  require if @time is some(latest) { latest < reading.time }
+  proved require reading.resistances.size == @channels.size
+  proved require if @time is some(latest) { latest < reading.time }
   proved require @is_up_to_date()
 
   claim identical(@readings, old @readings + [reading]) and identical(@plan, old @plan)

@@ -17,22 +17,52 @@ pub data Reading { time: Moment, celsius: Celsius?, resistances: List<Resistance
 pub data Problem { line: Size, reason: Text }
 
 // Where each value is in a row.
-data Columns { count: Size, time: Size, celsius: Size, samples: List<Size> }
+data Columns { headings: List<Text>, time: Size, celsius: Size, samples: List<Size> }
 
 data Row { line: Size, reading: Reading }
 
 type Header = awaited | found(Columns) | unusable(Text)
 
 pub type Parser {
-  sample_names: List<Text>,
+  pub readonly sample_names: List<Text>,
   max_gap: Duration,
   header: Header = :awaited,
   unfinished_line: List<u8> = [],
   line_number: Size = 0,
-  latest_time: Moment? = none,
+  pub readonly latest_time: Moment? = none,
   after_gap: Row? = none,
   pub readonly problem_count: Size = 0,
   pub readonly latest_problem: Problem? = none,
+}
+  claim if @header is :found(columns) { columns.are_those_of(@sample_names) }
+  claim if @after_gap is some(waiting) {
+    waiting.reading.resistances.size == @sample_names.size
+      and if @latest_time is some(latest) { latest < waiting.reading.time }
+  }
+
+spec fn Columns.are_those_of(self, sample_names: [Text]) -> Bool {
+  is_only_column(@headings, @time, time_column)
+    and is_only_column(@headings, @celsius, temperature_column)
+    and @samples.size == sample_names.size
+    and every i, name in sample_names { is_only_column(@headings, @samples[i], name) }
+}
+
+spec fn is_only_column(headings: [Text], column: Int, name: Str) -> Bool {
+  0 <= column < headings.size
+    and every other, heading in headings { (heading.trim() == name) == (other == column) }
+}
+
+// Whether these readings have a place for each sample, and rise in time from after `from` to `to`.
+pub spec fn are_in_order(readings: [Reading], samples: Int, from: Moment?, to: Moment?) -> Bool {
+  to == (if readings.last() is some(last) { last.time } else { from })
+    and every i, reading in readings {
+      reading.resistances.size == samples
+        and if i > 0 {
+          readings[i - 1].time < reading.time
+        } else {
+          if from is some(time) { time < reading.time }
+        }
+    }
 }
 
 data Unusable { reason: Text }
@@ -44,6 +74,9 @@ pub fn Parser.new(take sample_names: List<Text>, max_gap: Duration) -> Parser {
 // Returns the readings that these bytes complete, each later than all before it. A line isn't read
 // until its line break arrives, since half of a number looks like a whole one.
 pub fn Parser.add(edit self, bytes: [u8]) -> List<Reading> {
+  claim @sample_names == old @sample_names
+  claim are_in_order(result, @sample_names.size, old @latest_time, @latest_time)
+
   var readings = List<Reading>()
   (finished, some(rest)) = bytes.cut_last('\n') else {
     @unfinished_line.extend(bytes)
@@ -53,6 +86,8 @@ pub fn Parser.add(edit self, bytes: [u8]) -> List<Reading> {
   lines = concat([@unfinished_line, finished])
   @unfinished_line = copy rest
   for line in lines.split('\n') {
+    invariant are_in_order(readings, @sample_names.size, old @latest_time, @latest_time)
+
     @line_number += 1
     @add_line(line.utf8_lossy().trim(), edit readings) catch unusable {
       if @header is :awaited {
@@ -86,10 +121,14 @@ fn split_cells(line: Str) -> List<Text> {
 }
 
 fn find_columns(names: [Text], sample_names: [Text]) -> Columns {
+  claim if succeeds {
+    result.headings == names and result.are_those_of(sample_names)
+  }
+
   var samples = List<Size>()
   for name in sample_names { samples.push(find_column(names, name)) }
   Columns {
-    count: names.size,
+    headings: names,
     time: find_column(names, time_column),
     celsius: find_column(names, temperature_column),
     samples,
@@ -97,6 +136,8 @@ fn find_columns(names: [Text], sample_names: [Text]) -> Columns {
 }
 
 fn find_column(names: [Text], wanted: Str) -> Size {
+  claim if succeeds { is_only_column(names, result, wanted) }
+
   if names.count(name => name.trim() == wanted) > 1 {
     fail Unusable { reason: "it has two columns named {wanted}" }
   }
@@ -107,8 +148,33 @@ fn find_column(names: [Text], wanted: Str) -> Size {
 
 // An unreadable cell is left out by itself, so that one dead channel doesn't stop the whole test.
 fn Parser.read_row(edit self, cells: [Text], columns: Columns) -> Reading {
-  if cells.size != columns.count {
-    fail Unusable { reason: "expected {columns.count} cells, but found {cells.size}" }
+  proved require columns.are_those_of(@sample_names)
+
+  claim identical(self, Parser {
+    ..old self,
+    problem_count: @problem_count,
+    latest_problem: @latest_problem,
+  })
+
+  claim succeeds
+    == (cells.size == columns.headings.size and time.parse(cells[columns.time].trim()) is not none)
+
+  // **Each value comes from the column that has its name.**
+  claim if succeeds {
+    result.resistances.size == @sample_names.size and every column, heading in columns.headings {
+      cell = cells[column].trim()
+      (if heading.trim() == time_column { time.parse(cell) == result.time })
+        and (if heading.trim() == temperature_column {
+          identical(result.celsius, read_celsius(cell))
+        })
+        and every i, name in @sample_names {
+          if heading.trim() == name { identical(result.resistances[i], read_resistance(cell)) }
+        }
+    }
+  }
+
+  if cells.size != columns.headings.size {
+    fail Unusable { reason: "expected {columns.headings.size} cells, but found {cells.size}" }
   }
 
   moment = time.parse(cells[columns.time].trim())
@@ -129,10 +195,30 @@ fn Parser.read_row(edit self, cells: [Text], columns: Columns) -> Reading {
   Reading { time: moment, celsius, resistances }
 }
 
-fn read_celsius(cell: Str) -> Celsius? { Celsius.of(try cell.to_float()) }
+fn read_celsius(cell: Str) -> Celsius? {
+  claim if cell.to_float() is some(number) and -273.15 <= number <= 1000.0 {
+    result is some(celsius) and celsius == number
+  } else {
+    result is none
+  }
+
+  Celsius.of(try cell.to_float())
+}
 
 // Meters report an open circuit as a word, or as 9.9E+37.
 fn read_resistance(cell: Str) -> Resistance? {
+  claim if cell.equals_no_case_ascii("open") or cell.equals_no_case_ascii("OL") {
+    result is some(:open)
+  } else if cell.to_float() is some(number) and number >= 0.0 {
+    if number < 9.9e37 {
+      result is some(:ohms(ohms)) and ohms == number
+    } else {
+      result is some(:open)
+    }
+  } else {
+    result is none
+  }
+
   if cell.equals_no_case_ascii("open") or cell.equals_no_case_ascii("OL") { return :open }
   ohms = try Ohms.of(try cell.to_float())
   if ohms >= 9.9e37 { :open } else { :ohms(ohms) }
@@ -141,6 +227,19 @@ fn read_resistance(cell: Str) -> Resistance? {
 // A row that's repeated mustn't count as a second bad reading. A row that comes after a gap waits
 // for the next one to bear it out, since one time far in the future would shut out all the rest.
 fn Parser.put_in_order(edit self, take reading: Reading, edit readings: List<Reading>) {
+  proved require reading.resistances.size == @sample_names.size
+
+  // A row that's later than all before it is passed on or kept, and so is the one that was waiting.
+  claim fails == (old @latest_time is some(latest) and (old reading).time <= latest)
+  claim if succeeds {
+    identical(
+      readings + held_back(@after_gap),
+      old readings
+        + held_back(old @after_gap).filter(waiting => waiting.time < (old reading).time)
+        + [old reading],
+    )
+  }
+
   if @latest_time is some(latest) and reading.time <= latest {
     fail Unusable { reason: "its time isn't after {latest}" }
   }
@@ -160,6 +259,10 @@ fn Parser.put_in_order(edit self, take reading: Reading, edit readings: List<Rea
   } else {
     @after_gap = Row { line: @line_number, reading }
   }
+}
+
+spec fn held_back(row: Row?) -> [Reading] {
+  if row is some(waiting) { [waiting.reading] } else { [] }
 }
 
 fn Parser.note_problem(edit self, line: Size, reason: Str) {

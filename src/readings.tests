@@ -44,6 +44,12 @@ test "a blank cell is just missing, and an unreadable one is reported" {
   expect parser.latest_problem == Problem { line: 3, reason: "the resistance of A2 is unreadable" }
 }
 
+test "a thermocouple's error code is reported, and the row's resistances still count" {
+  (readings, parser) = read_all("{header}{at(1)},20,1,1\n{at(2)},9.9E+37,1,open\n")
+  expect readings[1] == Reading { time: at(2), celsius: none, resistances: [:ohms(1.0), :open] }
+  expect parser.latest_problem == Problem { line: 3, reason: "its temperature is unreadable" }
+}
+
 test "a damaged, repeated or backward row is left out and reported" {
   damaged =
     each("{at(2)},20,1", "noon,20,1,1", "{at(2)},\"20,1,1", "{at(1)},20,1,1", "{at(0)},20,1,1")
