@@ -1,7 +1,7 @@
 // The state of the program, and its dealings with the test's folder.
 import io
-import ./board { Board }
-import ./decisions { Action, Decision }
+import ./board { Board, is_carried_out }
+import ./decisions { Action, Decision, standing }
 import ./follower { Follower }
 import ./plan { Plan }
 import ./readings { Parser }
@@ -21,7 +21,8 @@ pub type App {
   // Why the last attempt to read the log failed.
   pub readonly log_error: Text? = none,
 }
-  claim @board.is_up_to_date()
+  // **The board has every decision that stands,** and no other.
+  claim @board.applied + @board.pending == standing(@made) and @board.is_up_to_date()
   // The parser's samples are the board's, in the same order.
   claim @parser.sample_names == @board.plan.listed_samples() and @parser.latest_time == @board.time
 
@@ -31,6 +32,11 @@ pub data Unreadable { message: LogLine }
 pub data Refusal { reason: Text }
 
 pub fn App.open(take folder: Path) -> App {
+  claim if succeeds { last read_decisions returned saved and result.made == saved }
+  claim if succeeds {
+    last plan.parse returned parsed and identical(result.board.plan, parsed)
+  }
+
   test_plan = plan.parse(io.read("{folder}/{plan_file}")) catch e {
     fail Unreadable { message: "can't read {plan_file}: {e}" }
   }
@@ -48,6 +54,12 @@ pub fn App.open(take folder: Path) -> App {
 }
 
 fn read_decisions(folder: Path) -> List<Decision> {
+  // Only a missing file counts as having none, since the next decision would save over it.
+  claim if succeeds {
+    (io.read failed io.Error { reason: :missing, .. } and result.is_empty())
+      or (last io.read returned bytes and decisions.decode(bytes) == result)
+  }
+
   bytes = io.read("{folder}/{decisions_file}") catch io.Error { reason: :missing, .. } { return [] }
   decisions.decode(bytes)
 }
@@ -66,6 +78,8 @@ fn App.new(take folder: Path, take test_plan: Plan, take made: List<Decision>) -
 
 // Takes in the next piece of the log.
 pub fn App.poll(edit self) {
+  claim @made == old @made and identical(@board.plan, old @board.plan)
+
   // **Every reading reaches the board,** once and in order.
   claim every Parser.add(_, _) returned parsed {
     identical(@board.readings, old @board.readings + parsed)
@@ -87,7 +101,7 @@ pub fn App.poll(edit self) {
         @board.add(reading)
       }
     }
-    :rewritten => @start_over()
+    :rewritten => self = App.new(@folder, @board.plan, @made)
   }
 }
 
@@ -96,6 +110,12 @@ pub fn App.is_catching_up(self) -> Bool { @log_error is none and @log.percent_re
 
 // Why the board doesn't yet stand for the whole test, and so has no results to show.
 pub fn App.hold_up(self) -> Text? {
+  claim (result is none)
+    == (@parser.header_problem() is none
+      and @log.percent_read() >= 100
+      and @board.time is not none
+      and @board.applied == standing(@made))
+
   if @parser.header_problem() is some(reason) { return "Can't use {log_file}: {reason}." }
   percent = @log.percent_read()
   if percent < 100 { return @log_error else "Reading {log_file}: {percent}%" }
@@ -109,6 +129,12 @@ pub fn App.hold_up(self) -> Text? {
 
 // Why this can't be done to the sample in this row right now.
 pub fn App.objection(self, row: Size, action: Action) -> Text? {
+  // Only a running sample can be removed with r, and only a failure can be set aside.
+  claim (result is none)
+    == (@hold_up() is none
+      and @board.channels[row].sample.outcome
+        == if action is :removed_intact { :running } else { :failed })
+
   if @hold_up() is some(reason) { return reason }
   channel = @board.channels[row]
   match channel.sample.outcome {
@@ -126,10 +152,32 @@ pub fn App.decide(edit self, row: Size, action: Action, now: Moment) {
   claim before Board.apply(_, _) { io.save returned _ }
   claim if fails { identical(self, old self) }
 
+  // It's refused only for an objection or a failed save.
+  claim succeeds == ((old self).objection(row, action) is none and io.save never failed)
+
+  // **It does what was asked** to the sample in this row, and keeps every earlier decision.
+  claim if succeeds {
+    @board.time is some(after_reading) and {
+      decision = Decision {
+        sample: (old @board).channels[row].name,
+        action,
+        after_reading,
+        recorded: now,
+      }
+
+      @made == old @made + [decision]
+        and is_carried_out(decision, (old @board).channels, @board.channels)
+    }
+  }
+
+  claim if succeeds { is_saved(@made) }
+
   if @objection(row, action) is some(reason) { fail Refusal { reason } }
   after_reading = @board.time else panic("a board with no hold-up has a reading")
   decision = Decision { sample: @board.channels[row].name, action, after_reading, recorded: now }
-  @save_decisions(@made + [decision])
+  made = @made + [decision]
+  save_decisions(@folder, made)
+  @made = made
   @board.apply(decision)
 }
 
@@ -139,14 +187,32 @@ pub fn App.last_decision(self, row: Size) -> Decision? { @made[try @find_last_de
 // Takes back that decision. The log is then read again, so that the sample gets the age and the
 // outcome that it would have had.
 pub fn App.undo(edit self, row: Size, now: Moment) {
-  claim before App.start_over(_) { io.save returned _ }
+  claim before App.new(_, _, _) { io.save returned _ }
   claim if fails { identical(self, old self) }
+  claim succeeds
+    == (io.save never failed
+      and any decision in old @made { stands_for(decision, (old @board).channels[row].name) })
+
+  // **Undo takes back one decision,** the latest that stands for this sample, as if it were never
+  // made.
+  claim if succeeds {
+    any at, decision in old @made {
+      name = (old @board).channels[row].name
+      stands_for(decision, name)
+        and (every later in (old @made)[at + 1..] { not stands_for(later, name) })
+        and @made == (old @made).with_item_at(at, Decision { ..decision, undone: now })
+        and standing(@made) == standing((old @made).without(at))
+    }
+  }
+
+  claim if succeeds { is_saved(@made) }
 
   index = @find_last_decision(row) else fail Refusal { reason: "There's nothing to undo." }
   var made = @made
   made[index].undone = now
-  @save_decisions(made)
-  @start_over()
+  proof decisions.undone_is_ignored(@made, index, now)
+  save_decisions(@folder, made)
+  self = App.new(@folder, @board.plan, made)
 }
 
 pub fn App.save_results(self) {
@@ -161,12 +227,51 @@ fn App.find_last_decision(self, row: Size) -> Size? {
   @made.find_last_where(decision => decision.sample == name and decision.undone is none)
 }
 
-fn App.save_decisions(edit self, take made: List<Decision>) {
-  io.save("{@folder}/{decisions_file}", decisions.encode(made)) catch e {
+fn save_decisions(folder: Path, made: [Decision]) {
+  io.save("{folder}/{decisions_file}", decisions.encode(made)) catch e {
     fail Refusal { reason: "Not recorded: {e}" }
   }
-
-  @made = made
 }
 
-fn App.start_over(edit self) { self = App.new(@folder, @board.plan, @made) }
+spec fn stands_for(decision: Decision, name: Text) -> Bool {
+  decision.sample == name and decision.undone is none
+}
+
+// Whether the last thing saved was these decisions.
+spec fn is_saved(made: [Decision]) -> Bool {
+  last decisions.encode(encoded) returned text
+    and encoded == made
+    and last io.save(_, saved) returned _
+    and saved == text.bytes
+}
+
+// **A restart shows the same results.** They depend only on the plan, the readings and the
+// decisions that stand, and not on when those were made or whether others were undone.
+pub proof fn boards_agree(live: App, restarted: App) {
+  require identical(live.board.plan, restarted.board.plan)
+  require identical(live.board.readings, restarted.board.readings)
+  require standing(live.made) == standing(restarted.made)
+
+  claim live.board.counter.completed == restarted.board.counter.completed
+  claim live.board.pending == restarted.board.pending
+  claim live.board.channels.size == restarted.board.channels.size
+  claim every row, channel in live.board.channels {
+    other = restarted.board.channels[row]
+    channel.name == other.name and channel.design == other.design and channel.fate() == other.fate()
+  }
+
+  prove every row, channel in live.board.channels {
+    channel.design == restarted.board.channels[row].design
+  } by {
+    spec other = restarted.board.channels[row]
+    prove channel.name == other.name
+    if channel.design != other.design {
+      plan.has_one_design(
+        live.board.plan.designs,
+        min(channel.design, other.design),
+        max(channel.design, other.design),
+        channel.name,
+      )
+    }
+  }
+}

@@ -65,3 +65,15 @@ pub spec fn is_in_order(decisions: [Decision]) -> Bool {
     }
   }
 }
+
+pub proof fn undone_is_ignored(made: [Decision], at: Int, now: Moment) {
+  require 0 <= at < made.size
+
+  claim standing(made.with_item_at(at, Decision { ..made[at], undone: now }))
+    == standing(made.without(at))
+
+  if at < made.size - 1 { undone_is_ignored(made[..made.size - 1], at, now) }
+}
+
+// **What's saved reads back exactly.**
+pub proof fn reads_back(made: List<Decision>) { claim decode(encode(made)) == made }

@@ -49,6 +49,22 @@ pub spec fn are_distinct(names: [Name]) -> Bool {
   }
 }
 
+pub proof fn has_one_design(designs: [Design], earlier: Int, later: Int, name: Name) {
+  require are_distinct(designs.flat_map(design => design.samples))
+  require 0 <= earlier < later < designs.size
+
+  claim not (designs[earlier].samples.has(name) and designs[later].samples.has(name))
+
+  spec before = designs[..later].flat_map(design => design.samples)
+  spec after = designs[later..].flat_map(design => design.samples)
+  prove designs.flat_map(design => design.samples) == before + after
+  prove if designs[earlier].samples.has(name) { before.has(name) }
+  prove if designs[later].samples.has(name) { after.has(name) }
+  prove every i in 0..before.size {
+    every j in 0..after.size { (before + after)[i] != (before + after)[before.size + j] }
+  }
+}
+
 fn check_distinct(names: [Name]) {
   claim if succeeds { are_distinct(names) }
 
