@@ -216,6 +216,16 @@ pub fn App.undo(edit self, row: Size, now: Moment) {
 }
 
 pub fn App.save_results(self) {
+  // Only a board that stands for the whole test is saved.
+  claim before io.save(_, saved) {
+    @hold_up() is none
+      and last results.to_csv(shown) returned text
+      and identical(shown, @board)
+      and saved == text.bytes
+  }
+
+  claim succeeds == (@hold_up() is none and io.save returned _)
+
   if @hold_up() is some(reason) { fail Refusal { reason } }
   io.save("{@folder}/{results_file}", results.to_csv(@board)) catch e {
     fail Refusal { reason: "Not saved: {e}" }
