@@ -4,7 +4,9 @@ import io
 // Small enough that keys are still answered while a long file is read.
 const max_piece_bytes = 1 << 20
 
-const tail_bytes = 512
+// Enough to hold the last row's time, even with thousands of channels. The rest of a row can be the
+// same as in the row before, so it can't show that the rows have moved.
+const tail_bytes = 1 << 16
 
 pub type Follower {
   offset: Size = 0,

@@ -37,3 +37,13 @@ test "a file that's cut, edited or replaced is read again" {
   if each(true, false) { io.save("log", text) } else { write_over(text) }
   expect log.next("log") == :rewritten and log.next("log") == piece(text)
 }
+
+test "a row that's put into the middle is noticed, even if wide rows all end alike" {
+  // Most of a logger's 96 channels read open late in a test.
+  cells = ",9.9E+37".repeat(96)
+  var log = Follower.new()
+  write_over("10:00{cells}\n10:02{cells}\n")
+  _ = log.next("log")
+  write_over("10:00{cells}\n10:01{cells}\n10:02{cells}\n")
+  expect log.next("log") == :rewritten
+}
