@@ -112,7 +112,7 @@ pub fn App.is_catching_up(self) -> Bool { @log_error is none and @log.percent_re
 pub fn App.hold_up(self) -> Text? {
   claim (result is none)
     == (@parser.header_problem() is none
-      and @log.percent_read() >= 100
+      and @log.is_at_end()
       and @board.time is not none
       and @board.applied == standing(@made))
 

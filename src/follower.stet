@@ -14,6 +14,10 @@ pub type Follower {
   tail: List<u8> = [],
   stat: io.Stat? = none,
 }
+  claim if @stat is some(stat) { @offset <= stat.size }
+
+// Whether every byte has been read that the file had when it was last looked at.
+pub spec fn Follower.is_at_end(self) -> Bool { @stat is some(stat) and @offset == stat.size }
 
 // `rewritten` means that what was read before no longer stands, and the next piece starts over.
 pub type Update = piece(List<u8>) | rewritten
@@ -34,6 +38,8 @@ pub fn Follower.next(edit self, path: Path) -> Update {
 
 // How much of the file has been read. It's 100 only when all of it has.
 pub fn Follower.percent_read(self) -> Int {
+  claim 0 <= result <= 100 and (result == 100) == @is_at_end()
+
   stat = @stat else return 0
   if @offset == stat.size { 100 } else { @offset * 100 / stat.size }
 }

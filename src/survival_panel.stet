@@ -32,6 +32,14 @@ pub fn show(test_board: Board, in_front: Size) {
 }
 
 fn series_of(test_board: Board, design: Size) -> Series {
+  // A design's curve is estimated from its own samples.
+  claim last Board.lives(asked, of) returned lives
+    and identical(asked, test_board)
+    and of == design
+    and last survival.estimate(given) returned curve
+    and given == lives
+    and identical(curve, result.curve)
+
   lives = test_board.lives(design)
   Series {
     curve: survival.estimate(lives),
@@ -43,6 +51,10 @@ fn series_of(test_board: Board, design: Size) -> Series {
 }
 
 fn figures(test_board: Board, design: Size, curve: survival.Curve) -> List<Text> {
+  // The last cell is the median, or a dash until there is one.
+  claim result.last() is some(cell)
+    and if curve.median is some(median) { parsed_int(cell) == median } else { cell == "-" }
+
   [
     "{test_board.ages(design, :running).size}",
     "{test_board.ages(design, :failed).size}",

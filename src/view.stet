@@ -15,6 +15,9 @@ const notice_time = 8s
 pub data Controls { selected: Size = 0, is_zoomed: Bool = false, exchange: Exchange = Exchange {} }
 
 pub fn show(edit state: App, edit controls: Controls, now: Moment) {
+  // **No results are shown early,** before the board stands for the whole test.
+  claim before panels(shown, _) { shown.hold_up() is none }
+
   if ui.every("poll", if state.is_catching_up() { 1ms } else { poll_interval }) { state.poll() }
 
   heading(state)
