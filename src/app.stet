@@ -60,7 +60,7 @@ fn read_decisions(folder: Path) -> List<Decision> {
       or (last io.read returned bytes and decisions.decode(bytes) == result)
   }
 
-  bytes = io.read("{folder}/{decisions_file}") catch io.Error { reason: :missing, .. } { return [] }
+  bytes = io.read(decisions_path(folder)) catch io.Error { reason: :missing, .. } { return [] }
   decisions.decode(bytes)
 }
 
@@ -216,6 +216,9 @@ pub fn App.undo(edit self, row: Size, now: Moment) {
 }
 
 pub fn App.save_results(self) {
+  claim never uses files except [io.save]
+  claim before io.save(path, _) { path == results_path(@folder) }
+
   // Only a board that stands for the whole test is saved.
   claim before io.save(_, saved) {
     @hold_up() is none
@@ -227,7 +230,7 @@ pub fn App.save_results(self) {
   claim succeeds == (@hold_up() is none and io.save returned _)
 
   if @hold_up() is some(reason) { fail Refusal { reason } }
-  io.save("{@folder}/{results_file}", results.to_csv(@board)) catch e {
+  io.save(results_path(@folder), results.to_csv(@board)) catch e {
     fail Refusal { reason: "Not saved: {e}" }
   }
 }
@@ -238,7 +241,10 @@ fn App.find_last_decision(self, row: Size) -> Size? {
 }
 
 fn save_decisions(folder: Path, made: [Decision]) {
-  io.save("{folder}/{decisions_file}", decisions.encode(made)) catch e {
+  claim never uses files except [io.save]
+  claim before io.save(path, _, durable) { path == decisions_path(folder) and durable }
+
+  io.save(decisions_path(folder), decisions.encode(made)) catch e {
     fail Refusal { reason: "Not recorded: {e}" }
   }
 }
@@ -246,6 +252,10 @@ fn save_decisions(folder: Path, made: [Decision]) {
 spec fn stands_for(decision: Decision, name: Text) -> Bool {
   decision.sample == name and decision.undone is none
 }
+
+fn decisions_path(folder: Path) -> Path { "{folder}/{decisions_file}" }
+
+fn results_path(folder: Path) -> Path { "{folder}/{results_file}" }
 
 // Whether the last thing saved was these decisions.
 spec fn is_saved(made: [Decision]) -> Bool {

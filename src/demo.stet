@@ -34,6 +34,11 @@ pub type Rig { log: Path, start: Moment, joints: List<Joint>, rng: random.Rng, r
 
 // The folder has to be new or empty, so that made-up readings never get into a real test.
 pub fn Rig.set_up(folder: Path, start: Moment) -> Rig {
+  claim never uses files except [files.read, io.save_new]
+  claim if succeeds {
+    last io.list_names(listed) returned names and listed == folder and names.is_empty()
+  }
+
   if not io.list_names(folder).is_empty() { fail io.error(folder, :not_empty) }
 
   demo_plan = plan.parse(plan_json) catch e { panic("the demo's plan is valid: {e}") }
@@ -56,6 +61,9 @@ pub fn Rig.is_finished(self) -> Bool { @row >= total_cycles * rows_per_cycle }
 
 // Logs the next few minutes.
 pub fn Rig.advance(edit self) {
+  claim never uses files except [io.append_lines]
+  claim before io.append_lines(path, _) { path == old @log }
+
   var rows = ""
   for row in @row..@row + rows_per_tick { rows.add(@measure(row)) }
   io.append_lines(@log, rows)

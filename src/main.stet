@@ -18,6 +18,20 @@ data Options {
 
 Options is cli.Cli { folder as "FOLDER" }
 
+// **A real test's readings are never changed.** These are the only functions that write, and each
+// has a claim that says where, or when.
+claim never uses files except [
+  files.read,
+  io.lock,
+  app.save_decisions,
+  App.save_results,
+  set_up_demo,
+  Rig.advance,
+]
+
+// **No decision is saved over,** since only these two save them.
+claim never uses app.save_decisions except [App.decide, App.undo]
+
 // How long the program has to finish after a signal such as SIGTERM.
 const time_to_stop = 5s
 
@@ -52,7 +66,11 @@ fn set_up_demo(folder: Path) -> Rig {
 
 fn run(folder: Path, is_demo: Bool) -> ui.Ending {
   // Made-up readings are written only on request.
-  claim if not is_demo { Rig.set_up never called }
+  claim if not is_demo { set_up_demo never called and Rig.set_up never called }
+  claim before run_on_screen(state) { is_demo or state.rig is none }
+
+  // The decisions are read only by a board that has taken the lock.
+  claim before App.open(_) { io.lock returned _ }
 
   var rig: Rig? = none
   if is_demo {

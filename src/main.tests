@@ -84,6 +84,54 @@ test "a removal that was confirmed survives a power cut" with scenarios {
   })
 }
 
+test "of several boards that start at once, one gets the test" with scenarios {
+  scenarios.run(main, autostart: false, () => {
+    write_trial(["...."])
+    boards = simulate(only: [], () => {
+      started = List.filled_by(3, _ => start_command("trial", has_terminal: true))
+
+      // The simulation may start a board many seconds late.
+      expect becomes_true(
+        10m,
+        () => started.all(
+          board => board.exit_code() is not none or screen(board).contains("Trial")
+        ),
+      )
+      started
+    })
+
+    expect boards.count(board => board.exit_code() is none) == 1
+    expect boards.count(board => board.stderr().contains("another board")) == 2
+  })
+}
+
+test "whatever fails during a decision or an undo, none that was confirmed is lost" with scenarios {
+  (keys, confirmation, before, after) = each(
+    ("\x1b[Bry", "Recorded the removal of A2.", "1 0 1", "0 0 2"),
+    ("uy", "Undid the last decision about A1.", "1 0 1", "2 0 0"),
+  )
+  scenarios.run(main, autostart: false, () => {
+    write_trial(["....", "...."])
+    board = start_board()
+    expect shows(board, "2 cycles")
+    board.type_text("ry")
+    expect shows(board, "Recorded the removal of A1.")
+
+    was_confirmed = simulate(() => {
+      board.type_text(keys)
+      shows(board, confirmation)
+    })
+
+    scenarios.power_loss()
+    restarted = start_board()
+    expect shows(restarted, "2 cycles")
+    words = screen(restarted).words().list().join(" ")
+    expect words.contains("1 Lead {after}")
+      or (not was_confirmed and words.contains("1 Lead {before}"))
+    expect scenarios.read_file("trial/readings.csv") == log_header + log_rows(["....", "...."])
+  })
+}
+
 test "s saves each sample's age and outcome, and the log is left as it was" with scenarios {
   scenarios.run(main, autostart: false, () => {
     cycles = ["....", "..x.", "x...", "xx..", "xx.."]
