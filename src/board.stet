@@ -95,6 +95,7 @@ pub fn Board.new(take test_plan: Plan, made: [Decision]) -> Board {
 
   var channels = List<Channel>()
   for index, design in test_plan.designs {
+    // The channels so far are the samples of the designs so far.
     invariant channels.map(channel => channel.name)
       == test_plan.designs[..index].flat_map(design => design.samples)
 
@@ -126,7 +127,10 @@ pub fn Board.add(edit self, reading: Reading) {
 
   // A decision's own reading may be gone, if the log has been corrected since.
   while @pending.first() is some(next) and next.after_reading < reading.time {
+    // Decisions only move from one list to the other.
     invariant @applied + @pending == old @applied + old @pending
+
+    // Those in effect all come before this reading.
     invariant every decision in @applied { decision.after_reading < reading.time }
     invariant every decision in @pending {
       if @time is some(time) { decision.after_reading > time }

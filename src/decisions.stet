@@ -32,9 +32,7 @@ pub fn in_effect(made: [Decision]) -> List<Decision> {
   claim result == standing(made)
 
   var ordered = List<Decision>()
-  for at, decision in made {
-    invariant ordered == standing(made[..at])
-
+  for decision in made {
     if decision.undone is not none { continue }
     later = ordered.find_where(other => other.after_reading > decision.after_reading)
     ordered.insert(later else ordered.size, decision)

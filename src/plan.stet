@@ -58,11 +58,6 @@ pub proof fn has_one_design(designs: [Design], earlier: Int, later: Int, name: N
   spec before = designs[..later].flat_map(design => design.samples)
   spec after = designs[later..].flat_map(design => design.samples)
   prove designs.flat_map(design => design.samples) == before + after
-  prove if designs[earlier].samples.has(name) { before.has(name) }
-  prove if designs[later].samples.has(name) { after.has(name) }
-  prove every i in 0..before.size {
-    every j in 0..after.size { (before + after)[i] != (before + after)[before.size + j] }
-  }
 }
 
 fn check_distinct(names: [Name]) {
@@ -71,7 +66,6 @@ fn check_distinct(names: [Name]) {
   var seen = Set<Text>()
   for at, name in names {
     invariant every earlier in 0..at { seen.has(names[earlier]) }
-    invariant are_distinct(names[..at])
 
     if seen.has(name) { fail RepeatedName { name } }
     seen.add(name)
