@@ -24,7 +24,7 @@ None.
 - A failed sample can't be removed with r, so taking a cracked joint out for analysis leaves it a failure.
 - A dismissal covers every bad reading before it and starts the run afresh, so a fixture that's still faulty fails the sample again. Cycles during the fault count once the sample reads good.
 - A decision takes effect at the log's latest reading. One that's undone stays in decisions.json, marked with the time.
-- A decision whose save fails is refused. If the disk kept it anyway, it appears after a restart, unless another decision was saved first.
+- A decision or an undo whose save fails is refused. If the disk kept it anyway, it appears after a restart, unless another decision was saved first.
 - The plan is read at the start, and a changed one applies to the whole log. A recorded removal stands, whatever the new limits say, and sets aside any failure that they put before it. A recorded dismissal starts the run afresh even if they put no failure there.
 - A row that's damaged, or isn't later than the one before, is left out, and the screen gives its line. A line isn't read until its line break is written.
 - The first row, and any row after a gap, waits for the next one. It's left out if that one is no later, so that a wrong date can't shut out the rest.
