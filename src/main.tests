@@ -105,30 +105,39 @@ test "of several boards that start at once, one gets the test" with scenarios {
   })
 }
 
-test "whatever fails during a decision or an undo, none that was confirmed is lost" with scenarios {
-  (keys, confirmation, before, after) = each(
-    ("\x1b[Bry", "Recorded the removal of A2.", "1 0 1", "0 0 2"),
-    ("uy", "Undid the last decision about A1.", "1 0 1", "2 0 0"),
-  )
+// Removes A1, types these keys while anything may fail, and restarts after a power cut. The counts
+// are those of A1's design, once the keys have taken effect.
+fn expect_kept_through_faults(keys: Str, confirmation: Str, counts: Str) {
+  write_trial(["....", "...."])
+  board = start_board()
+  expect shows(board, "2 cycles")
+  board.type_text("ry")
+  expect shows(board, "Recorded the removal of A1.")
+
+  was_confirmed = simulate(() => {
+    board.type_text(keys)
+    shows(board, confirmation)
+  })
+
+  scenarios.power_loss()
+  restarted = start_board()
+  expect shows(restarted, "2 cycles")
+  words = screen(restarted).words().list().join(" ")
+  expect words.contains("1 Lead {counts}") or (not was_confirmed and words.contains("1 Lead 1 0 1"))
+  expect scenarios.read_file("trial/readings.csv") == log_header + log_rows(["....", "...."])
+}
+
+test "whatever fails during a decision, none that was confirmed is lost" with scenarios {
+  set_time_limit(120s)
   scenarios.run(main, autostart: false, () => {
-    write_trial(["....", "...."])
-    board = start_board()
-    expect shows(board, "2 cycles")
-    board.type_text("ry")
-    expect shows(board, "Recorded the removal of A1.")
+    expect_kept_through_faults("\x1b[Bry", "Recorded the removal of A2.", "0 0 2")
+  })
+}
 
-    was_confirmed = simulate(() => {
-      board.type_text(keys)
-      shows(board, confirmation)
-    })
-
-    scenarios.power_loss()
-    restarted = start_board()
-    expect shows(restarted, "2 cycles")
-    words = screen(restarted).words().list().join(" ")
-    expect words.contains("1 Lead {after}")
-      or (not was_confirmed and words.contains("1 Lead {before}"))
-    expect scenarios.read_file("trial/readings.csv") == log_header + log_rows(["....", "...."])
+test "whatever fails during an undo, it holds if it was confirmed" with scenarios {
+  set_time_limit(120s)
+  scenarios.run(main, autostart: false, () => {
+    expect_kept_through_faults("uy", "Undid the last decision about A1.", "2 0 0")
   })
 }
 
