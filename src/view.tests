@@ -424,3 +424,17 @@ test "a saved decision gives the cycles that were survived up to its own reading
   var bench = lot_bench(loose_in_21)
   expect bench.saved_row() == "B1,SAC305,80,removed,0,2027-01-02T15:59:00.000Z,0"
 }
+
+test "a decision made under a wrong date can be undone once the date is corrected" {
+  var bench = bench_after(["....", "...."])
+  _ = bench.log(log_rows(["...."], 1_000_000))
+  expect bench.press("{down}ry{up}").contains("A2 Lead 3 removed")
+
+  io.save(app.log_file, log_header + log_rows(["....", "....", "....", "...."]))
+  if each(false, true) { bench = opened_bench() }
+  _ = bench.wait()
+  expect bench.wait().contains("ends before a decision")
+  expect bench.press("u").contains("Undo its removal")
+  _ = bench.press("y")
+  expect bench.wait().contains("A2 Lead 1.0000 4 running")
+}
