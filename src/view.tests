@@ -3,6 +3,7 @@ import csv
 import io
 import system { FakeDisk }
 import time
+import ./decisions
 import ./fixtures { log_header, log_rows, plan_json, time_of_row }
 
 with Fs, Disk, FileInfo, FileControl = FakeDisk.new()
@@ -437,4 +438,35 @@ test "a decision made under a wrong date can be undone once the date is correcte
   expect bench.press("u").contains("Undo its removal")
   _ = bench.press("y")
   expect bench.wait().contains("A2 Lead 1.0000 4 running")
+}
+
+fn saved_decisions() -> List<decisions.Decision> { decisions.decode(io.read(app.decisions_file)) }
+
+// In each of six cycles, one sample's failure is set aside by y or by i.
+type Turns = List<(Sample, Bool)> where it.size == 6
+type Sample = Size where it < 4
+
+test "whatever part of the log is left, the keys bring the board back with the decisions in it" (
+  turns: Turns,
+  cut: u8,
+) {
+  var bench = bench_after(["...."])
+  for cycle, (row, is_taken_out) in turns {
+    _ = bench.log(log_rows(["xxxx"], cycle + 1))
+    _ = bench.press(up.repeat(3) + down.repeat(row) + if is_taken_out { "di" } else { "dy" })
+  }
+
+  rows = io.read_text(app.log_file).lines()[1..].map(line => "{line}\n")
+  end = 2 + Int(cut) % (rows.size - 1)
+  io.save(app.log_file, log_header + rows[..end].join(""))
+  for _ in turns {
+    _ = bench.wait()
+    if not bench.wait().contains("Median") { _ = bench.press("uy") }
+  }
+
+  _ = bench.wait()
+  expect bench.press("s").contains("Saved")
+  for decision in saved_decisions() {
+    expect (decision.undone is none) == (decision.after_reading < time_of_row(end))
+  }
 }
