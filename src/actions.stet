@@ -2,10 +2,11 @@
 import extra/term_ui as ui
 import ./app { App }
 import ./board { Channel }
-import ./decisions { Action }
+import ./decisions { Decision }
 import ./styles
 
-pub type Question = remove | dismiss | undo
+// An undo holds the position of its decision, since the log may change while the question is open.
+pub type Question = remove | dismiss | undo(Size)
 
 // The answer to the last key, which is shown for a few seconds.
 pub data Notice { text: Text, is_refusal: Bool = false }
@@ -25,11 +26,18 @@ pub fn listen(state: App, row: Size, edit exchange: Exchange) {
   }
 
   if ui.is_pressed(:char('u'), help: "undo") {
-    if state.last_decision(row) is none {
-      exchange.refuse("There's nothing to undo for {state.board.channels[row].name}.")
+    if state.last_decision(row) is some(at) {
+      exchange.question = :undo(at)
     } else {
-      exchange.question = :undo
+      exchange.refuse("There's nothing to undo for {state.board.channels[row].name}.")
     }
+  }
+}
+
+// No sample can be chosen while there are no results, so u goes to the decision that's in the way.
+pub fn listen_while_held_up(state: App, edit exchange: Exchange) {
+  if state.stray_decision() is some(at) and ui.is_pressed(:char('u'), help: "undo") {
+    exchange.question = :undo(at)
   }
 }
 
@@ -42,9 +50,9 @@ pub fn listen_for_save(state: App, edit exchange: Exchange) {
 // The log is still followed behind a question, so the answer is checked again when it comes.
 pub fn ask(edit state: App, row: Size, edit exchange: Exchange, now: Moment) {
   question = exchange.question else return
-  channel = state.board.channels[row]
-  ui.dialog("question", channel.name, width: :fixed(dialog_width), gap: 1, () => {
-    ui.text(wording(question, channel, state.last_decision(row)?.action))
+  name = if question is :undo(at) { state.made[at].sample } else { state.board.channels[row].name }
+  ui.dialog("question", name, width: :fixed(dialog_width), gap: 1, () => {
+    ui.text(wording(question, state.board.channels[row], state.made))
     answer(edit state, row, question, edit exchange, now) catch refusal {
       exchange.refuse(refusal.reason)
     }
@@ -57,7 +65,7 @@ pub fn ask(edit state: App, row: Size, edit exchange: Exchange, now: Moment) {
   })
 }
 
-fn wording(question: Question, channel: Channel, last_action: Action?) -> Text {
+fn wording(question: Question, channel: Channel, made: [Decision]) -> Text {
   age = styles.cycles(channel.sample.age)
   match question {
     :remove if channel.sample.bad_run > 0 => {
@@ -70,7 +78,7 @@ fn wording(question: Question, channel: Channel, last_action: Action?) -> Text {
         + "still on test or was unplugged and taken out intact. If it's still on test, repair the "
         + "fixture first, or it will fail again."
     }
-    :undo => "Undo its last {last_action?.noun else "decision"}?"
+    :undo(at) => "Undo its {made[at].action.noun} at {styles.timestamp(made[at].after_reading)}?"
   }
 }
 
@@ -88,9 +96,9 @@ fn answer(edit state: App, row: Size, question: Question, edit exchange: Exchang
       state.decide(row, :unplugged_intact, now)
       exchange.confirm("Dismissed the fault, and recorded the removal of {name}.")
     }
-    :undo => if ui.is_pressed(:char('y'), help: "undo") {
-      state.undo(row, now)
-      exchange.confirm("Undid the last decision about {name}.")
+    :undo(at) => if ui.is_pressed(:char('y'), help: "undo") {
+      state.undo(at, now)
+      exchange.confirm("Undid the {state.made[at].action.noun} of {state.made[at].sample}.")
     }
   }
 }

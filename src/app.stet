@@ -15,7 +15,8 @@ pub const results_file = "results.csv"
 pub type App {
   folder: Path,
   log: Follower,
-  made: List<Decision>,
+  // Every decision so far, including those that were undone. None ever changes its position.
+  pub readonly made: List<Decision>,
   pub readonly parser: Parser,
   pub readonly board: Board,
   // Why the last attempt to read the log failed.
@@ -119,8 +120,18 @@ pub fn App.hold_up(self) -> Text? {
   if @parser.header_problem() is some(reason) { return "Can't use {log_file}: {reason}." }
   percent = @log.percent_read()
   if percent < 100 { return @log_error else "Reading {log_file}: {percent}%" }
-  if @board.pending.last() is some(last) {
-    return "{log_file} ends before a decision made at {last.after_reading}. Restore the whole log."
+  if @stray_decision() is some(at) {
+    stray = @made[at]
+    return "{log_file} ends before a decision about {stray.sample}, made at {stray.after_reading}. "
+      + "Restore the whole log, or if the log is right, press u to undo the decision."
+  }
+
+  // A decision that was still pending would be a stray one.
+  prove @board.pending.is_empty() by {
+    if @board.pending.first() is some(next) {
+      prove standing(@made).count_of(next) > 0
+      prove @made.count_of(next) > 0 and next.undone is none
+    }
   }
 
   if @board.time is none { return "Waiting for the first readings." }
@@ -181,36 +192,47 @@ pub fn App.decide(edit self, row: Size, action: Action, now: Moment) {
   @board.apply(decision)
 }
 
-// The latest decision that still stands for the sample in this row.
-pub fn App.last_decision(self, row: Size) -> Decision? { @made[try @find_last_decision(row)] }
+// The position in `made` of the latest decision that stands for the sample in this row.
+pub fn App.last_decision(self, row: Size) -> Size? {
+  claim if result is some(at) {
+    name = @board.channels[row].name
+    stands_for(@made[at], name) and every later in @made[at + 1..] { not stands_for(later, name) }
+  } else {
+    every decision in @made { not stands_for(decision, @board.channels[row].name) }
+  }
 
-// Takes back that decision. The log is then read again, so that the sample gets the age and the
-// outcome that it would have had.
-pub fn App.undo(edit self, row: Size, now: Moment) {
+  name = @board.channels[row].name
+  @made.find_last_where(decision => decision.sample == name and decision.undone is none)
+}
+
+// The position in `made` of a standing decision that the log, read to its end, doesn't reach.
+pub fn App.stray_decision(self) -> Size? {
+  if @parser.header_problem() is not none or @log.percent_read() < 100 { return none }
+  @made.find_last_where(
+    decision => decision.undone is none and not @board.has_reached(decision.after_reading)
+  )
+}
+
+// Takes back the decision at this position in `made`. The log is then read again, so that its
+// sample gets the age and the outcome that it would have had.
+pub fn App.undo(edit self, at: Size, now: Moment) {
+  require at < @made.size and @made[at].undone is none
+
   claim before App.new(_, _, _) { io.save returned _ }
   claim if fails { identical(self, old self) }
-  claim succeeds
-    == (io.save never failed
-      and any decision in old @made { stands_for(decision, (old @board).channels[row].name) })
+  claim succeeds == io.save never failed
 
-  // **Undo takes back one decision,** the latest that stands for this sample, as if it were never
-  // made.
+  // **Undo takes back one decision,** as if it were never made.
   claim if succeeds {
-    any at, decision in old @made {
-      name = (old @board).channels[row].name
-      stands_for(decision, name)
-        and (every later in (old @made)[at + 1..] { not stands_for(later, name) })
-        and @made == (old @made).with_item_at(at, Decision { ..decision, undone: now })
-        and standing(@made) == standing((old @made).without(at))
-    }
+    @made == (old @made).with_item_at(at, Decision { ..(old @made)[at], undone: now })
+      and standing(@made) == standing((old @made).without(at))
   }
 
   claim if succeeds { is_saved(@made) }
 
-  index = @find_last_decision(row) else fail Refusal { reason: "There's nothing to undo." }
   var made = @made
-  made[index].undone = now
-  proof decisions.undone_is_ignored(@made, index, now)
+  made[at].undone = now
+  proof decisions.undone_is_ignored(@made, at, now)
   save_decisions(@folder, made)
   self = App.new(@folder, @board.plan, made)
 }
@@ -233,11 +255,6 @@ pub fn App.save_results(self) {
   io.save(results_path(@folder), results.to_csv(@board)) catch e {
     fail Refusal { reason: "Not saved: {e}" }
   }
-}
-
-fn App.find_last_decision(self, row: Size) -> Size? {
-  name = @board.channels[row].name
-  @made.find_last_where(decision => decision.sample == name and decision.undone is none)
 }
 
 fn save_decisions(folder: Path, made: [Decision]) {

@@ -137,7 +137,9 @@ test "a restart always shows what the board showed" (steps: List<Step>) {
         row += 1
       }
       :decide(is_second, action) => state.decide(Int(is_second), action, noon) catch Refusal(_) {}
-      :undo(is_second) => state.undo(Int(is_second), noon) catch Refusal(_) {}
+      :undo(is_second) => if state.last_decision(Int(is_second)) is some(at) {
+        state.undo(at, noon)
+      }
     }
 
     catch_up(edit state)
@@ -208,7 +210,7 @@ test "a sample has every cycle that it was seen to survive, and no others" (visi
         history.push(:decided(action))
       }
       :undo => if history.find_last_where(event => event is :decided(_)) is some(at) {
-        state.undo(0, noon)
+        state.undo(state.last_decision(0) else panic("the model has a decision"), noon)
         _ = history.remove(at)
       }
       :restart => state = App.open(".")

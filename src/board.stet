@@ -240,6 +240,8 @@ fn Board.measure(edit self, reading: Reading) {
   }
 }
 
+pub fn Board.has_reached(self, moment: Moment) -> Bool { @time is some(time) and moment <= time }
+
 // What the samples of one design contribute to its curve.
 pub fn Board.lives(self, design: Size) -> List<Life> {
   // Each sample is there once, at its age, and only a failed one counts as a failure.

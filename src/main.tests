@@ -137,7 +137,7 @@ test "whatever fails during a decision, none that was confirmed is lost" with sc
 test "whatever fails during an undo, it holds if it was confirmed" with scenarios {
   set_time_limit(120s)
   scenarios.run(main, autostart: false, () => {
-    expect_kept_through_faults("uy", "Undid the last decision about A1.", "2 0 0")
+    expect_kept_through_faults("uy", "Undid the removal of A1.", "2 0 0")
   })
 }
 

@@ -23,6 +23,7 @@ pub fn show(edit state: App, edit controls: Controls, now: Moment) {
   heading(state)
   if state.hold_up() is some(reason) {
     ui.column(height: :fill, padding: (2, 1), () => ui.text(reason))
+    actions.listen_while_held_up(state, edit controls.exchange)
   } else {
     panels(state, edit controls)
     if ui.has_changed("selection", "{controls.selected}") { controls.exchange.notice = none }

@@ -119,8 +119,9 @@ test "dismissing a fault takes the failure and its median off the board" {
   expect bench.press("r").contains("A1 has failed, so it can't be removed intact.")
   expect bench.press("d{key}").contains(figures)
 
-  expect bench.press("u")
-    .contains("Undo its last {if key == "y" { "dismissal" } else { "removal" }}?")
+  expect bench.press("u").contains(
+    "Undo its {if key == "y" { "dismissal" } else { "removal" }} at 1970-01-01 00:17:00 UTC?"
+  )
   _ = bench.press("y")
   expect bench.wait().contains("1 Lead 1 1 0 50.0% 1")
   expect bench.press("u").contains("There's nothing to undo for A1.")
