@@ -471,3 +471,22 @@ test "whatever part of the log is left, the keys bring the board back with the d
     expect (decision.undone is none) == (decision.after_reading < time_of_row(end))
   }
 }
+
+test "a logger that starts its file afresh doesn't take away a removed sample's cycles" {
+  var bench = bench_after(["....", "....", "...."])
+  _ = bench.press("ry")
+  removed = "A1,Lead,3,removed"
+  expect bench.press("s").contains("Saved") and io.read_text(app.results_file).contains(removed)
+
+  io.save(app.log_file, log_header + log_rows(["x..."], 3))
+  if each(false, true) { bench = opened_bench() }
+  _ = bench.wait()
+  _ = bench.wait()
+  screen = bench.press("s")
+  expect io.read_text(app.results_file).contains(removed)
+  expect screen.contains("readings.csv begins after a decision about A1")
+
+  io.save(app.log_file, log_header + log_rows(["....", "....", "....", "x..."]))
+  _ = bench.wait()
+  expect bench.wait().contains("A1 Lead 3 removed")
+}
