@@ -115,7 +115,8 @@ pub fn App.hold_up(self) -> Text? {
     == (@parser.header_problem() is none
       and @log.is_at_end()
       and @board.time is not none
-      and @board.applied == standing(@made))
+      and @board.applied == standing(@made)
+      and @spans_decisions())
 
   if @parser.header_problem() is some(reason) { return "Can't use {log_file}: {reason}." }
   percent = @log.percent_read()
@@ -136,6 +137,17 @@ pub fn App.hold_up(self) -> Text? {
 
   if @board.time is none { return "Waiting for the first readings." }
   none
+}
+
+// Whether the log still has the stretch of the test in which each standing decision was made.
+spec fn App.spans_decisions(self) -> Bool {
+  every decision in @made {
+    if decision.undone is none {
+      @board.readings.first() is some(first)
+        and @board.readings.last() is some(last)
+        and first.time <= decision.after_reading <= last.time
+    }
+  }
 }
 
 // Why this can't be done to the sample in this row right now.

@@ -449,7 +449,6 @@ type Sample = Size where it < 4
 
 test "whatever part of the log is left, the keys bring the board back with the decisions in it" (
   turns: Turns,
-  cut: u8,
 ) {
   var bench = bench_after(["...."])
   for cycle, (row, is_taken_out) in turns {
@@ -457,9 +456,10 @@ test "whatever part of the log is left, the keys bring the board back with the d
     _ = bench.press(up.repeat(3) + down.repeat(row) + if is_taken_out { "di" } else { "dy" })
   }
 
+  // The decisions are at rows 11, 17, 23, 29, 35 and 41.
+  (start, end) = each((0, 42), (0, 2), (11, 24), (12, 23), (18, 22), (40, 42))
   rows = io.read_text(app.log_file).lines()[1..].map(line => "{line}\n")
-  end = 2 + Int(cut) % (rows.size - 1)
-  io.save(app.log_file, log_header + rows[..end].join(""))
+  io.save(app.log_file, log_header + rows[start..end].join(""))
   for _ in turns {
     _ = bench.wait()
     if not bench.wait().contains("Median") { _ = bench.press("uy") }
@@ -468,7 +468,8 @@ test "whatever part of the log is left, the keys bring the board back with the d
   _ = bench.wait()
   expect bench.press("s").contains("Saved")
   for decision in saved_decisions() {
-    expect (decision.undone is none) == (decision.after_reading < time_of_row(end))
+    expect (decision.undone is none)
+      == (time_of_row(start) <= decision.after_reading < time_of_row(end))
   }
 }
 
