@@ -29,5 +29,5 @@ None.
 - A row that's damaged, or isn't later than the one before, is left out, and the screen gives its line. A line isn't read until its line break is written.
 - The first row, and any row after a gap, waits for the next one. It's left out if that one is no later, so that a wrong date can't shut out the rest.
 - A log that's replaced, cut or edited is read again from the start. An edit that keeps the length, made while a row is being added, may go unnoticed until a restart.
-- No results are shown or saved, and no decision is taken, until the log has been read to its end and reaches every decision. The board names one that it doesn't reach, and u undoes that.
+- No results are shown or saved, and no decision is taken, until the log has been read to its end. The same goes while a standing decision is from before the log's first reading or after its last. The board names that decision, and u undoes it.
 - Only one board at a time can have a test open. Times are shown in UTC.

@@ -123,7 +123,8 @@ pub fn App.hold_up(self) -> Text? {
   if percent < 100 { return @log_error else "Reading {log_file}: {percent}%" }
   if @stray_decision() is some(at) {
     stray = @made[at]
-    return "{log_file} ends before a decision about {stray.sample}, made at {stray.after_reading}. "
+    misfit = if @board.begins_after(stray.after_reading) { "begins after" } else { "ends before" }
+    return "{log_file} {misfit} a decision about {stray.sample}, made at {stray.after_reading}. "
       + "Restore the whole log, or if the log is right, press u to undo the decision."
   }
 
@@ -217,11 +218,11 @@ pub fn App.last_decision(self, row: Size) -> Size? {
   @made.find_last_where(decision => decision.sample == name and decision.undone is none)
 }
 
-// The position in `made` of a standing decision that the log, read to its end, doesn't reach.
+// The position in `made` of a standing decision that lies outside the log, once that's read.
 pub fn App.stray_decision(self) -> Size? {
   if @parser.header_problem() is not none or @log.percent_read() < 100 { return none }
   @made.find_last_where(
-    decision => decision.undone is none and not @board.has_reached(decision.after_reading)
+    decision => decision.undone is none and not @board.spans(decision.after_reading)
   )
 }
 

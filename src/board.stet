@@ -25,7 +25,8 @@ pub type Board {
   pub readonly plan: Plan,
   pub readonly counter: Counter,
   pub readonly channels: List<Channel>,
-  // The time of the latest reading.
+  // The times of the first reading and of the latest.
+  pub readonly began: Moment? = none,
   pub readonly time: Moment? = none,
   pub readonly temperatures: Deque<Celsius> = Deque(),
   // Earlier runs' decisions that the log hasn't reached yet, in order.
@@ -45,7 +46,7 @@ pub type Board {
   claim are_distinct(@plan.listed_samples())
   claim every channel in @channels { channel.follows(@plan) }
   claim identical(@counter.profile, @plan.cycle)
-  claim @time == @readings.last()?.time
+  claim @began == @readings.first()?.time and @time == @readings.last()?.time
   claim if @counter.latest is some(point) { @time is some(time) and point.time <= time }
   claim is_in_order(@applied + @pending)
 
@@ -227,6 +228,7 @@ fn Board.measure(edit self, reading: Reading) {
     )
   }
 
+  if @began is none { @began = reading.time }
   @time = reading.time
   @readings = proof_only(@readings + [reading])
   if reading.celsius is some(celsius) {
@@ -240,7 +242,11 @@ fn Board.measure(edit self, reading: Reading) {
   }
 }
 
-pub fn Board.has_reached(self, moment: Moment) -> Bool { @time is some(time) and moment <= time }
+pub fn Board.begins_after(self, moment: Moment) -> Bool { @began is some(began) and began > moment }
+
+pub fn Board.spans(self, moment: Moment) -> Bool {
+  @time is some(time) and moment <= time and not @begins_after(moment)
+}
 
 // What the samples of one design contribute to its curve.
 pub fn Board.lives(self, design: Size) -> List<Life> {
