@@ -96,3 +96,16 @@ test "no bytes stop it from reading the rows after them" (noise: List<u8>) {
   (readings, _) = read_all(concat([header, noise, "\n{at(1)},20,1,1\n{at(2)},20,1,1\n"]))
   expect readings.last()?.time == at(2)
 }
+
+test "a logger that restarts with its columns in another order doesn't swap two samples" {
+  (readings, parser) =
+    read_all("{header}{at(0)},20,1,1\n{at(1)},20,1,1\ntime,celsius,A2,A1\n{at(2)},20,open,1\n")
+  expect readings[2].resistances == [:ohms(1.0), :open] and parser.problem_count == 0
+}
+
+test "a column that's given to something else is no longer read as the sample's" {
+  (readings, parser) =
+    read_all("{header}{at(0)},20,1,1\n{at(1)},20,1,1\ntime,celsius,A1,C7\n{at(2)},20,1,open\n")
+  expect readings.size == 2
+  expect parser.header_problem() == "from line 4, it has no column named A2"
+}
