@@ -109,3 +109,28 @@ test "a column that's given to something else is no longer read as the sample's"
   expect readings.size == 2
   expect parser.header_problem() == "from line 4, it has no column named A2"
 }
+
+// A run of the logger writes its headings, with two pairs of columns swapped, and then two rows.
+data Run { swaps: [(Place, Place); 2], has_mark: Bool }
+type Place = Size where it < 6
+type Runs = List<Run> where 1 <= it.size <= 5
+
+test "each value is read by the headings above it, however often they change" (runs: Runs) {
+  // The last two columns are ignored, although their cells look like headings.
+  names = ["time", "celsius", "A1", "A2", "trigger", "unit"]
+  var log = "", order = [0, 1, 2, 3, 4, 5], logged = List<Reading>()
+  for run in runs {
+    for (one, other) in run.swaps { order.swap(one, other) }
+    if run.has_mark { log.add("\u{feff}") }
+    log.add(order.map(column => Text(names[column])).join(",") + "\n")
+    for _ in 0..2 {
+      moment = at(logged.size)
+      cells: List<Text> = ["{moment}", "20", "1", "open", "time", "celsius"]
+      log.add(order.map(column => cells[column]).join(",") + "\n")
+      logged.push(Reading { time: moment, celsius: 20.0, resistances: [:ohms(1.0), :open] })
+    }
+  }
+
+  (readings, parser) = read_all(log)
+  expect readings == logged and parser.problem_count == 0
+}
