@@ -27,6 +27,7 @@ None.
 - A decision or an undo whose save fails is refused. If the disk kept it anyway, it appears after a restart, unless another decision was saved first.
 - The plan is read at the start, and a changed one applies to the whole log. A recorded removal stands, whatever the new limits say, and sets aside any failure that they put before it. A recorded dismissal starts the run afresh even if they put no failure there.
 - A row that's damaged, or isn't later than the one before, is left out, and the screen gives its line. A line isn't read until its line break is written.
+- A later line that has the headings `time` and `celsius`, and no time, gives the columns of the rows below it. Like the first, it has to name every sample once, or there are no results.
 - The first row, and any row after a gap, waits for the next one. It's left out if that one is no later, so that a wrong date can't shut out the rest.
 - A log that's replaced, cut or edited is read again from the start. An edit that keeps the length, made while a row is being added, may go unnoticed until a restart.
 - No results are shown or saved, and no decision is taken, until the log has been read to its end. The same goes while a standing decision is from before the log's first reading or after its last. The board names that decision, and u undoes it.

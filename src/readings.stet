@@ -110,9 +110,31 @@ fn Parser.add_line(edit self, line: Str, edit readings: List<Reading>) {
   if line.is_empty() { return }
   match @header {
     :awaited => @header = :found(find_columns(split_cells(line), @sample_names))
-    :found(columns) => @put_in_order(@read_row(split_cells(line), columns), edit readings)
+    :found(columns) => {
+      cells = split_cells(line)
+      if are_headings(cells) {
+        @header = later_header(cells, @sample_names, @line_number)
+      } else {
+        @put_in_order(@read_row(cells, columns), edit readings)
+      }
+    }
     :unusable(_) => {}
   }
+}
+
+// A row has a time, so it's never taken for headings, whatever its other cells say.
+fn are_headings(cells: [Text]) -> Bool {
+  cells.all(cell => time.parse(cell.trim()) is none)
+    and [time_column, temperature_column].all(name => cells.any(cell => cell.trim() == name))
+}
+
+// A logger that restarts writes its headings again, and its columns may have moved.
+fn later_header(cells: [Text], sample_names: [Text], line: Size) -> Header {
+  columns = find_columns(cells, sample_names) catch unusable {
+    return :unusable("from line {line}, {unusable.reason}")
+  }
+
+  :found(columns)
 }
 
 fn split_cells(line: Str) -> List<Text> {

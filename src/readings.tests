@@ -92,9 +92,17 @@ test "it doesn't matter where the log is cut into pieces" {
   expect read_all(log).0.size == 2
 }
 
-test "no bytes stop it from reading the rows after them" (noise: List<u8>) {
-  (readings, _) = read_all(concat([header, noise, "\n{at(1)},20,1,1\n{at(2)},20,1,1\n"]))
-  expect readings.last()?.time == at(2)
+test "no bytes but new headings stop it from reading the rows after them" (noise: List<u8>) {
+  (readings, parser) = read_all(concat([header, noise, "\n{at(1)},20,1,1\n{at(2)},20,1,1\n"]))
+  has_headings = noise.contains("time") and noise.contains("celsius")
+  is_reported =
+    parser.header_problem() is not none or parser.latest_problem?.line == parser.line_number
+  expect readings.last()?.time == at(2) or (has_headings and is_reported)
+}
+
+test "later headings that are cut short are refused, by their line" {
+  (readings, parser) = read_all("{header}time,celsius\n{at(1)},20,1,1\n{at(2)},20,1,1\n")
+  expect readings.is_empty() and parser.header_problem() == "from line 2, it has no column named A1"
 }
 
 test "a logger that restarts with its columns in another order doesn't swap two samples" {
