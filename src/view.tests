@@ -491,3 +491,17 @@ test "a logger that starts its file afresh doesn't take away a removed sample's 
   _ = bench.wait()
   expect bench.wait().contains("A1 Lead 3 removed")
 }
+
+test "a removal isn't recorded at an old age while the log can't be read" {
+  var bench = bench_after(["...."])
+  (before, after) = each(("", "ry"), ("r", "y"))
+  _ = bench.press(before)
+  io.rename(app.log_file, "elsewhere.csv")
+  io.append_lines("elsewhere.csv", log_rows(["....", "...."], 1))
+  _ = bench.wait()
+  _ = bench.press(after)
+
+  io.rename("elsewhere.csv", app.log_file)
+  expect bench.wait().contains("A1 Lead 1.0000 3 running")
+  expect bench.press("ry").contains("A1 Lead 3 removed")
+}
