@@ -81,6 +81,8 @@ fn App.new(take folder: Path, take test_plan: Plan, take made: List<Decision>) -
 pub fn App.poll(edit self) {
   claim @made == old @made and identical(@board.plan, old @board.plan)
 
+  claim (@log_error is none) == Follower.next returned _
+
   // **Every reading reaches the board,** once and in order.
   claim every Parser.add(_, _) returned parsed {
     identical(@board.readings, old @board.readings + parsed)
@@ -175,6 +177,9 @@ pub fn App.decide(edit self, row: Size, action: Action, now: Moment) {
   // **Saved first.** The board changes only once the decision is on the disk.
   claim before Board.apply(_, _) { io.save returned _ }
   claim if fails { identical(self, old self) }
+
+  // **No decision is dated by a stale reading.** The latest attempt to read the log got to its end.
+  claim if succeeds { old @log_error is none and (old @log).is_at_end() }
 
   // It's refused only for an objection or a failed save.
   claim succeeds == ((old self).objection(row, action) is none and io.save never failed)
