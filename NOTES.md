@@ -31,4 +31,5 @@ None.
 - The first row, and any row after a gap, waits for the next one. It's left out if that one is no later, so that a wrong date can't shut out the rest.
 - A log that's replaced, cut or edited is read again from the start. An edit that keeps the length, made while a row is being added, may go unnoticed until a restart.
 - No results are shown or saved, and no decision is taken, until the log has been read to its end. The same goes while a standing decision is from before the log's first reading or after its last. The board names that decision, and u undoes it.
+- If the log goes missing or can't be read, the last results stay on the screen with a warning and can be saved, but no removal or dismissal is taken.
 - Only one board at a time can have a test open. Times are shown in UTC.

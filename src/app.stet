@@ -80,7 +80,6 @@ fn App.new(take folder: Path, take test_plan: Plan, take made: List<Decision>) -
 // Takes in the next piece of the log.
 pub fn App.poll(edit self) {
   claim @made == old @made and identical(@board.plan, old @board.plan)
-
   claim (@log_error is none) == Follower.next returned _
 
   // **Every reading reaches the board,** once and in order.
@@ -158,10 +157,15 @@ pub fn App.objection(self, row: Size, action: Action) -> Text? {
   // Only a running sample can be removed with r, and only a failure can be set aside.
   claim (result is none)
     == (@hold_up() is none
+      and @log_error is none
       and @board.channels[row].sample.outcome
         == if action is :removed_intact { :running } else { :failed })
 
   if @hold_up() is some(reason) { return reason }
+  if @log_error is not none {
+    return "Nothing can be recorded until {log_file} can be read again."
+  }
+
   channel = @board.channels[row]
   match channel.sample.outcome {
     :removed => "{channel.name} has been removed."
