@@ -112,6 +112,17 @@ test "decisions that don't fit stop the start, so that they aren't saved over" {
   expect App.open(".") fails Unreadable { .. }
 }
 
+test "a sample can leave the plan once its decisions are undone, and they stay on record" {
+  var state = opened_after(["...."])
+  state.decide(0, :removed_intact, noon)
+  state.undo(0, noon)
+  io.save(plan_file, plan_json.replace(`"A1", `, ""))
+  state = reopened()
+  state.decide(0, :removed_intact, noon)
+  expect state.board.ages(0, :removed) == [1]
+  expect read_decisions(".").map(decision => decision.sample) == ["A1", "A2"]
+}
+
 fn summary(state: App) -> List<(Text, Int, Int, Moment?)> {
   state.board.channels.map(
     channel => (
