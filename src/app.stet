@@ -38,6 +38,13 @@ pub fn App.open(take folder: Path) -> App {
     last plan.parse returned parsed and identical(result.board.plan, parsed)
   }
 
+  // With both files read, only a standing decision about an unknown sample stops the start.
+  claim if last plan.parse returned parsed and last read_decisions returned saved {
+    succeeds == every decision in saved {
+      decision.undone is not none or any name in parsed.listed_samples() { name == decision.sample }
+    }
+  }
+
   test_plan = plan.parse(io.read("{folder}/{plan_file}")) catch e {
     fail Unreadable { message: "can't read {plan_file}: {e}" }
   }
