@@ -54,8 +54,12 @@ pub fn App.open(take folder: Path) -> App {
   }
 
   names = test_plan.sample_names().map(name => Text(name))
-  if made.first_where(decision => not names.has(decision.sample)) is some(stray) {
-    fail Unreadable { message: "{decisions_file} names {stray.sample}, which isn't in {plan_file}" }
+  unplanned =
+    made.first_where(decision => decision.undone is none and not names.has(decision.sample))
+  if unplanned is some(decision) {
+    fail Unreadable {
+      message: "{decisions_file} names {decision.sample}, which isn't in {plan_file}",
+    }
   }
 
   App.new(folder, test_plan, made)
