@@ -142,10 +142,7 @@ pub fn App.hold_up(self) -> Text? {
 
   // A decision that was still pending would be a stray one.
   prove @board.pending.is_empty() by {
-    if @board.pending.first() is some(next) {
-      prove standing(@made).count_of(next) > 0
-      prove @made.count_of(next) > 0 and next.undone is none
-    }
+    if @board.pending.first() is some(next) { prove standing(@made).count_of(next) > 0 }
   }
 
   if @board.time is none { return "Waiting for the first readings." }

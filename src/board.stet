@@ -143,6 +143,8 @@ pub fn Board.add(edit self, reading: Reading) {
   @measure(reading)
   while @pending.first() is some(next) and next.after_reading == reading.time {
     invariant @applied + @pending == old @applied + old @pending
+
+    // Only decisions made at this very reading are still due.
     invariant every decision in @applied { decision.after_reading <= reading.time }
     invariant every decision in @pending { decision.after_reading >= reading.time }
 
