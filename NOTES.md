@@ -1,7 +1,16 @@
 # Notes
 
 ## Open questions
-None.
+SPEC.md doesn't settle these. Each says what the board does now, and then the alternative.
+
+1. **Should wrong dates hold the results?** Two or more rows dated in the future shut out every row after them until the log is corrected. The screen warns, but still takes decisions and saves: a test of 100 cycles was saved at 10. The board could hold its results instead, but would then also stop whenever the logger's clock is set back.
+2. **Should s read the whole log again?** If the log is written over in place with more rows and a correction of the same length, more than 64 KiB from its end, the correction is missed until a restart, and s saves the old answer with no warning. Reading it again would cost about a second for every 100 MiB.
+3. **Should a decision take effect by the computer's clock?** It takes effect at the log's latest reading, so if the log lags, a removed sample loses the cycles in between, and a dismissal misses bad readings that are yet to be read. The screen warns of a silent logger. Using the clock would need it to agree with the logger's.
+4. **Should the screen show what the log lacks?** There's no notice of a past outage, of a last row that's unread because it follows a gap or has no line break, or of a log that has lost its start but still spans every decision. Each can make ages too low. The board could list gaps and unread rows, and the plan could give the test's start.
+5. **Should tighter limits override a removal?** A sample that they would have failed before its removal still counts as removed, at its last good reading, which flatters its design. It could count as failed.
+6. **Should reusing a failed sample's channel be guarded?** If its failure is then dismissed, it gets the cycles of whatever was plugged in. The question shows that age, and README.md warns of it. The technician could be asked for the age instead.
+7. **Is -9.9E+37 an open circuit?** It's unreadable, like any negative resistance, so a joint that reads it is reported as a problem and never fails. If the lab's meter gives it for a broken joint, it should count as open.
+8. **Is results.csv for a spreadsheet or for a program?** Names that a spreadsheet would change, such as `001`, `1-1` or `63/37`, are saved with a `'` in front, which a statistics program keeps. They could be saved as they are.
 
 ## Rules that must always hold
 1. A cycle counts only if the chamber was seen to hold both temperatures for the required time, and no hold counts twice.
@@ -26,10 +35,11 @@ None.
 - A decision takes effect at the log's latest reading. One that's undone stays in decisions.json, marked with the time.
 - A decision or an undo whose save fails is refused. If the disk kept it anyway, it appears after a restart, unless another decision was saved first.
 - The plan is read at the start, and a changed one applies to the whole log. A recorded removal stands, whatever the new limits say, and sets aside any failure that they put before it. A recorded dismissal starts the run afresh even if they put no failure there.
-- A row that's damaged, or isn't later than the one before, is left out, and the screen gives its line. A line isn't read until its line break is written.
+- A row that's damaged, or isn't later than the one before, is left out, and the screen gives the line of the latest such problem. A stray quote or a line break in any cell damages its row, even in a column that's ignored. A line isn't read until its line break is written.
 - A later line that has the headings `time` and `celsius`, and no time, gives the columns of the rows below it. Like the first, it has to name every sample once, or there are no results.
-- The first row, and any row after a gap, waits for the next one. It's left out if that one is no later, so that a wrong date can't shut out the rest.
-- A log that's replaced, cut or edited is read again from the start. An edit that keeps the length, made while a row is being added, may go unnoticed until a restart.
+- The first row, and any row after a gap, waits for the next one. It's left out if that one is no later, so that a single wrong date can't shut out the rest.
+- A log that's replaced, cut or edited is read again from the start. An edit in place that keeps the length, and arrives along with new rows, may go unnoticed until a restart.
 - No results are shown or saved, and no decision is taken, until the log has been read to its end. The same goes while a standing decision is from before the log's first reading or after its last. The board names that decision, and u undoes it.
 - If the log goes missing or can't be read, the last results stay on the screen with a warning and can be saved, but no removal or dismissal is taken.
+- The board reads nothing outside the test's folder, so readings.csv can't be a link to a file elsewhere.
 - Only one board at a time can have a test open. Times are shown in UTC.
