@@ -5,12 +5,6 @@ SPEC.md doesn't settle these. Each says what the board does now, and then the al
 
 1. **Should wrong dates hold the results?** Two or more rows dated in the future shut out every row after them until the log is corrected. The screen warns, but still takes decisions and saves: a test of 100 cycles was saved at 10. The board could hold its results instead, but would then also stop whenever the logger's clock is set back.
 2. **Should s read the whole log again?** If the log is written over in place with more rows and a correction of the same length, more than 64 KiB from its end, the correction is missed until a restart, and s saves the old answer with no warning. Reading it again would cost about a second for every 100 MiB.
-3. **Should a decision take effect by the computer's clock?** It takes effect at the log's latest reading, so if the log lags, a removed sample loses the cycles in between, and a dismissal misses bad readings that are yet to be read. The screen warns of a silent logger. Using the clock would need it to agree with the logger's.
-4. **Should the screen show what the log lacks?** There's no notice of a past outage, of a last row that's unread because it follows a gap or has no line break, or of a log that has lost its start but still spans every decision. Each can make ages too low. The board could list gaps and unread rows, and the plan could give the test's start.
-5. **Should tighter limits override a removal?** A sample that they would have failed before its removal still counts as removed, at its last good reading, which flatters its design. It could count as failed.
-6. **Should reusing a failed sample's channel be guarded?** If its failure is then dismissed, it gets the cycles of whatever was plugged in. The question shows that age, and README.md warns of it. The technician could be asked for the age instead.
-7. **Is -9.9E+37 an open circuit?** It's unreadable, like any negative resistance, so a joint that reads it is reported as a problem and never fails. If the lab's meter gives it for a broken joint, it should count as open.
-8. **Is results.csv for a spreadsheet or for a program?** Names that a spreadsheet would change, such as `001`, `1-1` or `63/37`, are saved with a `'` in front, which a statistics program keeps. They could be saved as they are.
 
 ## Rules that must always hold
 1. A cycle counts only if the chamber was seen to hold both temperatures for the required time, and no hold counts twice.
@@ -21,6 +15,7 @@ SPEC.md doesn't settle these. Each says what the board does now, and then the al
 6. A decision that the board has accepted is never lost, and a restart shows the same results.
 7. The board never changes a real test's readings.
 8. A sample whose failure is set aside gets every cycle that it was seen to survive, and no others.
+9. Undo never takes back a decision other than the one that was chosen.
 
 ## Other rules
 - A sample's age is the number of cycles that were complete at its last good reading before any removal, or before a failure that stands. So a crack during cycle 301 is a failure at 300.
@@ -29,7 +24,7 @@ SPEC.md doesn't settle these. Each says what the board does now, and then the al
 - A sample that's removed or running at the very age of a failure counts as at risk at that age.
 - A curve that lands on exactly one half has its median at that step, and not midway to the next.
 - A new swing begins when the chamber returns from the far third of its range to the starting third. If the last swing lacked a hold, it's shown as "not counted", and adds to no sample's age.
-- A blank or unreadable cell neither extends a run of bad readings nor ends it. A negative resistance is unreadable, and so is a temperature outside -273.15 to 1000 °C.
+- A blank or unreadable cell neither extends a run of bad readings nor ends it. A resistance of -9.9E+37 or below is an open circuit. Any other negative one is unreadable, and so is a temperature outside -273.15 to 1000 °C.
 - A failed sample can't be removed with r, so taking a cracked joint out for analysis leaves it a failure.
 - A dismissal covers every bad reading before it and starts the run afresh, so a fixture that's still faulty fails the sample again. Cycles during the fault count once the sample reads good.
 - A decision takes effect at the log's latest reading. One that's undone stays in decisions.json, marked with the time.
@@ -37,7 +32,8 @@ SPEC.md doesn't settle these. Each says what the board does now, and then the al
 - The plan is read at the start, and a changed one applies to the whole log. A recorded removal stands, whatever the new limits say, and sets aside any failure that they put before it. A recorded dismissal starts the run afresh even if they put no failure there.
 - A row that's damaged, or isn't later than the one before, is left out, and the screen gives the line of the latest such problem. A stray quote or a line break in any cell damages its row, even in a column that's ignored. A line isn't read until its line break is written.
 - A later line that has the headings `time` and `celsius`, and no time, gives the columns of the rows below it. Like the first, it has to name every sample once, or there are no results.
-- The first row, and any row after a gap, waits for the next one. It's left out if that one is no later, so that a single wrong date can't shut out the rest.
+- The first row, and any row after a gap, waits for the next one. It's left out if that one is no later, so that a single wrong date can't shut out the rest. A last row that's still unread gets no notice.
+- A gap is more than `max_gap_seconds` between one temperature and the next, among the rows that stand. It begins at the earlier one. One line gives the gaps' number, their total in hours and whole minutes, and when the latest began. They change no age and refuse nothing.
 - A log that's replaced, cut or edited is read again from the start. An edit in place that keeps the length, and arrives along with new rows, may go unnoticed until a restart.
 - No results are shown or saved, and no decision is taken, until the log has been read to its end. The same goes while a standing decision is from before the log's first reading or after its last. The board names that decision, and u undoes it.
 - If the log goes missing or can't be read, the last results stay on the screen with a warning and can be saved, but no removal or dismissal is taken.
