@@ -227,23 +227,21 @@ fn read_celsius(cell: Str) -> Celsius? {
   Celsius.of(try cell.to_float())
 }
 
-// Meters report an open circuit as a word, or as 9.9E+37.
+// Meters report an open circuit as a word, or as an overload of 9.9E+37 with either sign.
 fn read_resistance(cell: Str) -> Resistance? {
   claim if cell.equals_no_case_ascii("open") or cell.equals_no_case_ascii("OL") {
     result is some(:open)
+  } else if cell.to_float() is some(number) and (number <= -9.9e37 or number >= 9.9e37) {
+    result is some(:open)
   } else if cell.to_float() is some(number) and number >= 0.0 {
-    if number < 9.9e37 {
-      result is some(:ohms(ohms)) and ohms == number
-    } else {
-      result is some(:open)
-    }
+    result is some(:ohms(ohms)) and ohms == number
   } else {
     result is none
   }
 
   if cell.equals_no_case_ascii("open") or cell.equals_no_case_ascii("OL") { return :open }
-  ohms = try Ohms.of(try cell.to_float())
-  if ohms >= 9.9e37 { :open } else { :ohms(ohms) }
+  number = try cell.to_float()
+  if number.abs() >= 9.9e37 { :open } else { :ohms(try Ohms.of(number)) }
 }
 
 // A row that's repeated mustn't count as a second bad reading. A row that comes after a gap waits

@@ -30,8 +30,8 @@ test "a header has to name each column once" {
   expect readings.is_empty() and parser.header_problem() == reason
 }
 
-expect read_resistance(each("open", "OPEN", "OL", "9.9E+37")) == :open
-expect read_resistance(each("", "NaN", "-0.2", "1,5", "ERR")) is none
+expect read_resistance(each("open", "OPEN", "OL", "9.9E+37", "-9.9E+37", "-9.91E+37")) == :open
+expect read_resistance(each("", "NaN", "-0.2", "-9.89E+37", "1,5", "ERR")) is none
 expect read_celsius(each("9.9E+37", "-9.9E+37", "NaN", "inf")) is none
 
 test "a blank cell is just missing, and an unreadable one is reported" {

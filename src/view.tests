@@ -505,3 +505,39 @@ test "a removal isn't recorded at an old age while the log can't be read" {
   expect bench.wait().contains("A1 Lead 1.0000 3 running")
   expect bench.press("ry").contains("A1 Lead 3 removed")
 }
+
+// A log of README.md's plan, up to this line. `change` is given each sound row with its line
+// number, and returns what's logged in its place.
+fn lot_log(last_line: Int, change: fn(Int, Text) -> Text) -> Text {
+  var log = "time,celsius,A1,A2,B1\n"
+  for line in 2..=last_line { log.add(change(line, lot_rows(line - 2, 1, _ => "1.0"))) }
+  log
+}
+
+fn lot_opened(log: Str) -> Bench {
+  io.save(app.plan_file, lot_plan)
+  io.save(app.log_file, log)
+  opened_bench()
+}
+
+fn with_ohms(row: Str, a1: Str, a2: Str = "1.0") -> Text { row.replace(",1.0,1.0,", ",{a1},{a2},") }
+
+// Saves the results, and returns each sample's age and outcome.
+fn Bench.saved_ages(edit self) -> List<Text> {
+  expect @press("s").contains("Saved")
+  csv.rows(io.read_text(app.results_file), ',')[1..].map(cells => cells[2..4].join(" "))
+}
+
+test "a negative overload is an open circuit, and any other negative resistance is unreadable" {
+  var bench = lot_opened(lot_log(3001, (line, row) => if line >= 1502 {
+    with_ohms(row, "-9.9E+37", "-0.5")
+  } else {
+    row
+  }))
+
+  screen = bench.press("")
+  expect screen.contains("A1 failed after 50 cycles, confirmed on 2027-01-02 01:04:00 UTC.")
+  expect screen.contains("1,500 problems in the log. Line 3001: the resistance of A2 is unreadable")
+  expect screen.contains("1 SnPb 1 1 0 50.0% 50")
+  expect bench.saved_ages() == ["50 failed", "50 running", "100 running"]
+}
