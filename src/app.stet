@@ -121,6 +121,11 @@ pub fn App.poll(edit self) {
 // Whether there's more of the log to read right now.
 pub fn App.is_catching_up(self) -> Bool { @log_error is none and @log.percent_read() < 100 }
 
+// Whether every row of the log has been read, so that what it lacks can be told.
+pub fn App.has_read_log(self) -> Bool {
+  @parser.header_problem() is none and @log.percent_read() == 100
+}
+
 // Why the board doesn't yet stand for the whole test, and so has no results to show.
 pub fn App.hold_up(self) -> Text? {
   claim (result is none)
@@ -237,7 +242,7 @@ pub fn App.last_decision(self, row: Size) -> Size? {
 
 // The position in `made` of a standing decision that lies outside the log, once that's read.
 pub fn App.stray_decision(self) -> Size? {
-  if @parser.header_problem() is not none or @log.percent_read() < 100 { return none }
+  if not @has_read_log() { return none }
   @made.find_last_where(
     decision => decision.undone is none and not @board.spans(decision.after_reading)
   )

@@ -2,6 +2,7 @@
 import ./cycles { Celsius, Counter, Point }
 import ./decisions { Decision, is_in_order, standing }
 import ./fate { Fate, Subject, fate_of, points_in, verdict_on }
+import ./gaps { Gaps }
 import ./plan { Plan, are_distinct }
 import ./readings { Ohms, Reading, Resistance }
 import ./sample { Outcome, Sample, Verdict }
@@ -29,6 +30,7 @@ pub type Board {
   pub readonly began: Moment? = none,
   pub readonly time: Moment? = none,
   pub readonly temperatures: Deque<Celsius> = Deque(),
+  pub readonly gaps: Gaps = Gaps {},
   // Earlier runs' decisions that the log hasn't reached yet, in order.
   pub readonly pending: List<Decision>,
   // For the proof: every reading so far, and the decisions that have taken effect.
@@ -37,6 +39,13 @@ pub type Board {
 }
   // **Each temperature reaches the counter,** and nothing else does.
   claim identical(@counter.seen, points_in(@readings))
+  // **Every gap between temperatures is counted,** at its full length, and nothing else is.
+  claim @gaps.are_those_in(@counter.seen, @plan.cycle.max_gap_seconds)
+  // The gaps fit between the first reading and the latest temperature, so their total can't
+  // overflow.
+  claim if @counter.latest is some(point) {
+    @began is some(began) and @gaps.total <= point.time - began
+  }
   // **Each sample is as the readings and the decisions leave it.**
   claim every row, channel in @channels {
     channel.fate() == fate_of(channel.subject(row, @plan), @readings, @applied)
@@ -47,6 +56,7 @@ pub type Board {
   claim every channel in @channels { channel.follows(@plan) }
   claim identical(@counter.profile, @plan.cycle)
   claim @began == @readings.first()?.time and @time == @readings.last()?.time
+  claim if @began is some(began) { @time is some(time) and began <= time }
   claim if @counter.latest is some(point) { @time is some(time) and point.time <= time }
   claim is_in_order(@applied + @pending)
 
@@ -234,6 +244,10 @@ fn Board.measure(edit self, reading: Reading) {
   @time = reading.time
   @readings = proof_only(@readings + [reading])
   if reading.celsius is some(celsius) {
+    if @counter.latest is some(previous) {
+      @gaps.add(previous.time, reading.time, @plan.cycle.max_gap_seconds)
+    }
+
     @counter.add(Point { time: reading.time, celsius })
     @temperatures.push_back(celsius)
     if @temperatures.size > temperatures_kept { _ = @temperatures.pop_front() }

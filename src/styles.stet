@@ -19,4 +19,10 @@ pub fn timestamp(moment: Moment) -> Text {
   "{time.date(moment)} {clock.hour.zero_pad(2)}:{clock.minute.zero_pad(2)}:{clock.second.zero_pad(2)} UTC"
 }
 
+// In hours and whole minutes.
+pub fn hours(length: Duration) -> Text {
+  minutes = length.seconds() / 60
+  "{minutes / 60} h {minutes % 60} min"
+}
+
 pub fn cycles(count: Int) -> Text { count.with_noun("cycle", "cycles") }

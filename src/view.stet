@@ -87,14 +87,22 @@ fn warnings(state: App, now: Moment) -> List<Text> {
     lines.push("{count} in the log. Line {problem.line}: {problem.reason}")
   }
 
+  if not state.has_read_log() { return lines }
+  gaps = state.board.gaps
+  if gaps.latest_began is some(began) {
+    count = gaps.count.with_noun("gap", "gaps")
+    lines.push(
+      "{count}, {styles.hours(gaps.total)} in all. Latest began {styles.timestamp(began)}."
+    )
+  }
+
   if state.hold_up() is not none { return lines }
   if state.log_error is some(reason) {
     lines.push(reason)
   } else if state.board.time is some(latest)
       and now - latest > state.board.plan.cycle.max_gap_seconds + 1m {
     // The extra minute allows for a logger that writes late.
-    minutes = (now - latest).seconds() / 60
-    lines.push("No reading for {minutes / 60} h {minutes % 60} min. Is the logger running?")
+    lines.push("No reading for {styles.hours(now - latest)}. Is the logger running?")
   }
 
   lines

@@ -541,3 +541,37 @@ test "a negative overload is an open circuit, and any other negative resistance 
   expect screen.contains("1 SnPb 1 1 0 50.0% 50")
   expect bench.saved_ages() == ["50 failed", "50 running", "100 running"]
 }
+
+test "an outage is shown, with every other stretch that has no temperature for too long" {
+  (last_blank, summary) =
+    each((0, "1 gap, 10 h 1 min"), (33, "1 gap, 10 h 1 min"), (34, "2 gaps, 10 h 5 min"))
+  var bench = lot_opened(lot_log(3001, (line, row) => {
+    if 1202 <= line <= 1801 { return "" }
+    if 32 <= line <= last_blank { row.replace(",40,", ",,") } else { row }
+  }))
+
+  screen = bench.press("")
+  expect screen.lines().has("{summary} in all. Latest began 2027-01-01 19:59:00 UTC.")
+  expect screen.contains("80 cycles")
+  expect bench.saved_ages() == ["80 running", "80 running", "80 running"]
+  expect bench.press("ry").contains("Recorded the removal of A1.")
+}
+
+test "gaps are among the rows that stand, and their seconds add up before they're rounded down" {
+  var bench = bench_after(["...."])
+  expect not bench.log("{time_of_row(999)},20,1,1,1,1\n{time_of_row(6)},20,1,1,1,1\n")
+    .contains("gap")
+
+  rows = [100s, 200s, 201s].map(later => "{time_of_row(6) + later},20,1,1,1,1\n").join("")
+  expect bench.log(rows).contains("2 gaps, 0 h 3 min in all. Latest began 1970-01-01 00:07:40 UTC.")
+}
+
+test "the line about gaps can be read whole, however many and long they are" {
+  var rows = ""
+  for step in 0..=1000 { rows.add("{Moment.epoch() + 70_000h * step},20,1,1,1,1\n") }
+  var bench = bench_after([])
+  screen = bench.log("{rows}{Moment.epoch() + 70_000_000h + 1m},20,1,1,1,1\n")
+  expect screen.lines().any(
+    line => line.starts_with("1,000 gaps, 70000000 h 0 min in all.") and line.ends_with(":00 UTC.")
+  )
+}
