@@ -575,3 +575,50 @@ test "the line about gaps can be read whole, however many and long they are" {
     line => line.starts_with("1,000 gaps, 70000000 h 0 min in all.") and line.ends_with(":00 UTC.")
   )
 }
+
+// Writes over the file from its first byte, without cutting it first.
+fn write_in_place(path: Path, text: Str) {
+  Fs.time += 1_000_000_000
+  file = io.open_to_write(path)
+  file.write_at(0, text)
+}
+
+// Waits until the board has noticed a change in the log, and has read it all.
+fn Bench.settle(edit self) -> Text {
+  _ = @wait()
+  while @state.is_catching_up() { _ = @wait() }
+  @press("")
+}
+
+fn misdated_log() -> Text {
+  lot_log(3001, (line, row) => if line is 302 | 303 { row.replace("2027", "2037") } else { row })
+}
+
+test "nothing is saved or removed behind two rows with a wrong year, until they're corrected" {
+  var bench = lot_opened(misdated_log())
+  screen = bench.press("sry")
+  expect not io.exists(app.results_file) and not io.exists(app.decisions_file)
+  expect screen.contains("10 cycles") and screen.contains("1 SnPb 2 0 0 100.0% -")
+  expect screen.contains("line 303, dated 2037-01-01 05:01")
+    and screen.contains("Correct the dates")
+
+  write_in_place(app.log_file, lot_log(3001, (_, row) => row))
+  corrected = bench.settle()
+  expect not corrected.contains("dates") and not corrected.contains("gap")
+  expect bench.saved_ages() == ["100 running", "100 running", "100 running"]
+}
+
+test "a clock that's set back stops s from its second row until it has caught up" {
+  (last_line, cycles) =
+    each((302, some(10)), (303, none), (330, none), (361, none), (362, some(10)), (3001, some(98)))
+  var bench = lot_opened(lot_log(last_line, (line, row) => {
+    (stamp, some(cells)) = row.cut(',') else panic("a row has cells")
+    logged = time.parse(stamp) else panic("a row has a time")
+    "{if line >= 302 { logged - 1h } else { logged }},{cells}"
+  }))
+
+  screen = bench.press("s")
+  expect io.exists(app.results_file) == (cycles is not none) and not screen.contains("gap")
+  expect screen.contains("line 301, dated 2027-01-01 04:59") == (cycles is none)
+  if cycles is some(age) { expect bench.saved_ages() == List.filled(3, "{age} running") }
+}
