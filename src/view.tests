@@ -622,3 +622,46 @@ test "a clock that's set back stops s from its second row until it has caught up
   expect screen.contains("line 301, dated 2027-01-01 04:59") == (cycles is none)
   if cycles is some(age) { expect bench.saved_ages() == List.filled(3, "{age} running") }
 }
+
+// What the logger writes next. `repeat` has the latest reading's time, and `early` is before it.
+// `leap` is two rows a year ahead, which stand, and `stray` is one row that nothing bears out.
+type Entry = repeat | early | on_time | leap | stray | damaged | headings
+type Entries = List<Entry> where it.size == 20
+
+test "s and decisions are refused just while the log's last two rows are shut out" (
+  entries: Entries,
+) {
+  // A1 has failed, and A2 is running.
+  var bench = bench_after(["....", "x..."])
+  var latest = time_of_row(11), latest_line = 13, line = 13, were_left_out = [false, false]
+  for entry in entries {
+    moments: List<Moment> = match entry {
+      :repeat => [latest]
+      :early => [latest - 1h]
+      :on_time => [latest + 1m]
+      :leap => [latest + 9000h, latest + 9000h + 1m]
+      :stray => [Moment.epoch() + 900_000h]
+      :damaged | :headings => []
+    }
+
+    if entry is :damaged { _ = bench.log("{latest + 1m},20,1\n") }
+    if entry is :headings { _ = bench.log(log_header) }
+    for moment in moments {
+      _ = bench.log("{moment},20,1,1,1,1\n")
+      were_left_out = [were_left_out[1], entry is :repeat | :early]
+    }
+
+    line += max(moments.size, 1)
+    if entry is :on_time | :leap { (latest, latest_line) = (moments[moments.size - 1], line) }
+
+    is_shut_out = were_left_out == [true, true]
+    io.remove(app.results_file)
+    screen = bench.press("s")
+    expect io.exists(app.results_file) == not is_shut_out and screen.contains("Median")
+    expect screen.contains("line {latest_line}, dated {styles.timestamp(latest)}") == is_shut_out
+    for action in decisions.Action.all {
+      row = if action.applies_to_failed { 0 } else { 1 }
+      expect (bench.state.objection(row, action) is not none) == is_shut_out
+    }
+  }
+}
