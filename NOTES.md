@@ -3,8 +3,7 @@
 ## Open questions
 SPEC.md doesn't settle these. Each says what the board does now, and then the alternative.
 
-1. **Should wrong dates hold the results?** Two or more rows dated in the future shut out every row after them until the log is corrected. The screen warns, but still takes decisions and saves: a test of 100 cycles was saved at 10. The board could hold its results instead, but would then also stop whenever the logger's clock is set back.
-2. **Should s read the whole log again?** If the log is written over in place with more rows and a correction of the same length, more than 64 KiB from its end, the correction is missed until a restart, and s saves the old answer with no warning. Reading it again would cost about a second for every 100 MiB.
+1. **Should s read the whole log again?** If the log is written over in place with more rows and a correction of the same length, more than 64 KiB from its end, the correction is missed until a restart, and s saves the old answer with no warning. Reading it again would cost about a second for every 100 MiB.
 
 ## Rules that must always hold
 1. A cycle counts only if the chamber was seen to hold both temperatures for the required time, and no hold counts twice.
@@ -16,6 +15,7 @@ SPEC.md doesn't settle these. Each says what the board does now, and then the al
 7. The board never changes a real test's readings.
 8. A sample whose failure is set aside gets every cycle that it was seen to survive, and no others.
 9. Undo never takes back a decision other than the one that was chosen.
+10. Nothing is saved, removed or dismissed while wrong dates shut out the log's newest rows.
 
 ## Other rules
 - A sample's age is the number of cycles that were complete at its last good reading before any removal, or before a failure that stands. So a crack during cycle 301 is a failure at 300.
@@ -33,6 +33,7 @@ SPEC.md doesn't settle these. Each says what the board does now, and then the al
 - A row that's damaged, or isn't later than the one before, is left out, and the screen gives the line of the latest such problem. A stray quote or a line break in any cell damages its row, even in a column that's ignored. A line isn't read until its line break is written.
 - A later line that has the headings `time` and `celsius`, and no time, gives the columns of the rows below it. Like the first, it has to name every sample once, or there are no results.
 - The first row, and any row after a gap, waits for the next one. It's left out if that one is no later, so that a single wrong date can't shut out the rest. A last row that's still unread gets no notice.
+- Rows are shut out while the log's last two, leaving aside damaged lines and headings, are both no later than the latest reading. The results stay on the screen, and u works. If the log then goes missing, its last results still aren't saved.
 - A gap is more than `max_gap_seconds` between one temperature and the next, among the rows that stand. It begins at the earlier one. One line gives the gaps' number, their total in hours and whole minutes, and when the latest began. They change no age and refuse nothing.
 - A log that's replaced, cut or edited is read again from the start. An edit in place that keeps the length, and arrives along with new rows, may go unnoticed until a restart.
 - No results are shown or saved, and no decision is taken, until the log has been read to its end. The same goes while a standing decision is from before the log's first reading or after its last. The board names that decision, and u undoes it.

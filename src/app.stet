@@ -12,6 +12,8 @@ pub const log_file = "readings.csv"
 pub const decisions_file = "decisions.json"
 pub const results_file = "results.csv"
 
+const shut_out = "wrong dates shut out the last rows."
+
 pub type App {
   folder: Path,
   log: Follower,
@@ -171,6 +173,7 @@ pub fn App.objection(self, row: Size, action: Action) -> Text? {
   claim (result is none)
     == (@hold_up() is none
       and @log_error is none
+      and @parser.rows_behind < 2
       and @board.channels[row].sample.outcome
         == if action is :removed_intact { :running } else { :failed })
 
@@ -178,6 +181,8 @@ pub fn App.objection(self, row: Size, action: Action) -> Text? {
   if @log_error is not none {
     return "Nothing can be recorded until {log_file} can be read again."
   }
+
+  if @parser.is_shut_out() { return "Not recorded: {shut_out}" }
 
   channel = @board.channels[row]
   match channel.sample.outcome {
@@ -195,8 +200,10 @@ pub fn App.decide(edit self, row: Size, action: Action, now: Moment) {
   claim before Board.apply(_, _) { io.save returned _ }
   claim if fails { identical(self, old self) }
 
-  // **No decision is dated by a stale reading.** The latest attempt to read the log got to its end.
+  // **No decision is dated by a stale reading.** The latest attempt to read the log got to its end,
+  // and its newest rows aren't shut out.
   claim if succeeds { old @log_error is none and (old @log).is_at_end() }
+  claim before io.save(_, _) { (old @parser).rows_behind < 2 }
 
   // It's refused only for an objection or a failed save.
   claim succeeds == ((old self).objection(row, action) is none and io.save never failed)
@@ -279,14 +286,17 @@ pub fn App.save_results(self) {
   // Only a board that stands for the whole test is saved.
   claim before io.save(_, saved) {
     @hold_up() is none
+      and @parser.rows_behind < 2
       and last results.to_csv(shown) returned text
       and identical(shown, @board)
       and saved == text.bytes
   }
 
-  claim succeeds == (@hold_up() is none and io.save returned _)
+  claim succeeds == (@hold_up() is none and @parser.rows_behind < 2 and io.save returned _)
 
   if @hold_up() is some(reason) { fail Refusal { reason } }
+  if @parser.is_shut_out() { fail Refusal { reason: "Not saved: {shut_out}" } }
+
   io.save(results_path(@folder), results.to_csv(@board)) catch e {
     fail Refusal { reason: "Not saved: {e}" }
   }

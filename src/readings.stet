@@ -30,6 +30,10 @@ pub type Parser {
   unfinished_line: List<u8> = [],
   line_number: Size = 0,
   pub readonly latest_time: Moment? = none,
+  // The line that has that time.
+  pub readonly latest_line: Size = 0,
+  // How many of the last rows were left out for being no later than it. Damaged lines aren't rows.
+  pub readonly rows_behind: Size = 0,
   after_gap: Row? = none,
   pub readonly problem_count: Size = 0,
   pub readonly latest_problem: Problem? = none,
@@ -105,6 +109,9 @@ pub fn Parser.add(edit self, bytes: [u8]) -> List<Reading> {
 pub fn Parser.header_problem(self) -> Text? {
   if @header is :unusable(reason) { reason } else { none }
 }
+
+// Whether wrong dates keep the newest rows out. One such row alone may just have been repeated.
+pub fn Parser.is_shut_out(self) -> Bool { @rows_behind >= 2 }
 
 fn Parser.add_line(edit self, line: Str, edit readings: List<Reading>) {
   if line.is_empty() { return }
@@ -260,13 +267,17 @@ fn Parser.put_in_order(edit self, take reading: Reading, edit readings: List<Rea
     )
   }
 
+  claim @rows_behind == if fails { old @rows_behind + 1 } else { 0 }
+
   if @latest_time is some(latest) and reading.time <= latest {
+    @rows_behind += 1
     fail Unusable { reason: "its time isn't after {latest}" }
   }
 
+  @rows_behind = 0
   if @after_gap.take() is some(waiting) {
     if waiting.reading.time < reading.time {
-      @latest_time = waiting.reading.time
+      (@latest_time, @latest_line) = (waiting.reading.time, waiting.line)
       readings.push(waiting.reading)
     } else {
       @note_problem(waiting.line, "its time isn't before the next row's")
@@ -274,7 +285,7 @@ fn Parser.put_in_order(edit self, take reading: Reading, edit readings: List<Rea
   }
 
   if @latest_time is some(latest) and reading.time - latest <= @max_gap {
-    @latest_time = reading.time
+    (@latest_time, @latest_line) = (reading.time, @line_number)
     readings.push(reading)
   } else {
     @after_gap = Row { line: @line_number, reading }

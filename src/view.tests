@@ -603,6 +603,7 @@ test "nothing is saved or removed behind two rows with a wrong year, until they'
     and screen.contains("Correct the dates")
 
   write_in_place(app.log_file, lot_log(3001, (_, row) => row))
+  bench.session.advance(notice_time)
   corrected = bench.settle()
   expect not corrected.contains("dates") and not corrected.contains("gap")
   expect bench.saved_ages() == ["100 running", "100 running", "100 running"]
@@ -664,4 +665,20 @@ test "s and decisions are refused just while the log's last two rows are shut ou
       expect (bench.state.objection(row, action) is not none) == is_shut_out
     }
   }
+}
+
+test "while rows are shut out, an open question is refused too, and u still works" {
+  var bench = bench_after(["....", "x..."])
+  _ = bench.press("{down}ry{up}d")
+  _ = bench.log(log_rows(["...."]))
+  expect bench.press(each("y", "i")).contains("Not recorded: wrong dates")
+  expect bench.press("{down}uy").contains("Undid the removal of A2.")
+  expect bench.settle().contains("1 Lead 1 1 0") and saved_decisions().size == 1
+}
+
+test "the last results of a missing log aren't saved if its rows were shut out" {
+  var bench = lot_opened(misdated_log())
+  io.remove(app.log_file)
+  _ = bench.wait()
+  expect bench.press("s").contains("Not saved: wrong dates") and not io.exists(app.results_file)
 }
