@@ -682,3 +682,28 @@ test "the last results of a missing log aren't saved if its rows were shut out" 
   _ = bench.wait()
   expect bench.press("s").contains("Not saved: wrong dates") and not io.exists(app.results_file)
 }
+
+test "s saves a correction that was written in place along with new rows" {
+  var bench = lot_opened(lot_log(3001, (line, row) => if 302 <= line <= 306 {
+    with_ohms(row, "9.0")
+  } else {
+    row
+  }))
+
+  expect bench.press("").contains("A1 SnPb 1.0000 10 FAILED")
+
+  write_in_place(app.log_file, lot_log(3031, (_, row) => row))
+  if each(true, false) { _ = bench.settle() }
+  expect bench.saved_ages() == ["101 running", "101 running", "101 running"]
+  expect bench.press("").contains("A1 SnPb 1.0000 101 running")
+}
+
+test "s saves the last results of a log that's missing or can't be read" {
+  var bench = lot_opened(lot_log(3001, (_, row) => row))
+  io.remove(app.log_file)
+  if each(false, true) { io.make_folders(app.log_file) }
+  if each(false, true) { io.save(app.plan_file, "") }
+  if each(false, true) { _ = bench.wait() }
+  expect bench.saved_ages() == ["100 running", "100 running", "100 running"]
+  expect bench.wait().contains("A1 SnPb 1.0000 100 running")
+}
