@@ -5,6 +5,7 @@ import system { FakeDisk }
 import time
 import ./decisions
 import ./fixtures { log_header, log_rows, plan_json, time_of_row }
+import ./results
 
 with Fs, Disk, FileInfo, FileControl = FakeDisk.new()
 
@@ -706,4 +707,77 @@ test "s saves the last results of a log that's missing or can't be read" {
   if each(false, true) { _ = bench.wait() }
   expect bench.saved_ages() == ["100 running", "100 running", "100 running"]
   expect bench.wait().contains("A1 SnPb 1.0000 100 running")
+}
+
+// What's done to the test's folder while the board is open. `correct` flips an early reading in
+// place, and may add a cycle too.
+type Change =
+  | correct(Sample, adds_rows: Bool)
+  | plan(PlanEdit)
+  | lose_decisions
+  | damage_decisions
+  | remove(Sample)
+
+type PlanEdit = original | tighter | reordered | shorter | unlogged | damaged
+type Changes = List<Change> where it.size == 6
+
+fn edited_plan(change: PlanEdit) -> Text {
+  match change {
+    :original => plan_json
+    :tighter => plan_json.replace("2.4", "0.5")
+    :reordered => plan_json.replace(`"A1", "A2"`, `"A2", "A1"`)
+    :shorter => plan_json.replace(`"B1", "B2"`, `"B1"`)
+    :unlogged => plan_json.replace("A2", "C7")
+    :damaged => ""
+  }
+}
+
+// The table that a board which started now would save, if any.
+fn table_after_restart() -> Text? {
+  var restarted = App.open(".") catch _ { return none }
+  while restarted.is_catching_up() { restarted.poll() }
+  if restarted.hold_up() is not none { return none }
+  results.to_csv(restarted.board)
+}
+
+fn panels_in(screen: Str) -> List<Text> {
+  screen.lines()
+    .filter(line => line.contains("Lead") or line.contains("Tin"))
+    .map(line => Text(line))
+}
+
+test "however the files are changed, s saves what a restart would, or nothing" (changes: Changes) {
+  // The blank line keeps the corrections far from the log's end.
+  var early = ["1", "1", "1", "1"], cycles = 3
+  var later = " ".repeat(70_000) + "\n" + log_rows(["...."], 2)
+  var bench = bench_after(["...."])
+  for change in [Change.correct(0, adds_rows: false)] + changes {
+    match change {
+      :correct(row, adds_rows) => {
+        early[row] = if early[row] == "1" { "9" } else { "1" }
+        if adds_rows {
+          later.add(log_rows(["...."], cycles))
+          cycles += 1
+        }
+
+        second = log_rows(["...."], 1).replace(",1,1,1,1\n", ",{early.join(",")}\n")
+        write_in_place(app.log_file, log_header + log_rows(["...."]) + second + later)
+      }
+      :plan(version) => io.save(app.plan_file, edited_plan(version))
+      :lose_decisions => io.remove(app.decisions_file)
+      :damage_decisions => io.save(app.decisions_file, "")
+      :remove(row) => _ = bench.press(up.repeat(3) + down.repeat(row) + "ry")
+    }
+
+    _ = bench.settle()
+    io.save(app.results_file, "earlier")
+    screen = bench.press("s")
+    expected = table_after_restart()
+    expect io.read_text(app.results_file) == (expected else "earlier")
+    expect screen.contains("Saved") == (expected is not none)
+    if expected is not none {
+      var restarted = opened_bench()
+      expect panels_in(screen) == panels_in(restarted.press("s"))
+    }
+  }
 }
