@@ -1,9 +1,7 @@
 # Notes
 
 ## Open questions
-SPEC.md doesn't settle these. Each says what the board does now, and then the alternative.
-
-1. **Should s read the whole log again?** If the log is written over in place with more rows and a correction of the same length, more than 64 KiB from its end, the correction is missed until a restart, and s saves the old answer with no warning. Reading it again would cost about a second for every 100 MiB.
+1. **Should s warn when decisions.json has lost decisions?** s takes the file as a restart would, so if someone deletes it, or puts back an old copy, while the board is open, s drops those decisions from the table and the screen. The board could refuse instead, but s would then differ from a restart.
 
 ## Rules that must always hold
 1. A cycle counts only if the chamber was seen to hold both temperatures for the required time, and no hold counts twice.
@@ -16,6 +14,7 @@ SPEC.md doesn't settle these. Each says what the board does now, and then the al
 8. A sample whose failure is set aside gets every cycle that it was seen to survive, and no others.
 9. Undo never takes back a decision other than the one that was chosen.
 10. Nothing is saved, removed or dismissed while wrong dates shut out the log's newest rows.
+11. While the log can be read, the table that s saves is the one that a restart would save.
 
 ## Other rules
 - A sample's age is the number of cycles that were complete at its last good reading before any removal, or before a failure that stands. So a crack during cycle 301 is a failure at 300.
@@ -28,15 +27,16 @@ SPEC.md doesn't settle these. Each says what the board does now, and then the al
 - A failed sample can't be removed with r, so taking a cracked joint out for analysis leaves it a failure.
 - A dismissal covers every bad reading before it and starts the run afresh, so a fixture that's still faulty fails the sample again. Cycles during the fault count once the sample reads good.
 - A decision takes effect at the log's latest reading. One that's undone stays in decisions.json, marked with the time.
-- A decision or an undo whose save fails is refused. If the disk kept it anyway, it appears after a restart, unless another decision was saved first.
-- The plan is read at the start, and a changed one applies to the whole log. A recorded removal stands, whatever the new limits say, and sets aside any failure that they put before it. A recorded dismissal starts the run afresh even if they put no failure there.
+- A decision or an undo whose save fails is refused. If the disk kept it anyway, it appears after a restart or s, unless another decision was saved first.
+- The plan is read at the start and by s, and a changed one applies to the whole log. A recorded removal stands, whatever the new limits say, and sets aside any failure that they put before it. A recorded dismissal starts the run afresh even if they put no failure there.
 - A row that's damaged, or isn't later than the one before, is left out, and the screen gives the line of the latest such problem. A stray quote or a line break in any cell damages its row, even in a column that's ignored. A line isn't read until its line break is written.
 - A later line that has the headings `time` and `celsius`, and no time, gives the columns of the rows below it. Like the first, it has to name every sample once, or there are no results.
 - The first row, and any row after a gap, waits for the next one. It's left out if that one is no later, so that a single wrong date can't shut out the rest. A last row that's still unread gets no notice.
 - Rows are shut out while the log's last two, leaving aside damaged lines and headings, are both no later than the latest reading. The results stay on the screen, and u works. If the log then goes missing, its last results still aren't saved.
 - A gap is more than `max_gap_seconds` between one temperature and the next, among the rows that stand. It begins at the earlier one. One line gives the gaps' number, their total in hours and whole minutes, and when the latest began. They change no age and refuse nothing.
-- A log that's replaced, cut or edited is read again from the start. An edit in place that keeps the length, and arrives along with new rows, may go unnoticed until a restart.
+- A log that's replaced, cut or edited is read again from the start. An edit in place that keeps the length, and arrives along with new rows, may go unnoticed until s or a restart.
 - No results are shown or saved, and no decision is taken, until the log has been read to its end. The same goes while a standing decision is from before the log's first reading or after its last. The board names that decision, and u undoes it.
-- If the log goes missing or can't be read, the last results stay on the screen with a warning and can be saved, but no removal or dismissal is taken.
+- While s is reading the files again, only q works, and it leaves results.csv alone. Afterwards the same sample is chosen, or the first if it has left the plan. If the plan or the decisions would stop a start, s says why and the board goes on as it was.
+- If the log goes missing or can't be read, the last results stay on the screen with a warning and can be saved, whatever has become of the other files, but no removal or dismissal is taken.
 - The board reads nothing outside the test's folder, so readings.csv can't be a link to a file elsewhere.
 - Only one board at a time can have a test open. Times are shown in UTC.

@@ -1,6 +1,6 @@
 // The keys that a technician acts with, and the questions that come before each decision.
 import extra/term_ui as ui
-import ./app { App }
+import ./app { App, Restart }
 import ./board { Channel }
 import ./decisions { Decision }
 import ./styles
@@ -41,10 +41,14 @@ pub fn listen_while_held_up(state: App, edit exchange: Exchange) {
   }
 }
 
-pub fn listen_for_save(state: App, edit exchange: Exchange) {
-  if not ui.is_pressed(:char('s'), help: "save") { return }
-  state.save_results() catch refusal { return exchange.refuse(refusal.reason) }
-  exchange.confirm("Saved {app.results_file} at {styles.cycles(state.board.counter.completed)}.")
+// Begins a save, or goes on with the one that's under way. A short log takes just one call.
+pub fn save(edit state: App, edit restart: Restart?, edit exchange: Exchange) {
+  restart = state.save(restart.take()) catch refusal { return exchange.refuse(refusal.reason) }
+  if restart is not none { return }
+  saved = "Saved {app.results_file} at {styles.cycles(state.board.counter.completed)}."
+  exchange.confirm(
+    if state.log_error is none { saved } else { "{saved} The log wasn't read again." }
+  )
 }
 
 // The log is still followed behind a question, so the answer is checked again when it comes.

@@ -29,6 +29,9 @@ pub type App {
   // The parser's samples are the board's, in the same order.
   claim @parser.sample_names == @board.plan.listed_samples() and @parser.latest_time == @board.time
 
+// A second start on the test's folder, which a save is waiting for. Only `App.save` makes one.
+pub type Restart { test: App }
+
 pub data Unreadable { message: LogLine }
 
 // Why something that a technician asked for wasn't done.
@@ -94,6 +97,7 @@ fn App.new(take folder: Path, take test_plan: Plan, take made: List<Decision>) -
 pub fn App.poll(edit self) {
   claim @made == old @made and identical(@board.plan, old @board.plan)
   claim (@log_error is none) == Follower.next returned _
+  claim (@log_error is not none) == Follower.next failed _
 
   // **Every reading reaches the board,** once and in order.
   claim every Parser.add(_, _) returned parsed {
@@ -279,7 +283,56 @@ pub fn App.undo(edit self, at: Size, now: Moment) {
   self = App.new(@folder, @board.plan, made)
 }
 
-pub fn App.save_results(self) {
+// Takes one step of a save, and returns what the next step needs, or none once the table is saved.
+// The files may have changed in any way, so the test is opened again, and that takes this board's
+// place. Until then this board is kept as it is, in case the log turns out to be unreadable.
+pub fn App.save(edit self, take restart: Restart?) -> Restart? {
+  // **No stale table is saved.** Unless the log can't be read, it's that of the second start, which
+  // has the plan and the decisions that the folder has now.
+  claim before App.save_results(saved) {
+    Follower.next failed _
+      or (last App.open returned opened
+        and saved.board.plan == opened.board.plan
+        and saved.made == opened.made
+        and any App.poll(fresh) returned _ { identical(saved, fresh) })
+  }
+
+  // The second start begins from nothing, and is only ever carried on from one step to the next.
+  claim before App.poll(polled) {
+    App.open failed _
+      or (last App.open returned opened and identical(polled, opened))
+      or (old restart is some(earlier) and identical(polled, earlier.test))
+  }
+
+  claim if succeeds and result is some(next) {
+    App.open returned _ and any App.poll(polled) returned _ { identical(next.test, polled) }
+  }
+
+  claim (succeeds and result is none) == App.save_results returned _
+
+  opened = App.open(@folder) catch unreadable {
+    @poll()
+    if @log_error is none { fail Refusal { reason: "Not saved: {unreadable.message}" } }
+    @save_results()
+    return none
+  }
+
+  var fresh = match take restart {
+    some(Restart { test }) if test.board.plan == opened.board.plan and test.made == opened.made =>
+      test
+    else => opened
+  }
+
+  fresh.poll()
+  if fresh.is_catching_up() { return Restart { test: fresh } }
+  if fresh.log_error is none { self = fresh } else { @log_error = fresh.log_error }
+  @save_results()
+  none
+}
+
+pub fn Restart.percent_read(self) -> Int { @test.log.percent_read() }
+
+fn App.save_results(self) {
   claim never uses files except [io.save]
   claim before io.save(path, _) { path == results_path(@folder) }
 

@@ -27,6 +27,9 @@ pub fn Follower.new() -> Follower { Follower {} }
 pub fn Follower.next(edit self, path: Path) -> Update {
   file = io.open(path)
   stat = file.stat()
+
+  // A folder can be opened, and would be taken for a new file before a read of it had failed.
+  if stat.kind is :folder { fail file.error(:is_folder) }
   if not @has_only_grown(stat) { return @start_over() }
 
   wanted = min(stat.size - @offset, max_piece_bytes)

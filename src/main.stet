@@ -32,6 +32,9 @@ claim never uses files except [
 // **No decision is saved over,** since only these two save them.
 claim never uses app.save_decisions except [App.decide, App.undo]
 
+// **Every table comes from a fresh start,** unless the log can't be read.
+claim never uses App.save_results except [App.save]
+
 // How long the program has to finish after a signal such as SIGTERM.
 const time_to_stop = 5s
 

@@ -2,7 +2,7 @@
 import extra/term_ui as ui
 import extra/tui { Style }
 import ./actions { Exchange }
-import ./app { App }
+import ./app { App, Restart }
 import ./chamber_panel
 import ./sample_panel
 import ./styles
@@ -12,29 +12,64 @@ const poll_interval = 250ms
 const notice_time = 8s
 
 // What only the screen needs to remember. `selected` is a position among the board's channels.
-pub data Controls { selected: Size = 0, is_zoomed: Bool = false, exchange: Exchange = Exchange {} }
+pub data Controls {
+  selected: Size = 0,
+  is_zoomed: Bool = false,
+  exchange: Exchange = Exchange {},
+  // The save that's under way.
+  saving: Restart? = none,
+}
 
 pub fn show(edit state: App, edit controls: Controls, now: Moment) {
   // **No results are shown early,** before the board stands for the whole test.
   claim before panels(shown, _) { shown.hold_up() is none }
 
-  if ui.every("poll", if state.is_catching_up() { 1ms } else { poll_interval }) { state.poll() }
+  if controls.saving is not none {
+    if ui.every("save", 1ms) { save(edit state, edit controls) }
+  } else if ui.every("poll", if state.is_catching_up() { 1ms } else { poll_interval }) {
+    state.poll()
+  }
 
   heading(state)
+  if controls.saving is some(restart) {
+    // No decision is taken meanwhile, since the board is about to be replaced.
+    message(
+      "Reading {app.log_file} again: {restart.percent_read()}%\n"
+        + "{app.results_file} will be saved when that's done, unless you quit."
+    )
+  } else {
+    body(state, edit controls, now)
+    if ui.is_pressed(:char('s'), help: "save") { save(edit state, edit controls) }
+  }
+
+  if ui.is_pressed(:char('q'), help: "quit") { ui.quit() }
+  ui.key_help()
+  actions.ask(edit state, controls.selected, edit controls.exchange, now)
+}
+
+// A save may bring in a changed plan, in which the chosen sample has moved or gone.
+fn save(edit state: App, edit controls: Controls) {
+  chosen = state.board.channels[controls.selected].name
+  actions.save(edit state, edit controls.saving, edit controls.exchange)
+  controls.selected = state.board.channels.find_where(channel => channel.name == chosen) else 0
+}
+
+fn body(state: App, edit controls: Controls, now: Moment) {
   if state.hold_up() is some(reason) {
-    ui.column(height: :fill, padding: (2, 1), () => ui.text(reason))
+    message(reason)
     actions.listen_while_held_up(state, edit controls.exchange)
   } else {
+    before = controls.selected
     panels(state, edit controls)
-    if ui.has_changed("selection", "{controls.selected}") { controls.exchange.notice = none }
+    if controls.selected != before { controls.exchange.notice = none }
   }
 
   for warning in warnings(state, now) { ui.label(warning, style: styles.warning) }
   status_line(state, edit controls)
-  actions.listen_for_save(state, edit controls.exchange)
-  if ui.is_pressed(:char('q'), help: "quit") { ui.quit() }
-  ui.key_help()
-  actions.ask(edit state, controls.selected, edit controls.exchange, now)
+}
+
+fn message(text: Str) {
+  ui.column(height: :fill, padding: (2, 1), () => ui.text(text))
 }
 
 fn status_line(state: App, edit controls: Controls) {

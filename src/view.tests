@@ -781,3 +781,67 @@ test "however the files are changed, s saves what a restart would, or nothing" (
     }
   }
 }
+
+// A board on a log that takes three steps to read, in which A1 has failed.
+fn long_bench() -> Bench {
+  io.save(app.plan_file, plan_json)
+  io.save(app.log_file, long_log(["....", "x..."]))
+  var bench = opened_bench()
+  _ = bench.settle()
+  bench
+}
+
+fn long_log(cycles: [Str]) -> Text {
+  log_header + log_rows(cycles) + "{" ".repeat(9999)}\n".repeat(250)
+}
+
+fn Bench.finish_saving(edit self) -> Text {
+  while @controls.saving is not none { _ = @wait() }
+  @press("")
+}
+
+test "a long save shows that it's working, takes no decision, and can be quit" {
+  var bench = long_bench()
+  screen = bench.press("{down}sry")
+  expect screen.contains("Reading readings.csv again: 41%") and screen.ends_with("\nq quit")
+  if each(true, false) {
+    _ = bench.press("q")
+    expect bench.session.has_quit() and not io.exists(app.results_file)
+  } else {
+    expect bench.finish_saving().contains("Saved results.csv at 2 cycles.")
+    expect not io.exists(app.decisions_file)
+    expect bench.press("ry").contains("Recorded the removal of A2.")
+  }
+}
+
+test "a long save takes in a plan or decisions that change meanwhile" {
+  var bench = long_bench()
+  _ = bench.press("dis")
+  if each(true, false) {
+    io.remove(app.decisions_file)
+  } else {
+    io.save(app.plan_file, edited_plan(each(PlanEdit.tighter, PlanEdit.damaged)))
+  }
+
+  _ = bench.finish_saving()
+  expect io.exists(app.results_file) == (table_after_restart() is not none)
+  if table_after_restart() is some(expected) { expect io.read_text(app.results_file) == expected }
+}
+
+test "a log that goes missing during a long save leaves the last results to be saved" {
+  var bench = long_bench()
+  _ = bench.press("s")
+  io.remove(app.log_file)
+  screen = bench.finish_saving()
+  expect screen.contains("Saved results.csv at 2 cycles. The log wasn't read again.")
+  expect screen.contains("Waiting for readings.csv.") and screen.contains("1 Lead 1 1 0 50.0% 1")
+}
+
+test "the chosen sample stays chosen through a change of plan, if it's still there" {
+  (keys, version, chosen) =
+    each((1, PlanEdit.reordered, "A2"), (3, PlanEdit.shorter, "A1"), (2, PlanEdit.shorter, "B1"))
+  var bench = bench_after(["...."])
+  io.save(app.plan_file, edited_plan(version))
+  expect bench.press(down.repeat(keys) + "s").contains("Saved")
+  expect bench.press("ry").contains("Recorded the removal of {chosen}.")
+}
