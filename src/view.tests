@@ -845,3 +845,28 @@ test "the chosen sample stays chosen through a change of plan, if it's still the
   expect bench.press(down.repeat(keys) + "s").contains("Saved")
   expect bench.press("ry").contains("Recorded the removal of {chosen}.")
 }
+
+test "a correction in place that lands at any step of a long save is in the table" {
+  var bench = long_bench()
+  _ = bench.press("s")
+  for _ in 0..each(0, 1) { _ = bench.wait() }
+
+  corrected = long_log(["....", "x..."]).replace("open", "1.00")
+  write_in_place(app.log_file, corrected + log_rows(["...."], 2))
+  expect bench.finish_saving().contains("Saved results.csv at 3 cycles.")
+  expect io.read_text(app.results_file) == table_after_restart()
+}
+
+test "a long save ends even though the log grows at every step" {
+  var bench = long_bench()
+  _ = bench.press("s")
+  _ = bench.log(log_rows(["...."], 2))
+  expect bench.log(log_rows(["...."], 3)).contains("Saved results.csv at 4 cycles.")
+}
+
+test "the refusal ends by itself when the dates are corrected in place along with new rows" {
+  var bench = lot_opened(misdated_log())
+  write_in_place(app.log_file, lot_log(3031, (_, row) => row))
+  expect not bench.settle().contains("Correct the dates")
+  expect bench.press("r").contains("Was it removed intact, after 101 cycles?")
+}
