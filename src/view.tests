@@ -870,3 +870,24 @@ test "the refusal ends by itself when the dates are corrected in place along wit
   expect not bench.settle().contains("Correct the dates")
   expect bench.press("r").contains("Was it removed intact, after 101 cycles?")
 }
+
+test "wherever and whenever a long log is corrected, s saves one version of it" {
+  // Each cycle is in a piece of its own, and the last is added with the correction.
+  padding = "{" ".repeat(9999)}\n".repeat(105)
+  corrected = each(0..3)
+  var before = Text(log_header), after = Text(log_header)
+  for cycle in 0..3 {
+    rows = log_rows([if cycle == corrected { "x..." } else { "...." }], cycle)
+    before.add(rows + padding)
+    after.add(rows.replace("open", "1.00") + padding)
+  }
+
+  io.save(app.plan_file, plan_json)
+  io.save(app.log_file, before)
+  var bench = opened_bench()
+  _ = bench.press("s")
+  for _ in 0..each(0..3) { _ = bench.wait() }
+  write_in_place(app.log_file, after + log_rows(["...."], 3))
+  expect bench.finish_saving().contains("Saved results.csv at 4 cycles.")
+  expect io.read_text(app.results_file) == table_after_restart()
+}
