@@ -93,8 +93,8 @@ fn App.new(take folder: Path, take test_plan: Plan, take made: List<Decision>) -
   }
 }
 
-// Takes in the next piece of the log.
-pub fn App.poll(edit self) {
+// Takes in the next piece of the log. A strict poll misses no edit, but may have to go over it all.
+pub fn App.poll(edit self, is_strict: Bool = false) {
   claim @made == old @made and identical(@board.plan, old @board.plan)
   claim (@log_error is none) == Follower.next returned _
   claim (@log_error is not none) == Follower.next failed _
@@ -104,7 +104,8 @@ pub fn App.poll(edit self) {
     identical(@board.readings, old @board.readings + parsed)
   }
 
-  update = @log.next("{@folder}/{log_file}") catch e {
+  // While rows are shut out, a correction is what the board is waiting for.
+  update = @log.next("{@folder}/{log_file}", is_strict or @parser.is_shut_out()) catch e {
     @log_error = if e.reason is :missing { "Waiting for {log_file}." } else { "Can't read {e}." }
     return
   }
@@ -323,7 +324,7 @@ pub fn App.save(edit self, take restart: Restart?) -> Restart? {
     else => opened
   }
 
-  fresh.poll()
+  fresh.poll(is_strict: true)
   if fresh.is_catching_up() { return Restart { test: fresh } }
   if fresh.log_error is none { self = fresh } else { @log_error = fresh.log_error }
   @save_results()

@@ -1,4 +1,5 @@
 // Follows a file that another program appends to, and notices if it's replaced or edited instead.
+import crc
 import io
 
 // Small enough that keys are still answered while a long file is read.
@@ -13,6 +14,9 @@ pub type Follower {
   // The bytes just before `offset`, and the file's details when they were read.
   tail: List<u8> = [],
   stat: io.Stat? = none,
+  // The checksum of every byte before `offset`, and the file's details when it last had them all.
+  checksum: u64 = 0,
+  checked: io.Stat? = none,
 }
   claim if @stat is some(stat) { @offset <= stat.size }
 
@@ -24,7 +28,9 @@ pub type Update = piece(List<u8>) | rewritten
 
 pub fn Follower.new() -> Follower { Follower {} }
 
-pub fn Follower.next(edit self, path: Path) -> Update {
+// An edit in place that's far from the end, and comes with new bytes, looks like an append. Only a
+// strict call notices it, by going over the whole file before it gives out the last piece.
+pub fn Follower.next(edit self, path: Path, is_strict: Bool = false) -> Update {
   file = io.open(path)
   stat = file.stat()
 
@@ -35,8 +41,26 @@ pub fn Follower.next(edit self, path: Path) -> Update {
   wanted = min(stat.size - @offset, max_piece_bytes)
   bytes = file.read_exact(@offset - @tail.size, @tail.size + wanted) else return @start_over()
   piece = bytes.strip_prefix(@tail) else return @start_over()
-  self = Follower { offset: @offset + piece.size, tail: copy bytes.last_items(tail_bytes), stat }
+  offset = @offset + piece.size
+  var checked = @checked else stat
+  if is_strict and offset == stat.size and checked != stat {
+    if checksum_of(file, @offset) != @checksum { return @start_over() }
+    checked = stat
+  }
+
+  checksum = crc.crc64(@checksum, piece)
+  self = Follower { offset, tail: copy bytes.last_items(tail_bytes), stat, checksum, checked }
   :piece(copy piece)
+}
+
+// Of the file's first bytes, or none if it no longer has that many.
+fn checksum_of(file: io.File, size: Size) -> u64? {
+  var checksum: u64 = 0
+  for at in 0..size by max_piece_bytes {
+    checksum = crc.crc64(checksum, try file.read_exact(at, min(size - at, max_piece_bytes)))
+  }
+
+  checksum
 }
 
 // How much of the file has been read. It's 100 only when all of it has.

@@ -47,3 +47,17 @@ test "a row that's put into the middle is noticed, even if wide rows all end ali
   write_over("10:00{cells}\n10:01{cells}\n10:02{cells}\n")
   expect log.next("log") == :rewritten
 }
+
+test "a strict call tells an append from an edit that comes with one, even an earlier one" {
+  var log = Follower.new()
+  padding = ".".repeat(max_piece_bytes)
+  write_over("one{padding}")
+  while log.percent_read() < 100 { _ = log.next("log") }
+
+  start = each("one", "two")
+  write_over("{start}{padding}more")
+  was_read = each(false, true)
+  if was_read { _ = log.next("log") }
+  rest = piece(if was_read { "" } else { "more" })
+  expect log.next("log", is_strict: true) == if start == "one" { rest } else { :rewritten }
+}
