@@ -891,3 +891,22 @@ test "wherever and whenever a long log is corrected, s saves one version of it" 
   expect bench.finish_saving().contains("Saved results.csv at 4 cycles.")
   expect io.read_text(app.results_file) == table_after_restart()
 }
+
+test "u undoes the chosen sample's decisions, latest first, and never another's" {
+  log = lot_log(1501, (line, row) => if 302 <= line <= 306 { with_ohms(row, "open") } else { row })
+  lines = log.lines().map(line => "{line}\n")
+  var bench = lot_opened(lines[..601].join(""))
+  for step, keys in ["dy", "ry", "{down}ry{up}"] {
+    _ = bench.press(keys)
+    _ = bench.log(lines[601 + 300 * step..901 + 300 * step].join(""))
+  }
+
+  for a1 in ["A1,SnPb,50,running,0,,1", "A1,SnPb,10,failed,1,2027-01-01T05:04:00.000Z,0"] {
+    _ = bench.press("uy")
+    _ = bench.settle()
+    expect bench.saved_ages()[1..] == ["40 removed", "50 running"]
+    expect io.read_text(app.results_file).lines()[1] == a1
+  }
+
+  expect bench.press("u").contains("There's nothing to undo for A1.")
+}
