@@ -6,17 +6,35 @@ import ./decisions { Decision }
 import ./styles
 
 // An undo holds the position of its decision, since the log may change while the question is open.
-pub type Question = remove | dismiss | undo(Size)
+// `undo` is about the chosen sample, and `undo_stray` about a decision that doesn't fit the log.
+pub type Question = remove | dismiss | undo(Size) | undo_stray(Size)
 
 // The answer to the last key, which is shown for a few seconds.
 pub data Notice { text: Text, is_refusal: Bool = false }
 
 pub data Exchange { question: Question? = none, notice: Notice? = none }
 
+// Whether an open `undo` is about the latest standing decision of the sample in this row.
+pub spec fn Exchange.suits(self, state: App, row: Size) -> Bool {
+  if @question is some(:undo(at)) { state.is_last_decision(row, at) }
+}
+
 const dialog_width = 60
 
 // `row` is the selected sample's, which can't change while a question is open.
 pub fn listen(state: App, row: Size, edit exchange: Exchange) {
+  // **u asks about the chosen sample's latest standing decision,** whenever it has one.
+  claim if ui.is_pressed(:char('u')) returned true {
+    if state.has_decision(row) {
+      exchange.question is some(:undo(at)) and state.is_last_decision(row, at)
+    } else {
+      exchange.question is none
+    }
+  } else {
+    exchange.question == old exchange.question
+      or exchange.question is none | some(:remove | :dismiss)
+  }
+
   if ui.is_pressed(:char('r'), help: "remove") {
     exchange.ask_unless(state.objection(row, :removed_intact), :remove)
   }
@@ -36,13 +54,20 @@ pub fn listen(state: App, row: Size, edit exchange: Exchange) {
 
 // No sample can be chosen while there are no results, so u goes to the decision that's in the way.
 pub fn listen_while_held_up(state: App, edit exchange: Exchange) {
+  claim exchange.question == old exchange.question
+    or (exchange.question is some(:undo_stray(at)) and state.stray_decision() == at)
+
   if state.stray_decision() is some(at) and ui.is_pressed(:char('u'), help: "undo") {
-    exchange.question = :undo(at)
+    exchange.question = :undo_stray(at)
   }
 }
 
 // Begins a save, or goes on with the one that's under way. A short log takes just one call.
 pub fn save(edit state: App, edit restart: Restart?, edit exchange: Exchange) {
+  // No question outlasts the decisions that it was about.
+  claim exchange.question is none
+
+  exchange = Exchange {}
   restart = state.save(restart.take()) catch refusal { return exchange.refuse(refusal.reason) }
   if restart is not none { return }
   saved = "Saved {app.results_file} at {styles.cycles(state.board.counter.completed)}."
@@ -53,8 +78,23 @@ pub fn save(edit state: App, edit restart: Restart?, edit exchange: Exchange) {
 
 // The log is still followed behind a question, so the answer is checked again when it comes.
 pub fn ask(edit state: App, row: Size, edit exchange: Exchange, now: Moment) {
+  proved require exchange.suits(state, row)
+
+  // **An undo takes back the decision that was asked about,** which is still the sample's latest.
+  claim before App.undo(test, at, _) {
+    old exchange.question == :undo_stray(at)
+      or (old exchange.question == :undo(at) and test.is_last_decision(row, at))
+  }
+
+  claim exchange.suits(state, row)
+
   question = exchange.question else return
-  name = if question is :undo(at) { state.made[at].sample } else { state.board.channels[row].name }
+  name = if question is :undo(at) | :undo_stray(at) {
+    state.made[at].sample
+  } else {
+    state.board.channels[row].name
+  }
+
   ui.dialog("question", name, width: :fixed(dialog_width), gap: 1, () => {
     ui.text(wording(question, state.board.channels[row], state.made))
     answer(edit state, row, question, edit exchange, now) catch refusal {
@@ -82,7 +122,9 @@ fn wording(question: Question, channel: Channel, made: [Decision]) -> Text {
         + "still on test or was unplugged and taken out intact. If it's still on test, repair the "
         + "fixture first, or it will fail again."
     }
-    :undo(at) => "Undo its {made[at].action.noun} at {styles.timestamp(made[at].after_reading)}?"
+    :undo(at) | :undo_stray(at) => {
+      "Undo its {made[at].action.noun} at {styles.timestamp(made[at].after_reading)}?"
+    }
   }
 }
 
@@ -100,7 +142,7 @@ fn answer(edit state: App, row: Size, question: Question, edit exchange: Exchang
       state.decide(row, :unplugged_intact, now)
       exchange.confirm("Dismissed the fault, and recorded the removal of {name}.")
     }
-    :undo(at) => if ui.is_pressed(:char('y'), help: "undo") {
+    :undo(at) | :undo_stray(at) => if ui.is_pressed(:char('y'), help: "undo") {
       state.undo(at, now)
       exchange.confirm("Undid the {state.made[at].action.noun} of {state.made[at].sample}.")
     }

@@ -241,15 +241,21 @@ pub fn App.decide(edit self, row: Size, action: Action, now: Moment) {
 
 // The position in `made` of the latest decision that stands for the sample in this row.
 pub fn App.last_decision(self, row: Size) -> Size? {
-  claim if result is some(at) {
-    name = @board.channels[row].name
-    stands_for(@made[at], name) and every later in @made[at + 1..] { not stands_for(later, name) }
-  } else {
-    every decision in @made { not stands_for(decision, @board.channels[row].name) }
-  }
+  claim if result is some(at) { @is_last_decision(row, at) } else { not @has_decision(row) }
 
   name = @board.channels[row].name
   @made.find_last_where(decision => decision.sample == name and decision.undone is none)
+}
+
+pub spec fn App.is_last_decision(self, row: Size, at: Size) -> Bool {
+  row < @board.channels.size and at < @made.size and {
+    name = @board.channels[row].name
+    stands_for(@made[at], name) and every later in @made[at + 1..] { not stands_for(later, name) }
+  }
+}
+
+pub spec fn App.has_decision(self, row: Size) -> Bool {
+  any decision in @made { stands_for(decision, @board.channels[row].name) }
 }
 
 // The position in `made` of a standing decision that lies outside the log, once that's read.

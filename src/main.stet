@@ -6,6 +6,7 @@ import io
 import screen_io { ScreenIo }
 import terminal
 import extra/term_ui as ui
+import ./actions
 import ./app { App }
 import ./demo { Rig }
 import ./view
@@ -32,6 +33,9 @@ claim never uses files except [
 // **No decision is saved over,** since only these two save them.
 claim never uses app.save_decisions except [App.decide, App.undo]
 
+// **Nothing is undone without a question.**
+claim never uses App.undo except [actions.ask]
+
 // **Every table comes from a fresh start,** unless the log can't be read.
 claim never uses App.save_results except [App.save]
 
@@ -41,6 +45,8 @@ const time_to_stop = 5s
 type Failure { message: LogLine }
 
 type State { test: App, rig: Rig?, controls: view.Controls = view.Controls {} }
+  // **A question about undoing is about the chosen sample's latest decision,** while it's open.
+  claim @controls.suit(@test)
 
 fn run_rig(edit state: State) {
   edit rig = state.rig else return

@@ -20,7 +20,14 @@ pub data Controls {
   saving: Restart? = none,
 }
 
+// Whether an open question about undoing is about the chosen sample's latest standing decision.
+pub spec fn Controls.suit(self, state: App) -> Bool { @exchange.suits(state, @selected) }
+
 pub fn show(edit state: App, edit controls: Controls, now: Moment) {
+  proved require controls.suit(state)
+
+  claim controls.suit(state)
+
   // **No results are shown early,** before the board stands for the whole test.
   claim before panels(shown, _) { shown.hold_up() is none }
 
@@ -28,6 +35,7 @@ pub fn show(edit state: App, edit controls: Controls, now: Moment) {
     if ui.every("save", 1ms) { save(edit state, edit controls) }
   } else if ui.every("poll", if state.is_catching_up() { 1ms } else { poll_interval }) {
     state.poll()
+    prove controls.suit(state)
   }
 
   heading(state)
@@ -49,19 +57,21 @@ pub fn show(edit state: App, edit controls: Controls, now: Moment) {
 
 // A save may bring in a changed plan, in which the chosen sample has moved or gone.
 fn save(edit state: App, edit controls: Controls) {
+  claim controls.exchange.question is none
+
   chosen = state.board.channels[controls.selected].name
   actions.save(edit state, edit controls.saving, edit controls.exchange)
   controls.selected = state.board.channels.find_where(channel => channel.name == chosen) else 0
 }
 
 fn body(state: App, edit controls: Controls, now: Moment) {
+  claim if (old controls).suit(state) { controls.suit(state) }
+
   if state.hold_up() is some(reason) {
     message(reason)
     actions.listen_while_held_up(state, edit controls.exchange)
   } else {
-    before = controls.selected
     panels(state, edit controls)
-    if controls.selected != before { controls.exchange.notice = none }
   }
 
   for warning in warnings(state, now) { ui.label(warning, style: styles.warning) }
@@ -84,7 +94,10 @@ fn status_line(state: App, edit controls: Controls) {
 }
 
 fn panels(state: App, edit controls: Controls) {
+  claim if (old controls).suit(state) { controls.suit(state) }
+
   if not controls.is_zoomed { chamber_panel.show(state.board) }
+  before = controls.selected
   ui.with_size((columns, _) => ui.row(height: :fill, () => {
     if not controls.is_zoomed {
       sample_panel.show(
@@ -97,6 +110,8 @@ fn panels(state: App, edit controls: Controls) {
     survival_panel.show(state.board, state.board.channels[controls.selected].design)
   }))
 
+  // What was said or asked was about the sample that had been chosen.
+  if controls.selected != before { controls.exchange = Exchange {} }
   if not controls.is_zoomed {
     actions.listen(state, controls.selected, edit controls.exchange)
   }
