@@ -2,7 +2,8 @@
 """Opens a four-month test in the built program, $PROGRAM, on a pseudo-terminal.
 
 The saved table is compared with the lives that the log was made from, and the screen with a
-Kaplan-Meier estimate that's worked out here.
+Kaplan-Meier estimate that's worked out here. The table is saved after false readings near the log's
+start have been corrected in place, along with a new row.
 """
 import csv
 import datetime
@@ -13,6 +14,7 @@ import pty
 import random
 import re
 import select
+import signal
 import struct
 import subprocess
 import termios
@@ -66,6 +68,17 @@ def write_files():
         json.dump({"decisions": decisions}, file)
 
 
+def write_first_cells(cell):
+    """Writes over the first sample's reading in five early rows."""
+    with open("readings.csv", "r+b") as file:
+        file.readline()
+        for _ in range(5):
+            start, row = file.tell(), file.readline()
+            file.seek(start + row.index(b",", row.index(b",") + 1) + 1)
+            file.write(cell)
+            file.seek(start + len(row))
+
+
 def expected_figures(design):
     fates = [fate(sample) for sample in designs[design]]
     surviving, median = Fraction(1), None
@@ -78,6 +91,7 @@ def expected_figures(design):
 
 
 write_files()
+write_first_cells(b"9.9876")
 keyboard, terminal = pty.openpty()
 fcntl.ioctl(terminal, termios.TIOCSWINSZ, struct.pack("4H", 40, 120, 0, 0))
 program = subprocess.Popen([os.environ["PROGRAM"], "."], stdin=terminal, stdout=terminal)
@@ -101,11 +115,29 @@ try:
     began = time.monotonic()
     wait_for(f"{CYCLES:,} cycles", seconds=120)
     print(f"read {os.path.getsize('readings.csv') >> 20} MiB in {time.monotonic() - began:.1f} s")
+    assert fate("A0")[0] > 0
+    wait_for("A0 A open 0 FAILED")
+
+    # The board is paused, so that it sees the correction and the new row as one change.
+    program.send_signal(signal.SIGSTOP)
+    write_first_cells(b"0.9876")
+    with open("readings.csv", "a") as file:
+        file.write(f"{stamp(CYCLES * len(TEMPERATURES))},40{',' * len(cracks)}\n")
+    program.send_signal(signal.SIGCONT)
+
+    output, began = b"", time.monotonic()
+    os.write(keyboard, b"s")
+    wait_for("unless you quit")
+    wait_for("Saved", seconds=120)
+    print(f"saved in {time.monotonic() - began:.1f} s")
+    os.write(keyboard, b"\x0c")  # Ctrl-L draws the whole screen again.
     for design in designs:
         wait_for(expected_figures(design))
 
+    # A save that's quit leaves the last table alone.
+    output, table = b"", os.stat("results.csv")
     os.write(keyboard, b"s")
-    wait_for("Saved")
+    wait_for("unless you quit")
     os.write(keyboard, b"q")
     try:
         while os.read(keyboard, 65536):
@@ -113,6 +145,7 @@ try:
     except OSError:
         pass  # On Linux, this is how a read says that the program has closed the terminal.
     assert program.wait(10) == 0
+    assert os.stat("results.csv").st_mtime_ns == table.st_mtime_ns
 finally:
     program.kill()
 
