@@ -35,7 +35,6 @@ pub fn show(edit state: App, edit controls: Controls, now: Moment) {
     if ui.every("save", 1ms) { save(edit state, edit controls) }
   } else if ui.every("poll", if state.is_catching_up() { 1ms } else { poll_interval }) {
     state.poll()
-    prove controls.suit(state)
   }
 
   heading(state)
