@@ -36,7 +36,7 @@
 - A gap is more than `max_gap_seconds` between one temperature and the next, among the rows that stand. It begins at the earlier one. One line gives the gaps' number, their total in hours and whole minutes, and when the latest began. They change no age and refuse nothing.
 - A log that's replaced, cut or edited is read again from the start. An edit in place that keeps the length, and arrives along with new rows, may go unnoticed until s or a restart, except while rows are shut out. One that lands while s is reading makes s begin again.
 - No results are shown or saved, and no decision is taken, until the log has been read to its end. The same goes while a standing decision is from before the log's first reading or after its last. The board names that decision, and u undoes it.
-- While s is reading the files again, only q works, and it leaves results.csv alone. Afterwards the same sample is chosen, or the first if it has left the plan. If the plan or the decisions would stop a start, s says why and the board goes on as it was.
+- While s is reading the files again, only quitting works, which leaves results.csv alone. Afterwards the same sample is chosen, or the first if it has left the plan. If the plan or the decisions would stop a start, s says why and the board goes on as it was.
 - If the log goes missing or can't be read, the last results stay on the screen with a warning and can be saved, whatever has become of the other files, but no removal or dismissal is taken.
 - The board reads nothing outside the test's folder, so readings.csv can't be a link to a file elsewhere.
 - Only one board at a time can have a test open. Times are shown in UTC.
