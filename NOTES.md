@@ -1,11 +1,12 @@
 # Notes
 
 ## Open questions
-1. **Should s warn when decisions.json has lost decisions?** s takes the file as a restart would, so if someone deletes it, or puts back an old copy, while the board is open, s drops those decisions from the table and the screen. The board could refuse instead, but s would then differ from a restart.
+1. **Should a failure by a rise say to check the fixture?** A crack that shows only when hot reads good at the cold end of each cycle. Its failure is by a run, so the screen then says "reads good now. Check its fixture", as for any run. Only an intermittent failure is spared that.
+2. **Should s warn when an old decisions.json brings back a decision that was undone?** It warns only of decisions that it drops, so that one stands again with the plain confirmation.
 
 ## Rules that must always hold
 1. A cycle counts only if the chamber was seen to hold both temperatures for the required time, and no hold counts twice.
-2. A sample fails after the required number of bad readings in a row, and never sooner. It stays failed, at the same age, until a technician says otherwise.
+2. A sample fails only by a full run of bad readings or a full set of recent events, and a failure by events has the age of the earliest. It stays failed, at the same age, until a technician says otherwise.
 3. A sample removed intact keeps the cycles that it survived, and never counts as a failure. Readings after a removal never change its age or outcome.
 4. Each curve is the Kaplan-Meier estimate. Removed and running samples count for as long as they were seen to survive, and no longer.
 5. No median life is shown until the curve reaches one half.
@@ -15,9 +16,17 @@
 9. Undo never takes back a decision other than the one that was chosen.
 10. Nothing is saved, removed or dismissed while wrong dates shut out the log's newest rows.
 11. While the log can be read, the table that s saves is the one that a restart would save.
+12. Once a sample has a baseline, no later reading or decision changes it.
+13. With neither `max_rise_percent` nor `intermittent`, a reading is bad only if it's open or above `max_ohms`, and only a run fails a sample.
 
 ## Other rules
-- A sample's age is the number of cycles that were complete at its last good reading before any removal, or before a failure that stands. So a crack during cycle 301 is a failure at 300.
+- A sample's age is the number of cycles that were complete at its last good reading before any removal, or before a failure that stands. So a crack during cycle 301 is a failure at 300. A failure by events goes back to the age of the earliest.
+- A row is soaked if its own temperature is part of an unbroken hot hold that has by then lasted `dwell_seconds`, whether or not its cycle counts. A row with no temperature isn't soaked, and doesn't break the hold.
+- A sample that stands as failed can get its baseline, but a removed one can't until its removal is undone. A dismissal keeps it.
+- The limit in force is the lower of `max_ohms` and the baseline plus its rise. That's worked out in decimal, so 1.356 is exactly 20% above 1.13, and good.
+- An event's age is the sample's age when it begins. Only a good reading or a dismissal ends it, so a blank doesn't. Events stop being recent as the sample ages, so not while it goes unmeasured.
+- Whichever of a run and a set of events is complete first stands, and decisions treat both failures alike.
+- An optional setting is turned off by leaving it out. A `null` is refused like any other wrong value.
 - A decision that sets a failure aside gives the sample that age at once, counting good readings made while it stood as failed. The question gives the age first, and saved decisions follow the same rule. Undo brings back the failure with its old age and time.
 - Every sample's age counts from the start of the log. None can join late, so a new batch needs a test of its own.
 - A sample that's removed or running at the very age of a failure counts as at risk at that age.
@@ -25,10 +34,10 @@
 - A new swing begins when the chamber returns from the far third of its range to the starting third. If the last swing lacked a hold, it's shown as "not counted", and adds to no sample's age.
 - A blank or unreadable cell neither extends a run of bad readings nor ends it. A resistance of -9.9E+37 or below is an open circuit. Any other negative one is unreadable, and so is a temperature outside -273.15 to 1000 °C.
 - A failed sample can't be removed with r, so taking a cracked joint out for analysis leaves it a failure.
-- A dismissal covers every bad reading before it and starts the run afresh, so a fixture that's still faulty fails the sample again. Cycles during the fault count once the sample reads good.
+- A dismissal covers every bad reading before it and starts the run and the events afresh, so a fixture that's still faulty fails the sample again. Cycles during the fault count once the sample reads good.
 - A decision takes effect at the log's latest reading. One that's undone stays in decisions.json, marked with the time.
 - A decision or an undo whose save fails is refused. If the disk kept it anyway, it appears after a restart or s, unless another decision was saved first.
-- The plan is read at the start and by s, and a changed one applies to the whole log. A recorded removal stands, whatever the new limits say, and sets aside any failure that they put before it. A recorded dismissal starts the run afresh even if they put no failure there.
+- The plan is read at the start and by s, and a changed one applies to the whole log. A recorded removal stands, whatever the new limits say, and sets aside any failure that they put before it. A recorded dismissal starts the run and the events afresh even if they put no failure there.
 - A row that's damaged, or isn't later than the one before, is left out, and the screen gives the line of the latest such problem. A stray quote or a line break in any cell damages its row, even in a column that's ignored. A line isn't read until its line break is written.
 - A later line that has the headings `time` and `celsius`, and no time, gives the columns of the rows below it. Like the first, it has to name every sample once, or there are no results.
 - The first row, and any row after a gap, waits for the next one. It's left out if that one is no later, so that a single wrong date can't shut out the rest. A last row that's still unread gets no notice.
@@ -37,6 +46,7 @@
 - A log that's replaced, cut or edited is read again from the start. An edit in place that keeps the length, and arrives along with new rows, may go unnoticed until s or a restart, except while rows are shut out. One that lands while s is reading makes s begin again.
 - No results are shown or saved, and no decision is taken, until the log has been read to its end. The same goes while a standing decision is from before the log's first reading or after its last. The board names that decision, and u undoes it.
 - While s is reading the files again, only quitting works, which leaves results.csv alone. Afterwards the same sample is chosen, or the first if it has left the plan. If the plan or the decisions would stop a start, s says why and the board goes on as it was.
+- If s drops decisions that stood on the board, the screen says how many until the next key, even if the table then can't be saved. One is dropped if decisions.json no longer has a standing decision with the same sample, action and reading.
 - If the log goes missing or can't be read, the last results stay on the screen with a warning and can be saved, whatever has become of the other files, but no removal or dismissal is taken.
 - The board reads nothing outside the test's folder, so readings.csv can't be a link to a file elsewhere.
 - Only one board at a time can have a test open. Times are shown in UTC.
