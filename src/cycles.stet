@@ -96,8 +96,8 @@ pub type Counter {
   }
 
 // A place among the points, and a stretch of them that includes both ends.
-spec data Position { at: Int }
-spec data Span { from: Int, to: Int }
+pub spec data Position { at: Int }
+pub spec data Span { from: Int, to: Int }
 spec data Holds { first: Span, second: Span }
 
 // The number of points at which a cycle was completed.
@@ -122,12 +122,12 @@ spec fn is_cycle(profile: Profile, seen: [Point], holds: Holds) -> Bool {
     and is_one_swing(profile, seen, holds.first.to, holds.second.to)
 }
 
-spec fn is_hold(profile: Profile, extreme: Extreme, seen: [Point], span: Span) -> Bool {
+pub spec fn is_hold(profile: Profile, extreme: Extreme, seen: [Point], span: Span) -> Bool {
   stays_at(profile, extreme, seen, span)
     and seen[span.to].time - seen[span.from].time >= profile.dwell_seconds
 }
 
-spec fn stays_at(profile: Profile, extreme: Extreme, seen: [Point], span: Span) -> Bool {
+pub spec fn stays_at(profile: Profile, extreme: Extreme, seen: [Point], span: Span) -> Bool {
   0 <= span.from <= span.to < seen.size
     and every i in span.from..=span.to {
       if extreme is :hot {
@@ -181,7 +181,7 @@ spec fn crosses_after(profile: Profile, seen: [Point], at: Int) -> Bool {
   }
 }
 
-spec fn is_in_order(seen: [Point]) -> Bool {
+pub spec fn is_in_order(seen: [Point]) -> Bool {
   every later in 0..seen.size {
     every earlier in 0..later { seen[earlier].time < seen[later].time }
   }
