@@ -399,7 +399,9 @@ pub proof fn boards_agree(live: App, restarted: App) {
   claim live.board.channels.size == restarted.board.channels.size
   claim every row, channel in live.board.channels {
     other = restarted.board.channels[row]
-    channel.name == other.name and channel.design == other.design and channel.fate() == other.fate()
+    channel.name == other.name
+      and channel.design == other.design
+      and identical(channel.fate(), other.fate())
   }
 
   prove every row, channel in live.board.channels {

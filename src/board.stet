@@ -3,9 +3,11 @@ import ./cycles { Celsius, Counter, Point }
 import ./decisions { Decision, is_in_order, standing }
 import ./fate { Fate, Subject, fate_of, points_in, verdict_on }
 import ./gaps { Gaps }
+import ./limit { Limit, own_limit }
 import ./plan { Plan, are_distinct }
-import ./readings { Ohms, Reading, Resistance }
+import ./readings { Reading, Resistance }
 import ./sample { Outcome, Sample, Verdict }
+import ./soak { Soak, ends_soaked }
 import ./survival { Life }
 
 // Enough to fill the width of a large terminal.
@@ -15,7 +17,7 @@ const temperatures_kept = 400
 pub data Channel {
   name: Text,
   design: Size,
-  max_ohms: Ohms,
+  limit: Limit,
   sample: Sample,
   resistance: Resistance? = none,
   // When its failure was confirmed or its removal recorded, by the log's clock.
@@ -25,6 +27,7 @@ pub data Channel {
 pub type Board {
   pub readonly plan: Plan,
   pub readonly counter: Counter,
+  soak: Soak,
   pub readonly channels: List<Channel>,
   // The times of the first reading and of the latest.
   pub readonly began: Moment? = none,
@@ -39,6 +42,7 @@ pub type Board {
 }
   // **Each temperature reaches the counter,** and nothing else does.
   claim identical(@counter.seen, points_in(@readings))
+  claim identical(@soak.seen, @counter.seen) and identical(@soak.profile, @plan.cycle)
   // **Every gap between temperatures is counted,** at its full length, and nothing else is.
   claim @gaps.are_those_in(@counter.seen, @plan.cycle.max_gap_seconds)
   // The gaps fit between the first reading and the latest temperature, so their total can't
@@ -48,9 +52,9 @@ pub type Board {
   }
   // **Each sample is as the readings and the decisions leave it.**
   claim every row, channel in @channels {
-    channel.fate() == fate_of(channel.subject(row, @plan), @readings, @applied)
+    identical(channel.fate(), fate_of(channel.subject(row, @plan), @readings, @applied))
   }
-  // **The board follows the plan.** Each sample has one channel, with its own design's limit.
+  // **The board follows the plan.** Each sample has one channel, with its own design's limits.
   claim @channels.map(channel => channel.name) == @plan.listed_samples()
   claim are_distinct(@plan.listed_samples())
   claim every channel in @channels { channel.follows(@plan) }
@@ -72,7 +76,8 @@ pub spec fn Channel.subject(self, row: Int, test_plan: Plan) -> Subject {
   Subject {
     name: @name,
     column: row,
-    max_ohms: @max_ohms,
+    max_ohms: @limit.max_ohms,
+    max_rise_percent: @limit.max_rise_percent,
     bad_readings_to_fail: test_plan.bad_readings_to_fail,
     cycle: test_plan.cycle,
   }
@@ -81,7 +86,8 @@ pub spec fn Channel.subject(self, row: Int, test_plan: Plan) -> Subject {
 spec fn Channel.follows(self, test_plan: Plan) -> Bool {
   @design < test_plan.designs.size
     and test_plan.designs[@design].samples.has(@name)
-    and identical(@max_ohms, test_plan.designs[@design].max_ohms)
+    and identical(@limit.max_ohms, test_plan.designs[@design].max_ohms)
+    and @limit.max_rise_percent == test_plan.designs[@design].max_rise_percent
     and @sample.bad_readings_to_fail == test_plan.bad_readings_to_fail
     and (@ended is none) == (@sample.outcome is :running)
 }
@@ -94,6 +100,7 @@ pub spec fn Channel.fate(self) -> Fate {
     bad_run: @sample.bad_run,
     faults_dismissed: @sample.faults_dismissed,
     ended: @ended,
+    baseline: @limit.baseline,
   }
 }
 
@@ -115,12 +122,14 @@ pub fn Board.new(take test_plan: Plan, made: [Decision]) -> Board {
       invariant channels.map(channel => channel.name) == earlier + design.samples[..at]
 
       fresh = Sample.new(test_plan.bad_readings_to_fail)
-      channels.push(Channel { name, design: index, max_ohms: design.max_ohms, sample: fresh })
+      limit = Limit.new(design.max_ohms, design.max_rise_percent)
+      channels.push(Channel { name, design: index, limit, sample: fresh })
     }
   }
 
   pending = decisions.in_effect(made)
-  Board { counter: Counter.new(test_plan.cycle), channels, plan: test_plan, pending }
+  (counter, soak) = (Counter.new(test_plan.cycle), Soak.new(test_plan.cycle))
+  Board { counter, soak, channels, plan: test_plan, pending }
 }
 
 pub fn Board.add(edit self, reading: Reading) {
@@ -135,6 +144,9 @@ pub fn Board.add(edit self, reading: Reading) {
 
   // **Removal is final.** No reading changes a removed sample's outcome or age.
   claim keeps_removals(old @channels, @channels)
+
+  // **No reading changes a baseline,** and nor does a decision.
+  claim keeps_baselines(old @channels, @channels)
 
   // A decision's own reading may be gone, if the log has been corrected since.
   while @pending.first() is some(next) and next.after_reading < reading.time {
@@ -166,7 +178,7 @@ pub fn Board.add(edit self, reading: Reading) {
 pub fn Board.apply(edit self, decision: Decision) {
   proved require @is_up_to_date() and @pending.is_empty() and @time == decision.after_reading
 
-  claim keeps_removals(old @channels, @channels)
+  claim keeps_removals(old @channels, @channels) and keeps_baselines(old @channels, @channels)
 
   // **It does what was decided** to the sample that it names, and changes nothing else.
   claim is_carried_out(decision, old @channels, @channels)
@@ -197,7 +209,7 @@ fn carry_out(decision: Decision, edit channels: [Channel]) {
 pub spec fn is_carried_out(decision: Decision, before: [Channel], after: [Channel]) -> Bool {
   after.size == before.size and every row, channel in before {
     if channel.name == decision.sample {
-      after[row].fate() == channel.fate().after_decision(decision)
+      identical(after[row].fate(), channel.fate().after_decision(decision))
     } else {
       identical(after[row], channel)
     }
@@ -209,6 +221,12 @@ spec fn keeps_removals(before: [Channel], after: [Channel]) -> Bool {
     if channel.sample.outcome is :removed {
       after[i].sample.outcome is :removed and after[i].sample.age == channel.sample.age
     }
+  }
+}
+
+spec fn keeps_baselines(before: [Channel], after: [Channel]) -> Bool {
+  after.size == before.size and every i, channel in before {
+    if channel.limit.baseline is not none { identical(after[i].limit, channel.limit) }
   }
 }
 
@@ -232,29 +250,36 @@ fn Board.measure(edit self, reading: Reading) {
   // Each sample gets its own cell, judged by its own limit, and the count that this reading leaves.
   claim @channels.size == old @channels.size
   claim every row, before in old @channels {
-    @channels[row].fate() == before.fate().after_reading(
-      verdict_on(reading.resistances[row], before.max_ohms),
-      reading.time,
-      @counter.completed,
-      @plan.bad_readings_to_fail,
+    identical(
+      @channels[row].fate(),
+      before.fate().after_reading(
+        before.subject(row, @plan),
+        reading.resistances[row],
+        reading.time,
+        @counter.completed,
+        reading.celsius is not none and ends_soaked(@plan.cycle, @counter.seen),
+      ),
     )
   }
 
   if @began is none { @began = reading.time }
   @time = reading.time
   @readings = proof_only(@readings + [reading])
+  var is_soaked = false
   if reading.celsius is some(celsius) {
     if @counter.latest is some(previous) {
       @gaps.add(previous.time, reading.time, @plan.cycle.max_gap_seconds)
     }
 
-    @counter.add(Point { time: reading.time, celsius })
+    point = Point { time: reading.time, celsius }
+    @counter.add(point)
+    is_soaked = @soak.add(point)
     @temperatures.push_back(celsius)
     if @temperatures.size > temperatures_kept { _ = @temperatures.pop_front() }
   }
 
   for index, edit channel in @channels {
-    channel.measure(reading.resistances[index], reading.time, @counter.completed)
+    channel.measure(reading.resistances[index], reading.time, @counter.completed, is_soaked)
   }
 }
 
@@ -291,18 +316,32 @@ pub fn Board.ages(self, design: Size, outcome: Outcome) -> List<Size> {
 
 // How the latest reading looks, whatever has become of the sample.
 pub fn Channel.verdict(self) -> Verdict? {
-  claim result == verdict_on(@resistance, @max_ohms)
+  claim result
+    == verdict_on(@resistance, @limit.max_ohms, own_limit(@limit.baseline, @limit.max_rise_percent))
 
   match try @resistance {
-    :ohms(ohms) if ohms <= @max_ohms => :good
+    :ohms(ohms) if ohms <= @limit.ohms => :good
     :ohms(_) | :open => :bad
   }
 }
 
-fn Channel.measure(edit self, resistance: Resistance?, time: Moment, completed: Size) {
+fn Channel.measure(
+  edit self,
+  resistance: Resistance?,
+  time: Moment,
+  completed: Size,
+  is_soaked: Bool,
+) {
   @resistance = resistance
-  if @verdict() is some(verdict) { @sample.observe(verdict, completed) }
+  verdict = @verdict() else return
+  @sample.observe(verdict, completed)
   if @sample.outcome is :failed and @ended is none { @ended = time }
+  if is_soaked
+      and verdict is :good
+      and @sample.outcome is not :removed
+      and resistance is some(:ohms(ohms)) {
+    @limit.offer_baseline(ohms)
+  }
 }
 
 proof fn names_differ(channels: [Channel], test_plan: Plan) {

@@ -61,3 +61,37 @@ test "decisions apply in order of time, even without their own readings" {
   board = after(["....", "...."], [decided("A2", :removed_intact, 99), between_rows])
   expect board.ages(0, :removed) == [1] and board.pending.size == 1
 }
+
+// A1's baseline and bad run, if it may rise by 10%. Each row is a temperature and A1's reading.
+fn after_rise(rows: [(Celsius?, Resistance?)], made: [Decision] = []) -> (F64?, Int) {
+  var rising = small_plan()
+  rising.designs[0].max_rise_percent = 10
+  var board = Board.new(rising, made)
+  for row, (celsius, resistance) in rows {
+    board.add(Reading {
+      time: time_of_row(row),
+      celsius,
+      resistances: [resistance, none, none, none],
+    })
+  }
+
+  (board.channels[0].limit.baseline, board.channels[0].sample.bad_run)
+}
+
+const warming: List<(Celsius?, Resistance?)> = [(125.0, :ohms(1.2)), (125.0, :ohms(1.2))]
+
+test "a baseline judges the rows after it, at any temperature, and none before" {
+  expect after_rise(warming + [(125.0, :ohms(1.0))]) == (1.0, 0)
+  expect after_rise(warming + [(125.0, :ohms(1.0)), (-40.0, :ohms(1.11))]) == (1.0, 1)
+}
+
+test "a bad reading isn't a baseline, and nor is one on a row with no temperature" {
+  expect after_rise(warming + [(125.0, :ohms(1.3))]) == (none, 1)
+  expect after_rise(warming + [(125.0, none), (none, :ohms(1.0))]) == (none, 0)
+}
+
+test "a sample that's removed at its first soaked row has its baseline, but not one row sooner" {
+  rows = warming + [(125.0, :ohms(1.0))]
+  expect after_rise(rows, [decided("A1", :removed_intact, 2)]) == (1.0, 0)
+  expect after_rise(rows, [decided("A1", :removed_intact, 1)]) == (none, 0)
+}

@@ -1,8 +1,10 @@
 // The rules that the board is proved to follow for each sample. Nothing here is run.
 import ./cycles { Point, Profile, cycles_in }
 import ./decisions { Decision }
+import ./limit { RisePercent, own_limit }
 import ./readings { Ohms, Reading, Resistance }
 import ./sample { Outcome, Verdict }
+import ./soak { ends_soaked }
 
 // All that the readings and decisions have made of one sample.
 pub spec data Fate {
@@ -12,19 +14,48 @@ pub spec data Fate {
   bad_run: Int = 0,
   faults_dismissed: Int = 0,
   ended: Moment? = none,
+  baseline: Ohms? = none,
 }
 
-// A reading is bad if the circuit is open or it's above the limit. A missing one is neither.
-pub spec fn verdict_on(resistance: Resistance?, max_ohms: Ohms) -> Verdict? {
+// A reading is bad if the circuit is open or it's above either limit. A missing one is neither.
+pub spec fn verdict_on(resistance: Resistance?, max_ohms: Ohms, own: Ohms?) -> Verdict? {
   match resistance {
     none => none
     some(:open) => :bad
-    some(:ohms(ohms)) => if ohms > max_ohms { :bad } else { :good }
+    some(:ohms(ohms)) => if ohms > max_ohms or (own is some(limit) and ohms > limit) {
+      :bad
+    } else {
+      :good
+    }
   }
 }
 
-// What a reading does, if it was made at `time`, when `cycles` were complete.
+// What a reading does, if it was made at `time`, when `cycles` were complete. It's judged by the
+// baseline that the sample had before it.
 pub spec fn Fate.after_reading(
+  self,
+  sample: Subject,
+  resistance: Resistance?,
+  time: Moment,
+  cycles: Int,
+  is_soaked: Bool,
+) -> Fate {
+  verdict = verdict_on(resistance, sample.max_ohms, own_limit(@baseline, sample.max_rise_percent))
+  judged = @after_verdict(verdict, time, cycles, sample.bad_readings_to_fail)
+  if sample.max_rise_percent is not none
+      and @baseline is none
+      and @outcome is not :removed
+      and is_soaked
+      and verdict is some(:good)
+      and resistance is some(:ohms(ohms))
+      and ohms > 0.0 {
+    Fate { ..judged, baseline: ohms }
+  } else {
+    judged
+  }
+}
+
+spec fn Fate.after_verdict(
   self,
   verdict: Verdict?,
   time: Moment,
@@ -56,6 +87,7 @@ pub spec fn Fate.after_decision(self, decision: Decision) -> Fate {
       bad_run: 0,
       faults_dismissed: @faults_dismissed + if @outcome is :failed { 1 } else { 0 },
       ended: none,
+      baseline: @baseline,
     }
   }
 }
@@ -72,17 +104,15 @@ pub spec fn fate_of(sample: Subject, readings: [Reading], decisions: [Decision])
 
   reading = readings.last() else return Fate {}
   fate_of(sample, readings[..readings.size - 1], decisions).after_reading(
-    verdict_on(
-      if 0 <= sample.column < reading.resistances.size {
-        reading.resistances[sample.column]
-      } else {
-        none
-      },
-      sample.max_ohms,
-    ),
+    sample,
+    if 0 <= sample.column < reading.resistances.size {
+      reading.resistances[sample.column]
+    } else {
+      none
+    },
     reading.time,
     cycles_in(sample.cycle, points_in(readings)),
-    sample.bad_readings_to_fail,
+    reading.celsius is not none and ends_soaked(sample.cycle, points_in(readings)),
   )
 }
 
@@ -91,6 +121,7 @@ pub spec data Subject {
   name: Text,
   column: Int,
   max_ohms: Ohms,
+  max_rise_percent: RisePercent?,
   bad_readings_to_fail: Int,
   cycle: Profile,
 }

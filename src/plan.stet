@@ -1,19 +1,25 @@
 // The plan of a test, as the lab writes it in plan.json.
 import json { Json }
 import ./cycles { Profile }
+import ./limit { RisePercent }
 import ./readings { Ohms, temperature_column, time_column }
 import ./sample { RunLength }
 
 pub type Name = Text
   where not it.is_empty() and it == it.trim(), "can't be blank, or begin or end with a space"
 
-// A reading above `max_ohms` is bad.
-pub data Design { name: Name, max_ohms: Ohms, samples: List<Name> }
-  where samples.size > 0, "needs at least one sample"
+// A reading is bad above `max_ohms`, or more than `max_rise_percent` above its sample's baseline.
+pub data Design {
+  name: Name,
+  max_ohms: Ohms,
+  max_rise_percent: RisePercent? = none,
+  samples: List<Name>,
+} where samples.size > 0, "needs at least one sample"
 
 pub data Plan { name: Name, cycle: Profile, bad_readings_to_fail: RunLength, designs: List<Design> }
   where designs.size > 0, "needs at least one design"
 
+pub Design is Json { null_is_none = false }
 pub Plan is Json
 
 pub data RepeatedName { name: Text }

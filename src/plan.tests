@@ -20,3 +20,16 @@ test "a plan that makes no sense is refused" {
   )
   expect parse(plan_json.replace(right, wrong)) fails json.Error { .. }
 }
+
+// Why a plan is refused, if this text is added after `setting`.
+fn refusal(setting: Str, added: Str) -> Text? {
+  _ = parse(plan_json.replace(setting, "{setting}, {added}")) catch e { return "{e}" }
+  none
+}
+
+test "a rise is a whole percentage from 1 to 1000, or is refused by name" {
+  expect refusal("1.2", `"max_rise_percent": ` + each("1", "1000")) is none
+  wrong = each("0", "1001", "20.5", "-20", `"20"`, "null")
+  expect refusal("1.2", `"max_rise_percent": ` + wrong) is some(reason)
+    and reason.contains("max_rise_percent")
+}

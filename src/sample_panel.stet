@@ -29,7 +29,8 @@ pub fn details(test_board: Board, selected: Size) -> Text {
   age = styles.cycles(channel.sample.age)
   ended = if channel.ended is some(moment) { styles.timestamp(moment) } else { "" }
   match channel.sample.outcome {
-    :running => "{channel.name} has survived {age}. Readings above {channel.max_ohms} ohms are bad."
+    :running =>
+      "{channel.name} has survived {age}. Readings above {channel.limit.ohms} ohms are bad."
     :removed => "{channel.name} was removed intact after {age}, on {ended}."
     :failed if channel.verdict() == :good => {
       "{channel.name} failed after {age}, but reads good now. Check its fixture."
