@@ -6,6 +6,7 @@ import ./plan { Plan }
 // `failed` is 1 or 0, as statistics programs expect of an event.
 const headings: List<Text> = [
   "sample", "design", "age_cycles", "outcome", "failed", "ended", "faults_dismissed",
+  "baseline_ohms",
 ]
 
 pub fn to_csv(test_board: Board) -> Text {
@@ -42,6 +43,7 @@ fn rows_of(test_board: Board) -> List<List<Text>> {
       if channel.sample.outcome is :failed { "1" } else { "0" },
       if channel.ended is some(moment) { "{moment}" } else { "" },
       "{channel.sample.faults_dismissed}",
+      if channel.limit.baseline is some(ohms) { "{ohms}" } else { "" },
     ])
   }
 
@@ -49,13 +51,15 @@ fn rows_of(test_board: Board) -> List<List<Text>> {
 }
 
 spec fn describes(cells: [Text], channel: Channel, test_plan: Plan) -> Bool {
-  [name, design_name, age, outcome, failed, ended, faults_dismissed] = cells else return false
+  [name, design_name, age, outcome, failed, ended, faults_dismissed, baseline] =
+    cells else return false
   name == channel.name
     and (any design in test_plan.designs {
       design.name == design_name and design.samples.has(channel.name)
     })
     and parsed_int(age) == channel.sample.age
     and parsed_int(faults_dismissed) == channel.sample.faults_dismissed
+    and (if channel.limit.baseline is some(ohms) { baseline == "{ohms}" } else { baseline == "" })
     and match channel.sample.outcome {
       :running => outcome == "running" and failed == "0" and ended == ""
       :failed => outcome == "failed" and failed == "1"

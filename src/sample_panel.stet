@@ -23,9 +23,21 @@ pub fn show(test_board: Board, edit selected: Size, width: ui.Length) {
   })
 }
 
-// A sentence about the selected sample.
-pub fn details(test_board: Board, selected: Size) -> Text {
+// A line about the selected sample, and a second if the plan has more ways to catch a crack. Every
+// sample then has one, even if it's blank, so that the panels keep their size.
+pub fn details(test_board: Board, selected: Size) -> List<Text> {
   channel = test_board.channels[selected]
+  has_more = test_board.plan.designs.any(design => design.max_rise_percent is not none)
+  if has_more { [summary(channel), signs(channel)] } else { [summary(channel)] }
+}
+
+fn signs(channel: Channel) -> Text {
+  if channel.sample.outcome is not :running or channel.limit.max_rise_percent is none { return "" }
+  ohms = channel.limit.baseline else return "It has no baseline yet."
+  "Its baseline is {ohms} ohms."
+}
+
+fn summary(channel: Channel) -> Text {
   age = styles.cycles(channel.sample.age)
   ended = if channel.ended is some(moment) { styles.timestamp(moment) } else { "" }
   match channel.sample.outcome {

@@ -88,7 +88,7 @@ fn status_line(state: App, edit controls: Controls) {
     // The timer is named after the notice, so a new notice gets its full time.
     if ui.after(notice.text, notice_time) { controls.exchange.notice = none }
   } else if state.hold_up() is none and not controls.is_zoomed {
-    ui.label(sample_panel.details(state.board, controls.selected))
+    for line in sample_panel.details(state.board, controls.selected) { ui.label(line) }
   }
 }
 

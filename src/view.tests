@@ -353,11 +353,11 @@ fn Bench.saved_row(edit self) -> Text {
 
 test "a sample taken out long after a fixture fault keeps the cycles that it survived since" {
   var bench = lot_bench(loose_in_21)
-  expect bench.saved_row() == "B1,SAC305,20,failed,1,2027-01-01T10:04:00.000Z,0"
+  expect bench.saved_row() == "B1,SAC305,20,failed,1,2027-01-01T10:04:00.000Z,0,"
   expect bench.press("").contains("2 SAC305 0 1 0 0.0% 20")
 
   expect bench.press("di").contains("2 SAC305 0 0 1 100.0% -")
-  removed = "B1,SAC305,100,removed,0,2027-01-03T01:59:00.000Z,0"
+  removed = "B1,SAC305,100,removed,0,2027-01-03T01:59:00.000Z,0,"
   expect bench.saved_row() == removed
   expect bench.log(lot_rows(3000, 300, loose_in_21)).contains("110 cycles")
   expect bench.saved_row() == removed
@@ -371,42 +371,42 @@ test "the question about a fault gives the age that the sample would get" {
 test "a dismissal gives the sample its age at once, with no further reading" {
   var bench = lot_bench(loose_in_21)
   expect bench.press("dy").contains("B1 SAC305 1.0000 100 running")
-  expect bench.saved_row() == "B1,SAC305,100,running,0,,1"
+  expect bench.saved_row() == "B1,SAC305,100,running,0,,1,"
   expect bench.press("r").contains("Was it removed intact, after 100 cycles?")
   _ = bench.press("y")
-  expect bench.saved_row() == "B1,SAC305,100,removed,0,2027-01-03T01:59:00.000Z,1"
+  expect bench.saved_row() == "B1,SAC305,100,removed,0,2027-01-03T01:59:00.000Z,1,"
 }
 
 test "a sample that cracked behind an old fault fails again at the age of its crack" {
   var bench = lot_bench(cycle => if cycle >= 61 { "open" } else { loose_in_21(cycle) })
   _ = bench.press("dy")
-  expect bench.saved_row() == "B1,SAC305,60,running,0,,1"
+  expect bench.saved_row() == "B1,SAC305,60,running,0,,1,"
   _ = bench.log(lot_rows(3000, 4, _ => "open"))
-  expect bench.saved_row() == "B1,SAC305,60,running,0,,1"
+  expect bench.saved_row() == "B1,SAC305,60,running,0,,1,"
   _ = bench.log(lot_rows(3004, 1, _ => "open"))
 
   if each(false, true) { bench = lot_restarted() }
-  expect bench.saved_row() == "B1,SAC305,60,failed,1,2027-01-03T02:04:00.000Z,1"
+  expect bench.saved_row() == "B1,SAC305,60,failed,1,2027-01-03T02:04:00.000Z,1,"
   expect bench.press("").contains("2 SAC305 0 1 0 0.0% 60")
 }
 
 test "a dismissal gives no age for cycles in which the sample wasn't measured" {
   var bench = lot_bench(cycle => if cycle >= 71 { "" } else { loose_in_21(cycle) })
   _ = bench.press("dy")
-  expect bench.saved_row() == "B1,SAC305,70,running,0,,1"
+  expect bench.saved_row() == "B1,SAC305,70,running,0,,1,"
 }
 
 test "a sample that never read good again is taken out at the age of its failure" {
   var bench = lot_bench(cycle => if cycle >= 51 { "open" } else { "1.0" })
   _ = bench.press("di")
-  expect bench.saved_row() == "B1,SAC305,50,removed,0,2027-01-03T01:59:00.000Z,0"
+  expect bench.saved_row() == "B1,SAC305,50,removed,0,2027-01-03T01:59:00.000Z,0,"
 }
 
 test "undo brings back a failure with its old age and time" {
   var bench = lot_bench(loose_in_21)
   _ = bench.press(each("diuy", "dyuy"))
   _ = bench.wait()
-  expect bench.saved_row() == "B1,SAC305,20,failed,1,2027-01-01T10:04:00.000Z,0"
+  expect bench.saved_row() == "B1,SAC305,20,failed,1,2027-01-01T10:04:00.000Z,0,"
 }
 
 test "a saved decision gives the cycles that were survived up to its own reading" {
@@ -425,7 +425,7 @@ test "a saved decision gives the cycles that were survived up to its own reading
 
   io.save(app.decisions_file, saved)
   var bench = lot_bench(loose_in_21)
-  expect bench.saved_row() == "B1,SAC305,80,removed,0,2027-01-02T15:59:00.000Z,0"
+  expect bench.saved_row() == "B1,SAC305,80,removed,0,2027-01-02T15:59:00.000Z,0,"
 }
 
 test "a decision made under a wrong date can be undone once the date is corrected" {
@@ -901,7 +901,7 @@ test "u undoes the chosen sample's decisions, latest first, and never another's"
     _ = bench.log(lines[601 + 300 * step..901 + 300 * step].join(""))
   }
 
-  for a1 in ["A1,SnPb,50,running,0,,1", "A1,SnPb,10,failed,1,2027-01-01T05:04:00.000Z,0"] {
+  for a1 in ["A1,SnPb,50,running,0,,1,", "A1,SnPb,10,failed,1,2027-01-01T05:04:00.000Z,0,"] {
     _ = bench.press("uy")
     _ = bench.settle()
     expect bench.saved_ages()[1..] == ["40 removed", "50 running"]
@@ -909,4 +909,95 @@ test "u undoes the chosen sample's decisions, latest first, and never another's"
   }
 
   expect bench.press("u").contains("There's nothing to undo for A1.")
+}
+
+// README.md's plan, with the settings that catch more cracks.
+fn crack_plan() -> Text {
+  lot_plan.replace(`"SnPb", "max_ohms": 1.2`, `"SnPb", "max_ohms": 5, "max_rise_percent": 20`)
+}
+
+// These lines of a log of that plan. `cells` is given a line's number and whether it's at 126 °C,
+// and returns what A1, A2 and B1 read.
+fn crack_rows(first: Int, last: Int, cells: fn(Int, Bool) -> Text) -> Text {
+  var rows = ""
+  for line in first..=last {
+    row = lot_rows(line - 2, 1, _ => "1.0")
+    rows.add(row.replace("1.0,1.0,1.0", cells(line, row.contains(",126,"))))
+  }
+
+  rows
+}
+
+fn crack_bench(last_line: Int, cells: fn(Int, Bool) -> Text) -> Bench {
+  io.save(app.plan_file, crack_plan())
+  io.save(app.log_file, "time,celsius,A1,A2,B1\n" + crack_rows(2, last_line, cells))
+  opened_bench()
+}
+
+// Saves the results, and returns each sample's row.
+fn Bench.saved_rows(edit self) -> List<Text> {
+  expect @press("s").contains("Saved")
+  io.read_text(app.results_file).lines()[1..].map(line => Text(line))
+}
+
+test "a sample that only warms up is sound, and one that rises as far from a lower start fails" {
+  var bench = crack_bench(3001, (line, is_hot) => {
+    if not is_hot { "1,1,1" } else if line >= 1502 { "1.6,1.6,1" } else { "1.39,1,1" }
+  })
+
+  expect bench.press("").contains(
+    "A1 has survived 100 cycles. Readings above 1.668 ohms are bad.\nIts baseline is 1.39 ohms."
+  )
+  b1 = bench.press(down + down)
+  expect b1.contains("B1 has survived 100 cycles. Readings above 1.2")
+    and not b1.contains("baseline")
+  expect bench.saved_rows() == [
+    "A1,SnPb,100,running,0,,0,1.39",
+    "A2,SnPb,50,failed,1,2027-01-02T01:07:00.000Z,0,1",
+    "B1,SAC305,100,running,0,,0,",
+  ]
+}
+
+test "a rise of exactly the percentage is good" {
+  var bench =
+    crack_bench(3001, (line, _) => if line <= 1501 { "1.13,1.13,1" } else { "1.356,1.3561,1" })
+  expect bench.saved_rows()[..2] == [
+    "A1,SnPb,100,running,0,,0,1.13",
+    "A2,SnPb,50,failed,1,2027-01-02T01:04:00.000Z,0,1.13",
+  ]
+}
+
+fn late_baselines(line: Int, _is_hot: Bool) -> Text {
+  a1 = match line {
+    15 => ""
+    16 => "0"
+    45 => "2"
+    else => "1"
+  }
+
+  "{a1},{if line <= 601 { "open" } else if line <= 1501 { "4.5" } else { "5.1" }},1"
+}
+
+test "a baseline waits for a good reading above 0, even through a failure, and outlasts a dismissal" {
+  var bench = crack_bench(44, late_baselines)
+  expect bench.press("").contains("Readings above 5 ohms are bad.\nIt has no baseline yet.")
+  expect bench.log(crack_rows(45, 45, late_baselines)).contains("Its baseline is 2 ohms.")
+
+  _ = bench.log(crack_rows(46, 901, late_baselines))
+  expect bench.saved_rows()[1] == "A2,SnPb,0,failed,1,2027-01-01T00:04:00.000Z,0,4.5"
+  _ = bench.press("{down}dy")
+  bench.session.advance(notice_time)
+  expect bench.press("").contains("Readings above 5 ohms are bad.\nIts baseline is 4.5 ohms.")
+
+  _ = bench.log(crack_rows(902, 3001, late_baselines))
+  expect bench.saved_rows()[..2] == [
+    "A1,SnPb,100,running,0,,0,2",
+    "A2,SnPb,50,failed,1,2027-01-02T01:04:00.000Z,1,4.5",
+  ]
+}
+
+test "a baseline is saved unrounded" {
+  ohms = each("0.12345678901234568", "0.000012345", "4.000000001")
+  var bench = crack_bench(31, (_, _) => "{ohms},1,1")
+  expect bench.saved_rows()[0] == "A1,SnPb,1,running,0,,0,{ohms}"
 }
