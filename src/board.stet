@@ -59,6 +59,8 @@ pub type Board {
   claim are_distinct(@plan.listed_samples())
   claim every channel in @channels { channel.follows(@plan) }
   claim identical(@counter.profile, @plan.cycle)
+  // No sample is older than the test.
+  claim every channel in @channels { channel.sample.seen_to_survive <= @counter.completed }
   claim @began == @readings.first()?.time and @time == @readings.last()?.time
   claim if @began is some(began) { @time is some(time) and began <= time }
   claim if @counter.latest is some(point) { @time is some(time) and point.time <= time }
@@ -79,6 +81,7 @@ pub spec fn Channel.subject(self, row: Int, test_plan: Plan) -> Subject {
     max_ohms: @limit.max_ohms,
     max_rise_percent: @limit.max_rise_percent,
     bad_readings_to_fail: test_plan.bad_readings_to_fail,
+    intermittent: test_plan.intermittent,
     cycle: test_plan.cycle,
   }
 }
@@ -89,15 +92,18 @@ spec fn Channel.follows(self, test_plan: Plan) -> Bool {
     and identical(@limit.max_ohms, test_plan.designs[@design].max_ohms)
     and @limit.max_rise_percent == test_plan.designs[@design].max_rise_percent
     and @sample.bad_readings_to_fail == test_plan.bad_readings_to_fail
+    and @sample.intermittent == test_plan.intermittent
     and (@ended is none) == (@sample.outcome is :running)
 }
 
 pub spec fn Channel.fate(self) -> Fate {
   Fate {
     outcome: @sample.outcome,
+    failed_by: @sample.failed_by,
     age: @sample.age,
     seen_to_survive: @sample.seen_to_survive,
     bad_run: @sample.bad_run,
+    events: @sample.events,
     faults_dismissed: @sample.faults_dismissed,
     ended: @ended,
     baseline: @limit.baseline,
@@ -121,7 +127,7 @@ pub fn Board.new(take test_plan: Plan, made: [Decision]) -> Board {
     for at, name in design.samples {
       invariant channels.map(channel => channel.name) == earlier + design.samples[..at]
 
-      fresh = Sample.new(test_plan.bad_readings_to_fail)
+      fresh = Sample.new(test_plan.bad_readings_to_fail, test_plan.intermittent)
       limit = Limit.new(design.max_ohms, design.max_rise_percent)
       channels.push(Channel { name, design: index, limit, sample: fresh })
     }
@@ -332,6 +338,8 @@ fn Channel.measure(
   completed: Size,
   is_soaked: Bool,
 ) {
+  proved require @sample.seen_to_survive <= completed
+
   @resistance = resistance
   verdict = @verdict() else return
   @sample.observe(verdict, completed)

@@ -3,15 +3,18 @@ import ./cycles { Point, Profile, cycles_in }
 import ./decisions { Decision }
 import ./limit { RisePercent, own_limit }
 import ./readings { Ohms, Reading, Resistance }
-import ./sample { Outcome, Verdict }
+import ./sample { Cause, Intermittent, Outcome, Verdict, recent }
 import ./soak { ends_soaked }
 
 // All that the readings and decisions have made of one sample.
 pub spec data Fate {
   outcome: Outcome = :running,
+  failed_by: Cause? = none,
   age: Int = 0,
   seen_to_survive: Int = 0,
   bad_run: Int = 0,
+  // The age at which each run of bad readings began, since the last dismissal.
+  events: List<Int> = [],
   faults_dismissed: Int = 0,
   ended: Moment? = none,
   baseline: Ohms? = none,
@@ -41,7 +44,7 @@ pub spec fn Fate.after_reading(
   is_soaked: Bool,
 ) -> Fate {
   verdict = verdict_on(resistance, sample.max_ohms, own_limit(@baseline, sample.max_rise_percent))
-  judged = @after_verdict(verdict, time, cycles, sample.bad_readings_to_fail)
+  judged = @after_verdict(sample, verdict, time, cycles)
   if sample.max_rise_percent is not none
       and @baseline is none
       and @outcome is not :removed
@@ -57,34 +60,53 @@ pub spec fn Fate.after_reading(
 
 spec fn Fate.after_verdict(
   self,
+  sample: Subject,
   verdict: Verdict?,
   time: Moment,
   cycles: Int,
-  bad_readings_to_fail: Int,
 ) -> Fate {
   match (@outcome, verdict) {
     (:running, some(:good)) => Fate { ..self, age: cycles, seen_to_survive: cycles, bad_run: 0 }
-    (:running, some(:bad)) if @bad_run + 1 < bad_readings_to_fail => {
-      Fate { ..self, bad_run: @bad_run + 1 }
-    }
-    (:running, some(:bad)) => Fate { ..self, bad_run: @bad_run + 1, outcome: :failed, ended: time }
+    (:running, some(:bad)) => @after_bad_reading(sample, time)
     (:failed, some(:good)) => Fate { ..self, seen_to_survive: cycles }
     (:failed, some(:bad)) | (:removed, _) | (_, none) => self
   }
+}
+
+spec fn Fate.after_bad_reading(self, sample: Subject, time: Moment) -> Fate {
+  events = if @bad_run == 0 { @events + [@age] } else { @events }
+  counted = Fate { ..self, bad_run: @bad_run + 1, events }
+  failed = Fate { ..counted, outcome: :failed, ended: time }
+  if counted.bad_run >= sample.bad_readings_to_fail { return Fate { ..failed, failed_by: :run } }
+
+  recent_events = recent(events, @age, sample.intermittent)
+  if sample.intermittent is some(rule) and recent_events.size >= rule.events {
+    return Fate { ..failed, failed_by: :events, age: recent_events[0] }
+  }
+
+  counted
 }
 
 // What a decision does to the sample that it names.
 pub spec fn Fate.after_decision(self, decision: Decision) -> Fate {
   match decision.action {
     :removed_intact | :unplugged_intact => {
-      Fate { ..self, outcome: :removed, age: @seen_to_survive, ended: decision.after_reading }
+      Fate {
+        ..self,
+        outcome: :removed,
+        failed_by: none,
+        age: @seen_to_survive,
+        ended: decision.after_reading,
+      }
     }
     :fault_dismissed if @outcome is :removed => self
     :fault_dismissed => Fate {
       outcome: :running,
+      failed_by: none,
       age: @seen_to_survive,
       seen_to_survive: @seen_to_survive,
       bad_run: 0,
+      events: [],
       faults_dismissed: @faults_dismissed + if @outcome is :failed { 1 } else { 0 },
       ended: none,
       baseline: @baseline,
@@ -123,6 +145,7 @@ pub spec data Subject {
   max_ohms: Ohms,
   max_rise_percent: RisePercent?,
   bad_readings_to_fail: Int,
+  intermittent: Intermittent?,
   cycle: Profile,
 }
 

@@ -3,7 +3,7 @@ import json { Json }
 import ./cycles { Profile }
 import ./limit { RisePercent }
 import ./readings { Ohms, temperature_column, time_column }
-import ./sample { RunLength }
+import ./sample { Intermittent, RunLength }
 
 pub type Name = Text
   where not it.is_empty() and it == it.trim(), "can't be blank, or begin or end with a space"
@@ -16,11 +16,16 @@ pub data Design {
   samples: List<Name>,
 } where samples.size > 0, "needs at least one sample"
 
-pub data Plan { name: Name, cycle: Profile, bad_readings_to_fail: RunLength, designs: List<Design> }
-  where designs.size > 0, "needs at least one design"
+pub data Plan {
+  name: Name,
+  cycle: Profile,
+  bad_readings_to_fail: RunLength,
+  intermittent: Intermittent? = none,
+  designs: List<Design>,
+} where designs.size > 0, "needs at least one design"
 
 pub Design is Json { null_is_none = false }
-pub Plan is Json
+pub Plan is Json { null_is_none = false }
 
 pub data RepeatedName { name: Text }
 

@@ -33,3 +33,18 @@ test "a rise is a whole percentage from 1 to 1000, or is refused by name" {
   expect refusal("1.2", `"max_rise_percent": ` + wrong) is some(reason)
     and reason.contains("max_rise_percent")
 }
+
+test "intermittent takes two whole numbers, and a wrong one is refused by name" {
+  expect refusal(`"Trial"`, `"intermittent": {"events": 2, "within_cycles": 1}`) is none
+  (wrong, name) = each(
+    (`{"events": 1, "within_cycles": 10}`, "intermittent.events"),
+    (`{"events": 2.5, "within_cycles": 10}`, "intermittent.events"),
+    (`{"events": 3, "within_cycles": 0}`, "intermittent.within_cycles"),
+    (`{"events": 3}`, "within_cycles"),
+    (`{"within_cycles": 10}`, "events"),
+    (`{"events": 3, "within_cycles": 10, "within": 1}`, "within"),
+    ("true", "intermittent"),
+    ("null", "intermittent"),
+  )
+  expect refusal(`"Trial"`, `"intermittent": ` + wrong) is some(reason) and reason.contains(name)
+}

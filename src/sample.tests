@@ -1,7 +1,7 @@
 // A history has a character for each cycle, from cycle 0: a dot for a good reading, x for a bad
 // one, a space for none, d for a dismissal and r for a removal. Three bad readings are a failure.
-fn after(history: Str) -> (Outcome, Int) {
-  var joint = Sample.new(3)
+fn sample_after(history: Str, intermittent: Intermittent?, run: RunLength = 3) -> Sample {
+  var joint = Sample.new(run, intermittent)
   for cycles, mark in history.bytes {
     match mark {
       '.' => joint.observe(:good, cycles)
@@ -12,6 +12,11 @@ fn after(history: Str) -> (Outcome, Int) {
     }
   }
 
+  joint
+}
+
+fn after(history: Str) -> (Outcome, Int) {
+  joint = sample_after(history, none)
   (joint.outcome, joint.age)
 }
 
@@ -45,4 +50,43 @@ test "after a dismissal a sample ages again, and needs a whole new run to fail" 
   expect after("..xxxd..") == (:running, 7)
   expect after("..xxxdxx") == (:running, 1)
   expect after("..xxxdxxx") == (:failed, 1)
+}
+
+const three_in_six = Intermittent { events: 3, within_cycles: 6 }
+
+fn flickered(history: Str) -> (Cause?, Int) {
+  joint = sample_after(history, three_in_six)
+  (joint.failed_by, joint.age)
+}
+
+test "a full set of recent events is a failure, at the age of the earliest" {
+  expect flickered("..x.x.") == (none, 5)
+  expect flickered("..x.x.x") == (:events, 1)
+  expect flickered("..x.x.x..xxx") == (:events, 1)
+  expect after("..x.x.x") == (:running, 5)
+}
+
+test "an event is recent up to the window's very end" {
+  expect flickered("..x.x...x") == (:events, 1)
+  expect flickered("..x.x....x") == (none, 8)
+  expect flickered("..x..x...x.x") == (:events, 4)
+}
+
+test "a missing reading neither ends an event nor makes it old" {
+  expect flickered(".x x.x") == (none, 4)
+  expect flickered(".x.x.         x") == (:events, 0)
+}
+
+test "whichever rule is met first stands" {
+  expect flickered("..x.xxx.x") == (:run, 3)
+  expect flickered("..x.x.xxx") == (:events, 1)
+  expect sample_after("..x.x.x", three_in_six, run: 1).failed_by == :run
+}
+
+test "setting events aside gives the age of the last good reading, and a whole new set" {
+  expect flickered("..x.x.xr") == (none, 5)
+  expect flickered("..x.x.x..d") == (none, 8)
+  expect flickered("..x.x.xdx.x") == (none, 9)
+  expect flickered("..x.x.xdx.x.x") == (:events, 5)
+  expect flickered("..x.xdx.x") == (none, 7)
 }
