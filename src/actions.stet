@@ -3,6 +3,7 @@ import extra/term_ui as ui
 import ./app { App, Restart }
 import ./board { Channel }
 import ./decisions { Decision }
+import ./sample_panel
 import ./styles
 
 // An undo holds the position of its decision, since the log may change while the question is open.
@@ -111,11 +112,12 @@ pub fn ask(edit state: App, row: Size, edit exchange: Exchange, now: Moment) {
 
 fn wording(question: Question, channel: Channel, made: [Decision]) -> Text {
   age = styles.cycles(channel.sample.age)
+  events = if sample_panel.events_note(channel.sample) is some(note) { "{note}\n" } else { "" }
   match question {
     :remove if channel.sample.bad_run > 0 => {
-      "Its latest reading was bad. Was it really removed intact, after {age}?"
+      "{events}Its latest reading was bad. Was it really removed intact, after {age}?"
     }
-    :remove => "Was it removed intact, after {age}? It won't count as a failure."
+    :remove => "{events}Was it removed intact, after {age}? It won't count as a failure."
     :dismiss => {
       "Did the fixture cause its bad readings?\n"
         + "If so, its age will be {styles.cycles(channel.sample.seen_to_survive)}, whether it's "

@@ -150,11 +150,11 @@ test "s saves each sample's age and outcome, and the log is left as it was" with
     board.type_text("ndindys")
     expect shows(board, "Saved results.csv at 5 cycles.")
     expect scenarios.read_file("trial/results.csv")?.lines() == [
-      "sample,design,age_cycles,outcome,failed,ended,faults_dismissed,baseline_ohms",
-      "A1,Lead,2,failed,1,1970-01-01T00:14:00.000Z,0,",
-      "A2,Lead,3,removed,0,1970-01-01T00:29:00.000Z,0,",
-      "B1,Tin,5,running,0,,1,",
-      "B2,Tin,5,running,0,,0,",
+      "sample,design,age_cycles,outcome,failed,ended,faults_dismissed,baseline_ohms,failed_by",
+      "A1,Lead,2,failed,1,1970-01-01T00:14:00.000Z,0,,run",
+      "A2,Lead,3,removed,0,1970-01-01T00:29:00.000Z,0,,",
+      "B1,Tin,5,running,0,,1,,",
+      "B2,Tin,5,running,0,,0,,",
     ]
     expect scenarios.read_file("trial/readings.csv") == log_header + log_rows(cycles)
   })

@@ -6,7 +6,7 @@ import ./plan { Plan }
 // `failed` is 1 or 0, as statistics programs expect of an event.
 const headings: List<Text> = [
   "sample", "design", "age_cycles", "outcome", "failed", "ended", "faults_dismissed",
-  "baseline_ohms",
+  "baseline_ohms", "failed_by",
 ]
 
 pub fn to_csv(test_board: Board) -> Text {
@@ -44,6 +44,7 @@ fn rows_of(test_board: Board) -> List<List<Text>> {
       if channel.ended is some(moment) { "{moment}" } else { "" },
       "{channel.sample.faults_dismissed}",
       if channel.limit.baseline is some(ohms) { "{ohms}" } else { "" },
+      if channel.sample.failed_by is some(cause) { cause.name } else { "" },
     ])
   }
 
@@ -51,7 +52,7 @@ fn rows_of(test_board: Board) -> List<List<Text>> {
 }
 
 spec fn describes(cells: [Text], channel: Channel, test_plan: Plan) -> Bool {
-  [name, design_name, age, outcome, failed, ended, faults_dismissed, baseline] =
+  [name, design_name, age, outcome, failed, ended, faults_dismissed, baseline, failed_by] =
     cells else return false
   name == channel.name
     and (any design in test_plan.designs {
@@ -60,6 +61,11 @@ spec fn describes(cells: [Text], channel: Channel, test_plan: Plan) -> Bool {
     and parsed_int(age) == channel.sample.age
     and parsed_int(faults_dismissed) == channel.sample.faults_dismissed
     and (if channel.limit.baseline is some(ohms) { baseline == "{ohms}" } else { baseline == "" })
+    and match channel.sample.failed_by {
+      some(:run) => failed_by == "run"
+      some(:events) => failed_by == "events"
+      none => failed_by == ""
+    }
     and match channel.sample.outcome {
       :running => outcome == "running" and failed == "0" and ended == ""
       :failed => outcome == "failed" and failed == "1"

@@ -81,6 +81,9 @@ pub fn Sample.new(bad_readings_to_fail: RunLength, intermittent: Intermittent?) 
   Sample { bad_readings_to_fail, intermittent }
 }
 
+// Whether it's running, and has recent events.
+pub fn Sample.is_flickering(self) -> Bool { @outcome is :running and not @recent_events.is_empty() }
+
 // Takes a reading that was made when `cycles` were complete.
 pub fn Sample.observe(edit self, verdict: Verdict, cycles: Size) {
   proved require @seen_to_survive <= cycles

@@ -2,22 +2,34 @@
 import extra/term_ui as ui
 import extra/tui { Style }
 import ./board { Board, Channel }
+import ./plan { Plan }
+import ./sample { Sample }
 import ./styles
 
-const columns = [
-  ui.TableColumn { title: "Sample" },
-  ui.TableColumn { title: "Design" },
-  ui.TableColumn { title: "Ohms", width: :fixed(6), align: :right },
-  ui.TableColumn { title: "Age", width: :fixed(5), align: :right },
-  ui.TableColumn { title: "State", width: :fixed(8) },
-]
+// Goes before the state of a running sample that has recent events.
+const event_mark = "~"
+
+fn columns(test_plan: Plan) -> [ui.TableColumn; 5] {
+  state_width = if test_plan.intermittent is none { 8 } else { 8 + event_mark.size }
+  [
+    ui.TableColumn { title: "Sample" },
+    ui.TableColumn { title: "Design" },
+    ui.TableColumn { title: "Ohms", width: :fixed(6), align: :right },
+    ui.TableColumn { title: "Age", width: :fixed(5), align: :right },
+    ui.TableColumn { title: "State", width: :fixed(state_width) },
+  ]
+}
 
 pub fn show(test_board: Board, edit selected: Size, width: ui.Length) {
   channels = test_board.channels
   ui.panel(title(channels), width: width, () => {
-    selected = ui.table_list("samples", columns, channels.size, selected, (row, column) => {
-      cell(test_board, channels[row], column)
-    })
+    selected = ui.table_list(
+      "samples",
+      columns(test_board.plan),
+      channels.size,
+      selected,
+      (row, column) => { cell(test_board, channels[row], column) },
+    )
 
     if ui.is_pressed(:char('n'), help: "next alarm") { selected = next_alarm(channels, selected) }
   })
@@ -27,12 +39,31 @@ pub fn show(test_board: Board, edit selected: Size, width: ui.Length) {
 // sample then has one, even if it's blank, so that the panels keep their size.
 pub fn details(test_board: Board, selected: Size) -> List<Text> {
   channel = test_board.channels[selected]
-  has_more = test_board.plan.designs.any(design => design.max_rise_percent is not none)
+  has_more = test_board.plan.intermittent is not none
+    or test_board.plan.designs.any(design => design.max_rise_percent is not none)
   if has_more { [summary(channel), signs(channel)] } else { [summary(channel)] }
 }
 
+// A sentence about a running sample's recent events, if it has any.
+pub fn events_note(joint: Sample) -> Text? {
+  if not joint.is_flickering() { return none }
+  count = joint.recent_events.size.with_noun("event", "events")
+  "It has {count} of {(try joint.intermittent).events} needed to fail."
+}
+
 fn signs(channel: Channel) -> Text {
-  if channel.sample.outcome is not :running or channel.limit.max_rise_percent is none { return "" }
+  if channel.sample.failed_by is some(:events) and channel.sample.intermittent is some(rule) {
+    return "It's intermittent: {rule.events} events within {styles.cycles(rule.within_cycles)}."
+  }
+
+  [baseline_note(channel), events_note(channel.sample)].filter_map(note => note).join(" ")
+}
+
+fn baseline_note(channel: Channel) -> Text? {
+  if channel.sample.outcome is not :running or channel.limit.max_rise_percent is none {
+    return none
+  }
+
   ohms = channel.limit.baseline else return "It has no baseline yet."
   "Its baseline is {ohms} ohms."
 }
@@ -44,7 +75,7 @@ fn summary(channel: Channel) -> Text {
     :running =>
       "{channel.name} has survived {age}. Readings above {channel.limit.ohms} ohms are bad."
     :removed => "{channel.name} was removed intact after {age}, on {ended}."
-    :failed if channel.verdict() == :good => {
+    :failed if channel.sample.failed_by == :run and channel.verdict() == :good => {
       "{channel.name} failed after {age}, but reads good now. Check its fixture."
     }
     :failed => "{channel.name} failed after {age}, confirmed on {ended}."
@@ -69,7 +100,11 @@ fn cell(test_board: Board, channel: Channel, column: Size) {
     3 => ui.label("{channel.sample.age}", align: :right)
     else => {
       (word, style) = state(channel, test_board.plan.bad_readings_to_fail)
-      ui.label(word, style: style)
+      if channel.sample.is_flickering() {
+        ui.label(event_mark + word, style: styles.warning)
+      } else {
+        ui.label(word, style: style)
+      }
     }
   }
 }
@@ -96,14 +131,13 @@ fn state(channel: Channel, bad_readings_to_fail: Size) -> (Text, Style) {
   }
 }
 
-// The next sample down, wrapping round, that has failed or isn't reading good.
+// The next sample down, wrapping round, that has failed, isn't reading good or has recent events.
 fn next_alarm(channels: [Channel], selected: Size) -> Size {
   for step in 1..channels.size {
     row = (selected + step) % channels.size
-    outcome = channels[row].sample.outcome
-    if outcome is :failed or (outcome is :running and channels[row].verdict() != :good) {
-      return row
-    }
+    joint = channels[row].sample
+    is_suspect = channels[row].verdict() != :good or joint.is_flickering()
+    if joint.outcome is :failed or (joint.outcome is :running and is_suspect) { return row }
   }
 
   selected

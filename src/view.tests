@@ -353,11 +353,11 @@ fn Bench.saved_row(edit self) -> Text {
 
 test "a sample taken out long after a fixture fault keeps the cycles that it survived since" {
   var bench = lot_bench(loose_in_21)
-  expect bench.saved_row() == "B1,SAC305,20,failed,1,2027-01-01T10:04:00.000Z,0,"
+  expect bench.saved_row() == "B1,SAC305,20,failed,1,2027-01-01T10:04:00.000Z,0,,run"
   expect bench.press("").contains("2 SAC305 0 1 0 0.0% 20")
 
   expect bench.press("di").contains("2 SAC305 0 0 1 100.0% -")
-  removed = "B1,SAC305,100,removed,0,2027-01-03T01:59:00.000Z,0,"
+  removed = "B1,SAC305,100,removed,0,2027-01-03T01:59:00.000Z,0,,"
   expect bench.saved_row() == removed
   expect bench.log(lot_rows(3000, 300, loose_in_21)).contains("110 cycles")
   expect bench.saved_row() == removed
@@ -371,42 +371,42 @@ test "the question about a fault gives the age that the sample would get" {
 test "a dismissal gives the sample its age at once, with no further reading" {
   var bench = lot_bench(loose_in_21)
   expect bench.press("dy").contains("B1 SAC305 1.0000 100 running")
-  expect bench.saved_row() == "B1,SAC305,100,running,0,,1,"
+  expect bench.saved_row() == "B1,SAC305,100,running,0,,1,,"
   expect bench.press("r").contains("Was it removed intact, after 100 cycles?")
   _ = bench.press("y")
-  expect bench.saved_row() == "B1,SAC305,100,removed,0,2027-01-03T01:59:00.000Z,1,"
+  expect bench.saved_row() == "B1,SAC305,100,removed,0,2027-01-03T01:59:00.000Z,1,,"
 }
 
 test "a sample that cracked behind an old fault fails again at the age of its crack" {
   var bench = lot_bench(cycle => if cycle >= 61 { "open" } else { loose_in_21(cycle) })
   _ = bench.press("dy")
-  expect bench.saved_row() == "B1,SAC305,60,running,0,,1,"
+  expect bench.saved_row() == "B1,SAC305,60,running,0,,1,,"
   _ = bench.log(lot_rows(3000, 4, _ => "open"))
-  expect bench.saved_row() == "B1,SAC305,60,running,0,,1,"
+  expect bench.saved_row() == "B1,SAC305,60,running,0,,1,,"
   _ = bench.log(lot_rows(3004, 1, _ => "open"))
 
   if each(false, true) { bench = lot_restarted() }
-  expect bench.saved_row() == "B1,SAC305,60,failed,1,2027-01-03T02:04:00.000Z,1,"
+  expect bench.saved_row() == "B1,SAC305,60,failed,1,2027-01-03T02:04:00.000Z,1,,run"
   expect bench.press("").contains("2 SAC305 0 1 0 0.0% 60")
 }
 
 test "a dismissal gives no age for cycles in which the sample wasn't measured" {
   var bench = lot_bench(cycle => if cycle >= 71 { "" } else { loose_in_21(cycle) })
   _ = bench.press("dy")
-  expect bench.saved_row() == "B1,SAC305,70,running,0,,1,"
+  expect bench.saved_row() == "B1,SAC305,70,running,0,,1,,"
 }
 
 test "a sample that never read good again is taken out at the age of its failure" {
   var bench = lot_bench(cycle => if cycle >= 51 { "open" } else { "1.0" })
   _ = bench.press("di")
-  expect bench.saved_row() == "B1,SAC305,50,removed,0,2027-01-03T01:59:00.000Z,0,"
+  expect bench.saved_row() == "B1,SAC305,50,removed,0,2027-01-03T01:59:00.000Z,0,,"
 }
 
 test "undo brings back a failure with its old age and time" {
   var bench = lot_bench(loose_in_21)
   _ = bench.press(each("diuy", "dyuy"))
   _ = bench.wait()
-  expect bench.saved_row() == "B1,SAC305,20,failed,1,2027-01-01T10:04:00.000Z,0,"
+  expect bench.saved_row() == "B1,SAC305,20,failed,1,2027-01-01T10:04:00.000Z,0,,run"
 }
 
 test "a saved decision gives the cycles that were survived up to its own reading" {
@@ -425,7 +425,7 @@ test "a saved decision gives the cycles that were survived up to its own reading
 
   io.save(app.decisions_file, saved)
   var bench = lot_bench(loose_in_21)
-  expect bench.saved_row() == "B1,SAC305,80,removed,0,2027-01-02T15:59:00.000Z,0,"
+  expect bench.saved_row() == "B1,SAC305,80,removed,0,2027-01-02T15:59:00.000Z,0,,"
 }
 
 test "a decision made under a wrong date can be undone once the date is corrected" {
@@ -901,7 +901,7 @@ test "u undoes the chosen sample's decisions, latest first, and never another's"
     _ = bench.log(lines[601 + 300 * step..901 + 300 * step].join(""))
   }
 
-  for a1 in ["A1,SnPb,50,running,0,,1,", "A1,SnPb,10,failed,1,2027-01-01T05:04:00.000Z,0,"] {
+  for a1 in ["A1,SnPb,50,running,0,,1,,", "A1,SnPb,10,failed,1,2027-01-01T05:04:00.000Z,0,,run"] {
     _ = bench.press("uy")
     _ = bench.settle()
     expect bench.saved_ages()[1..] == ["40 removed", "50 running"]
@@ -913,7 +913,9 @@ test "u undoes the chosen sample's decisions, latest first, and never another's"
 
 // README.md's plan, with the settings that catch more cracks.
 fn crack_plan() -> Text {
-  lot_plan.replace(`"SnPb", "max_ohms": 1.2`, `"SnPb", "max_ohms": 5, "max_rise_percent": 20`)
+  lot_plan
+    .replace(`"SnPb", "max_ohms": 1.2`, `"SnPb", "max_ohms": 5, "max_rise_percent": 20`)
+    .replace(`"designs"`, `"intermittent": {"events": 3, "within_cycles": 10}, "designs"`)
 }
 
 // These lines of a log of that plan. `cells` is given a line's number and whether it's at 126 °C,
@@ -952,9 +954,9 @@ test "a sample that only warms up is sound, and one that rises as far from a low
   expect b1.contains("B1 has survived 100 cycles. Readings above 1.2")
     and not b1.contains("baseline")
   expect bench.saved_rows() == [
-    "A1,SnPb,100,running,0,,0,1.39",
-    "A2,SnPb,50,failed,1,2027-01-02T01:07:00.000Z,0,1",
-    "B1,SAC305,100,running,0,,0,",
+    "A1,SnPb,100,running,0,,0,1.39,",
+    "A2,SnPb,50,failed,1,2027-01-02T01:07:00.000Z,0,1,run",
+    "B1,SAC305,100,running,0,,0,,",
   ]
 }
 
@@ -962,8 +964,8 @@ test "a rise of exactly the percentage is good" {
   var bench =
     crack_bench(3001, (line, _) => if line <= 1501 { "1.13,1.13,1" } else { "1.356,1.3561,1" })
   expect bench.saved_rows()[..2] == [
-    "A1,SnPb,100,running,0,,0,1.13",
-    "A2,SnPb,50,failed,1,2027-01-02T01:04:00.000Z,0,1.13",
+    "A1,SnPb,100,running,0,,0,1.13,",
+    "A2,SnPb,50,failed,1,2027-01-02T01:04:00.000Z,0,1.13,run",
   ]
 }
 
@@ -984,20 +986,140 @@ test "a baseline waits for a good reading above 0, even through a failure, and o
   expect bench.log(crack_rows(45, 45, late_baselines)).contains("Its baseline is 2 ohms.")
 
   _ = bench.log(crack_rows(46, 901, late_baselines))
-  expect bench.saved_rows()[1] == "A2,SnPb,0,failed,1,2027-01-01T00:04:00.000Z,0,4.5"
+  expect bench.saved_rows()[1] == "A2,SnPb,0,failed,1,2027-01-01T00:04:00.000Z,0,4.5,run"
   _ = bench.press("{down}dy")
   bench.session.advance(notice_time)
   expect bench.press("").contains("Readings above 5 ohms are bad.\nIts baseline is 4.5 ohms.")
 
   _ = bench.log(crack_rows(902, 3001, late_baselines))
   expect bench.saved_rows()[..2] == [
-    "A1,SnPb,100,running,0,,0,2",
-    "A2,SnPb,50,failed,1,2027-01-02T01:04:00.000Z,1,4.5",
+    "A1,SnPb,100,running,0,,0,2,",
+    "A2,SnPb,50,failed,1,2027-01-02T01:04:00.000Z,1,4.5,run",
   ]
 }
 
 test "a baseline is saved unrounded" {
   ohms = each("0.12345678901234568", "0.000012345", "4.000000001")
   var bench = crack_bench(31, (_, _) => "{ohms},1,1")
-  expect bench.saved_rows()[0] == "A1,SnPb,1,running,0,,0,{ohms}"
+  expect bench.saved_rows()[0] == "A1,SnPb,1,running,0,,0,{ohms},"
+}
+
+// What's read on this line, if each sample is open on the lines that are listed for it.
+fn open_on(line: Int, a1: [Int], a2: [Int] = [], b1: [Int] = []) -> Text {
+  [a1, a2, b1].map(lines => Text(if lines.has(line) { "open" } else { "1" })).join(",")
+}
+
+fn three_flicker(line: Int, _is_hot: Bool) -> Text {
+  open_on(line, [1510, 1660, 1810], [1510, 1660, 1840, 1960], [1510, 1660, 1840])
+}
+
+test "samples with recent events are marked, and fail only if enough are close together" {
+  var bench = crack_bench(1809, three_flicker)
+  marked = bench.press("")
+  for name in ["A1 SnPb", "A2 SnPb", "B1 SAC305"] {
+    expect marked.contains("{name} 1.0000 60 ~running")
+  }
+
+  expect marked.contains("\nIts baseline is 1 ohms. It has 2 events of 3 needed to fail.\n")
+  expect bench.press("n").contains("A2 has survived 60 cycles.")
+  expect bench.press("n").contains("1.2 ohms are bad.\nIt has 2 events of 3 needed to fail.\n")
+
+  screen = bench.log(crack_rows(1810, 3001, three_flicker))
+  expect screen.contains("B1 SAC305 1.0000 100 running") and not screen.contains("events")
+  expect screen.contains("1 SnPb 0 2 0 0.0% 50")
+  expect bench.press("nnn").contains("A1 failed after 50 cycles")
+  expect bench.saved_rows() == [
+    "A1,SnPb,50,failed,1,2027-01-02T06:08:00.000Z,0,1,events",
+    "A2,SnPb,55,failed,1,2027-01-02T08:38:00.000Z,0,1,events",
+    "B1,SAC305,100,running,0,,0,,",
+  ]
+}
+
+test "the mark stays while a sample reads bad or isn't measured, and r tells of both" {
+  var bench =
+    crack_bench(100, (line, _) => if line == 100 { "open,,1" } else { open_on(line, [], [90]) })
+  screen = bench.press("")
+  expect screen.contains("A1 SnPb open 3 ~bad 1/5") and screen.contains("A2 SnPb 3 ~no data")
+  question = bench.press("r")
+  expect question.count("It has 1 event of 3") == 2
+  expect question.contains("Its latest reading was bad.")
+}
+
+test "a blank doesn't split an event, a rise can be one, and a run keeps its own age" {
+  var bench = crack_bench(3001, (line, _) => {
+    a1 = match line {
+      1499 | 1500 | 1502 | 1540 => "open"
+      1501 => ""
+      1510 => "1.3"
+      else => "1"
+    }
+
+    "{a1},{if line == 1510 or line >= 1660 { "open" } else { "1" }},1"
+  })
+
+  expect bench.saved_rows()[..2] == [
+    "A1,SnPb,49,failed,1,2027-01-02T01:38:00.000Z,0,1,events",
+    "A2,SnPb,55,failed,1,2027-01-02T03:42:00.000Z,0,1,run",
+  ]
+}
+
+// A1's row of the table, which a restart has to agree with.
+fn Bench.agreed_row(edit self) -> Text {
+  _ = @settle()
+  live = results.to_csv(@state.board)
+  expect table_after_restart() == live
+  live.lines()[1]
+}
+
+test "an intermittent failure is named, and is dismissed and brought back like any other" {
+  lines = [1510, 1660, 1810, 1840, 1870]
+  var bench = crack_bench(1831, (line, _) => open_on(line, lines))
+  screen = bench.press("")
+  expect screen.contains(
+    "A1 failed after 50 cycles, confirmed on 2027-01-02 06:08:00 UTC.\n"
+      + "It's intermittent: 3 events within 10 cycles."
+  )
+  expect screen.contains("A1 SnPb 1.0000 50 FAILED") and not screen.contains("fixture")
+  failed = "A1,SnPb,50,failed,1,2027-01-02T06:08:00.000Z,0,1,events"
+  expect bench.agreed_row() == failed
+
+  expect bench.press("d").contains("its age will be 61 cycles")
+  _ = bench.press("y")
+  expect bench.agreed_row() == "A1,SnPb,61,running,0,,1,1,"
+  _ = bench.log(crack_rows(1832, 3001, (line, _) => open_on(line, lines)))
+  expect bench.agreed_row() == "A1,SnPb,100,running,0,,1,1,"
+  _ = bench.press("uy")
+  expect bench.agreed_row() == failed
+}
+
+test "r tells of recent events, and a removed sample gets no more of them and no baseline" {
+  lines = [1510, 1660, 1810]
+  var bench = crack_bench(11, (line, _) => open_on(line, lines))
+  _ = bench.press("{down}ry{up}")
+  _ = bench.log(crack_rows(12, 1801, (line, _) => open_on(line, lines)))
+  expect bench.press("r").count("2 events of 3") == 2
+  _ = bench.press("y")
+  screen = bench.log(crack_rows(1802, 3001, (line, _) => open_on(line, lines)))
+  expect screen.contains("A1 SnPb 60 removed") and screen.contains("1 SnPb 0 0 2 100.0% -")
+  expect bench.saved_rows()[..2] == [
+    "A1,SnPb,60,removed,0,2027-01-02T05:59:00.000Z,0,1,",
+    "A2,SnPb,0,removed,0,2027-01-01T00:09:00.000Z,0,,",
+  ]
+
+  _ = bench.press("uy")
+  expect bench.settle().contains("1 SnPb 0 1 1 0.0% 50")
+  expect bench.saved_rows()[0] == "A1,SnPb,50,failed,1,2027-01-02T06:08:00.000Z,0,1,events"
+}
+
+test "either setting works without the other" {
+  (dropped, a1, a2) = each(
+    (`, "max_rise_percent": 20`, "49 failed", "100 running"),
+    (`"intermittent": {"events": 3, "within_cycles": 10}, `, "100 running", "50 failed"),
+  )
+  var bench = crack_bench(3001, (line, _) => {
+    "{if line >= 1500 and line % 3 == 0 { "open" } else { "1" }},{if line >= 1502 { "1.3" } else { "1" }},1"
+  })
+
+  io.save(app.plan_file, crack_plan().replace(dropped, ""))
+  expect bench.saved_ages() == [a1, a2, "100 running"]
 }
