@@ -63,18 +63,34 @@ pub fn listen_while_held_up(state: App, edit exchange: Exchange) {
   }
 }
 
-// Begins a save, or goes on with the one that's under way. A short log takes just one call.
-pub fn save(edit state: App, edit restart: Restart?, edit exchange: Exchange) {
+// Begins a save, or goes on with the one that's under way. A short log takes just one call. If that
+// drops decisions, it returns an alert, which takes the place of the usual notice.
+pub fn save(edit state: App, edit restart: Restart?, edit exchange: Exchange) -> Text? {
   // No question outlasts the decisions that it was about.
   claim exchange.question is none
 
-  exchange = Exchange {}
-  restart = state.save(restart.take()) catch refusal { return exchange.refuse(refusal.reason) }
-  if restart is not none { return }
+  before = copy state.made
+  exchange = Exchange { notice: save_step(edit state, edit restart) }
+
+  // The board takes the saved decisions even if the table is then refused.
+  dropped = decisions.count_dropped(before, state.made)
+  if dropped == 0 { return none }
+  notice = exchange.notice.take() else panic("the board is replaced only by a save's last step")
+  count = dropped.with_noun("decision was", "decisions were")
+  "{count} dropped, as {app.decisions_file} has changed.\n{notice.text}"
+}
+
+// Returns how the save ended, or none if it's still under way.
+fn save_step(edit state: App, edit restart: Restart?) -> Notice? {
+  restart = state.save(restart.take()) catch refusal {
+    return Notice { text: refusal.reason, is_refusal: true }
+  }
+
+  if restart is not none { return none }
   saved = "Saved {app.results_file} at {styles.cycles(state.board.counter.completed)}."
-  exchange.confirm(
-    if state.log_error is none { saved } else { "{saved} The log wasn't read again." }
-  )
+  Notice {
+    text: if state.log_error is none { saved } else { "{saved} The log wasn't read again." },
+  }
 }
 
 // The log is still followed behind a question, so the answer is checked again when it comes.

@@ -41,6 +41,19 @@ pub fn in_effect(made: [Decision]) -> List<Decision> {
   ordered
 }
 
+// How many of the decisions that stood before no longer do. When one was recorded changes no
+// result, so it doesn't tell two apart.
+pub fn count_dropped(before: [Decision], after: [Decision]) -> Size {
+  var unmatched = in_effect(after), dropped: Size = 0
+  for decision in in_effect(before) {
+    kept =
+      unmatched.find_where(other => Decision { ..other, recorded: decision.recorded } == decision)
+    if kept is some(at) { _ = unmatched.remove(at) } else { dropped += 1 }
+  }
+
+  dropped
+}
+
 pub spec fn standing(made: [Decision]) -> [Decision] {
   claim is_in_order(result)
 

@@ -18,6 +18,8 @@ pub data Controls {
   exchange: Exchange = Exchange {},
   // The save that's under way.
   saving: Restart? = none,
+  // What a save had to warn of. Unlike a notice, it stays until the next key.
+  alert: Text? = none,
 }
 
 // Whether an open question about undoing is about the chosen sample's latest standing decision.
@@ -30,6 +32,11 @@ pub fn show(edit state: App, edit controls: Controls, now: Moment) {
 
   // **No results are shown early,** before the board stands for the whole test.
   claim before panels(shown, _) { shown.hold_up() is none }
+
+  ui.intercept_keys(event => {
+    if event is :key(_, _) { controls.alert = none }
+    false
+  })
 
   if controls.saving is not none {
     if ui.every("save", 1ms) { save(edit state, edit controls) }
@@ -59,7 +66,7 @@ fn save(edit state: App, edit controls: Controls) {
   claim controls.exchange.question is none
 
   chosen = state.board.channels[controls.selected].name
-  actions.save(edit state, edit controls.saving, edit controls.exchange)
+  controls.alert = actions.save(edit state, edit controls.saving, edit controls.exchange)
   controls.selected = state.board.channels.find_where(channel => channel.name == chosen) else 0
 }
 
@@ -82,7 +89,9 @@ fn message(text: Str) {
 }
 
 fn status_line(state: App, edit controls: Controls) {
-  if controls.exchange.notice is some(notice) {
+  if controls.alert is some(alert) {
+    ui.text(alert, style: styles.alarm)
+  } else if controls.exchange.notice is some(notice) {
     ui.text(notice.text, style: if notice.is_refusal { styles.alarm } else { styles.success })
 
     // The timer is named after the notice, so a new notice gets its full time.

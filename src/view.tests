@@ -1123,3 +1123,67 @@ test "either setting works without the other" {
   io.save(app.plan_file, crack_plan().replace(dropped, ""))
   expect bench.saved_ages() == [a1, a2, "100 running"]
 }
+
+const two_dropped = "2 decisions were dropped"
+
+test "s says how many decisions it dropped, until the next key" {
+  var bench = crack_bench(3001, (_, _) => "1,1,1")
+  _ = bench.press("ry{down}ry{each("", "z")}")
+  io.remove(app.decisions_file)
+  expect bench.saved_ages() == ["100 running", "100 running", "100 running"]
+
+  bench.session.advance(notice_time * 10)
+  expect bench.log(crack_rows(3002, 3010, (_, _) => "1,1,1")).contains(two_dropped)
+  screen = bench.press(each("x", "z", "s", "r", "\x1b", up))
+  expect not screen.contains("dropped")
+}
+
+test "the key that ends the warning also does its own job, and a click doesn't end it" {
+  var bench = bench_after(["...."])
+  _ = bench.press("ry{down}ry{up}")
+  io.remove(app.decisions_file)
+  _ = bench.press("s")
+  expect bench.press("\x1b[<0;3;10M\x1b[<0;3;10m").contains(two_dropped)
+  expect bench.controls.selected == 2
+  expect bench.press(down).contains("B2 has survived 1 cycle.")
+}
+
+test "only decisions that stood, and no longer do, count as dropped" {
+  var bench = bench_after(["...."])
+  _ = bench.press("ry{down}ry")
+  older = io.read(app.decisions_file)
+  _ = bench.press("uy")
+  _ = bench.settle()
+  _ = bench.press("{down}ry{down}ryuy")
+  _ = bench.settle()
+  expect not bench.press("s").contains("dropped")
+
+  // The older copy has as many that stand, but A2's takes the place of B1's.
+  io.save(app.decisions_file, older)
+  expect bench.press("s").contains("1 decision was dropped")
+}
+
+test "dropped decisions are told of even if the table then isn't saved" {
+  var bench = bench_after(["...."])
+  _ = bench.press("ry{down}ry")
+  io.remove(app.decisions_file)
+  match each(0..3) {
+    0 => Fs.free_bytes = 0
+    1 => io.append_lines(app.log_file, log_rows(["...."]))
+    else => io.save(app.log_file, log_header)
+  }
+
+  screen = bench.press("s")
+  expect screen.contains(two_dropped) and not screen.contains("Saved")
+}
+
+test "a long save tells of dropped decisions when it ends, and one that keeps the board drops none" {
+  var bench = long_bench()
+  _ = bench.press("di{down}ry")
+  io.remove(app.decisions_file)
+  _ = bench.press("s")
+  has_log = each(true, false)
+  if not has_log { io.remove(app.log_file) }
+  screen = bench.finish_saving()
+  expect screen.contains("Saved") and screen.contains(two_dropped) == has_log
+}
