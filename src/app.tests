@@ -1,6 +1,6 @@
 import system { FakeDisk }
 import ./fixtures { log_header, log_rows, plan_json, small_plan }
-import ./sample { Outcome, Verdict }
+import ./sample { Cause, Outcome, Verdict }
 
 with Fs, Disk, FileInfo, FileControl = FakeDisk.new()
 
@@ -230,5 +230,147 @@ test "a sample has every cycle that it was seen to survive, and no others" (visi
     catch_up(edit state)
     joint = state.board.channels[0].sample
     expect (joint.outcome, Int(joint.age)) == fate(history)
+  }
+}
+
+// A cell of the log. In the model, resistances are whole thousandths of an ohm.
+table Cell   | text: Str | milliohms: Int? {
+  zero       | "0"       | 0
+  low        | "1.13"    | 1130
+  on_limit   | "1.356"   | 1356
+  past_limit | "1.357"   | 1357
+  high       | "2"       | 2000
+  open       | "open"    | none
+  blank      | ""        | none
+}
+
+type Entry = logged(row: Int, Cell) | decided(Action)
+
+data Settings { has_rise: Bool, run: Run, intermittent: (Events, Within)? }
+type Run = Int where 1 <= it <= 5
+type Events = Int where 2 <= it <= 4
+type Within = Int where 1 <= it <= 3
+
+data Modeled { outcome: Outcome, age: Int, failed_by: Cause?, baseline: Int?, recent_events: Int }
+
+// A plain model of the rise and the events, for a `max_ohms` of 1.5 and a rise of 20%. It judges
+// the whole history first, and then looks back over it for a failure.
+fn modeled(whole: [Entry], settings: Settings) -> Modeled {
+  removal = whole.find_where(entry => entry is :decided(:removed_intact | :unplugged_intact))
+  var baseline: Int? = none, history = List<Event>()
+  for entry in whole[..removal else whole.size] {
+    match entry {
+      :decided(action) => history.push(:decided(action))
+      :logged(_, :blank) => {}
+      :logged(row, cell) => {
+        is_good = cell.milliohms is some(milliohms)
+          and milliohms <= 1500
+          and not (baseline is some(first) and milliohms * 100 > first * 120)
+        history.push(:measured(if is_good { :good } else { :bad }, (row + 1) / 6))
+        if settings.has_rise
+            and baseline is none
+            and is_good
+            and cell is not :zero
+            and row % 6 == 2 {
+          baseline = cell.milliohms
+        }
+      }
+    }
+  }
+
+  age = cycles_at_last_good(history)
+  sound = Modeled { outcome: :running, age, failed_by: none, baseline, recent_events: 0 }
+  if removal is not none { return Modeled { ..sound, outcome: :removed } }
+
+  failed = Modeled { ..sound, outcome: :failed }
+  start = history.find_last_where(event => event is :decided(_)) else 0
+  for end in start + 1..=history.size {
+    run = history[start..end].last_items(settings.run)
+    if run.count(event => event is :measured(:bad, _)) == settings.run {
+      return Modeled { ..failed, age: cycles_at_last_good(history[..end]), failed_by: :run }
+    }
+
+    ages = modeled_events(history[..end], start, settings)
+    if settings.intermittent is some((events, _)) and ages.size >= events {
+      return Modeled { ..failed, age: ages.min() else panic("it has events"), failed_by: :events }
+    }
+  }
+
+  Modeled { ..sound, recent_events: modeled_events(history, start, settings).size }
+}
+
+// The ages of the recent events, among those that began at `start` or later.
+fn modeled_events(history: [Event], start: Int, settings: Settings) -> List<Int> {
+  (_, within) = settings.intermittent else return []
+  var ages = List<Int>()
+  for at in start..history.size {
+    if history[at] is :measured(:bad, _)
+        and (at == 0 or history[at - 1] is not :measured(:bad, _)) {
+      ages.push(cycles_at_last_good(history[..at]))
+    }
+  }
+
+  ages.filter(age => age >= cycles_at_last_good(history) - within)
+}
+
+fn plan_with(settings: Settings) -> Text {
+  rise = if settings.has_rise { `, "max_rise_percent": 20` } else { "" }
+  intermittent = match settings.intermittent {
+    some((events, within)) =>
+      `, "intermittent": {"events": ` + "{events}, \"within_cycles\": {within}}"
+    none => ""
+  }
+
+  plan_json.replace("1.2", "1.5{rise}").replace(": 3,", ": {settings.run}{intermittent},")
+}
+
+// A few cells, and then up to two cycles of sound ones.
+data Burst { cells: Cells, sound_rows: SoundRows }
+type Cells = List<Cell> where 1 <= it.size <= 4
+type SoundRows = Int where 0 <= it <= 12
+type Bursts = List<(Burst, Response?)> where it.size == 12
+
+test "baselines, events and failures agree with a plain model, with either setting, both or none" (
+  settings: Settings,
+  bursts: Bursts,
+) {
+  io.save(plan_file, plan_with(settings))
+  io.save(log_file, log_header + "{fixtures.time_of_row(0)},125,,1,1,1\n")
+  var state = reopened(), row = 1, history = List<Entry>(), first_baseline: F64? = none
+  for (burst, response) in bursts {
+    for cell in burst.cells + List.filled(burst.sound_rows, Cell.low) {
+      celsius = if row % 6 < 3 { 125 } else { -40 }
+      io.append_lines(log_file, "{fixtures.time_of_row(row)},{celsius},{cell.text},1,1,1\n")
+      history.push(:logged(row, cell))
+      row += 1
+    }
+
+    catch_up(edit state)
+    match response {
+      some(:decide(action)) => if state.objection(0, action) is none {
+        state.decide(0, action, noon)
+        history.push(:decided(action))
+      }
+      some(:undo) => if history.find_last_where(entry => entry is :decided(_)) is some(at) {
+        state.undo(state.last_decision(0) else panic("the model has a decision"), noon)
+        _ = history.remove(at)
+      }
+      some(:restart) => state = App.open(".")
+      none => {}
+    }
+
+    catch_up(edit state)
+    (joint, baseline) = (state.board.channels[0].sample, state.board.channels[0].limit.baseline)
+    expect modeled(history, settings) == Modeled {
+      outcome: joint.outcome,
+      age: joint.age,
+      failed_by: joint.failed_by,
+      baseline: baseline.map(ohms => (ohms * 1000.0).round().to_int() else panic("it's small")),
+      recent_events: if joint.is_flickering() { joint.recent_events.size } else { 0 },
+    }
+
+    // Not even an undo changes a baseline.
+    first_baseline = first_baseline else baseline
+    expect baseline == first_baseline
   }
 }
