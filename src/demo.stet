@@ -77,12 +77,14 @@ fn Rig.measure(edit self, row: Size) -> Text {
   for index, joint in @joints {
     is_loose = index == loose_sample and row / rows_per_cycle == loose_cycle
 
-    // A joint flickers for a few cycles before it cracks through.
-    is_flickering = cycles > joint.life - 4.0 and @rng.chance(0.2)
+    // Every other joint flickers for its last few cycles. The rest only rise until they crack
+    // through.
+    flickers = index % 2 == 0
+    is_flickering = flickers and cycles > joint.life - 10.0 and @rng.chance(0.015)
     if is_loose or is_flickering or cycles > joint.life {
       line.add(",open")
     } else {
-      wear = 0.1 * (cycles / joint.life).powi(4)
+      wear = (if flickers { 0.1 } else { 0.3 }) * (cycles / joint.life).powi(4)
       line.add(",{(joint.ohms * (1.0 + 0.0004 * (celsius - 25.0) + wear)).to_fixed(4)}")
     }
   }
