@@ -105,6 +105,7 @@ pub fn Sample.observe(edit self, verdict: Verdict, cycles: Size) {
   @verdicts = proof_only(@verdicts + [verdict])
   match verdict {
     :good => {
+      proof stay_old(@events, @age, cycles, @intermittent)
       (@age, @bad_run) = (cycles, 0)
       if @intermittent is some(rule) { rule.forget_old(edit @recent_events, cycles) }
     }
@@ -162,4 +163,14 @@ pub fn Sample.dismiss_fault(edit self) {
   (@bad_run, @recent_events) = (0, [])
   @verdicts = proof_only([])
   @events = proof_only([])
+}
+
+// An event that's too old never becomes recent again, so it can be forgotten.
+proof fn stay_old(events: [Int], age: Int, later: Int, intermittent: Intermittent?) {
+  require age <= later
+
+  claim recent(recent(events, age, intermittent), later, intermittent)
+    == recent(events, later, intermittent)
+
+  if events.size > 0 { stay_old(events[..events.size - 1], age, later, intermittent) }
 }
