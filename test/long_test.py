@@ -3,7 +3,8 @@
 
 The saved table is compared with the lives that the log was made from, and the screen with a
 Kaplan-Meier estimate that's worked out here. The table is saved after false readings near the log's
-start have been corrected in place, along with a new row.
+start have been corrected in place, along with a new row. Design B's cracks show only as a rise,
+and design C's only as flickers.
 """
 import csv
 import datetime
@@ -42,22 +43,37 @@ def fate(sample):
     return (cracks[sample], "failed") if cracks[sample] < CYCLES else (CYCLES, "running")
 
 
+def reading(sample, cycle, step):
+    if cycle < fate(sample)[0]:
+        return "0.9876"
+    if sample in designs["B"]:
+        return "1.1852"
+    return "0.9876" if sample in designs["C"] and step % 3 else "9.9E+37"
+
+
+def new_columns(sample):
+    cause = "events" if sample in designs["C"] else "run"
+    return "0.9876" if sample in designs["B"] else "", cause if fate(sample)[1] == "failed" else ""
+
+
 def write_files():
     plan = {
         "name": "Long test",
         "cycle": {"hot_celsius": 125, "cold_celsius": -40, "dwell_seconds": 600, "max_gap_seconds": 90},
         "bad_readings_to_fail": 5,
+        "intermittent": {"events": 3, "within_cycles": 10},
         "designs": [{"name": d, "max_ohms": 1.2, "samples": designs[d]} for d in designs],
     }
+    plan["designs"][1]["max_rise_percent"] = 20
     with open("plan.json", "w") as file:
         json.dump(plan, file)
 
     with open("readings.csv", "w") as file:
         file.write(",".join(["time", "celsius", *cracks]) + "\n")
         for cycle in range(CYCLES):
-            cells = ",".join("0.9876" if cycle < fate(s)[0] else "9.9E+37" for s in cracks)
+            cells = [",".join(reading(s, cycle, step) for s in cracks) for step in range(3)]
             for step, celsius in enumerate(TEMPERATURES):
-                file.write(f"{stamp(cycle * len(TEMPERATURES) + step)},{celsius},{cells}\n")
+                file.write(f"{stamp(cycle * len(TEMPERATURES) + step)},{celsius},{cells[step % 3]}\n")
 
     times = {sample: stamp(age * len(TEMPERATURES) - 1) for sample, age in removals.items()}
     decisions = [
@@ -150,5 +166,8 @@ finally:
     program.kill()
 
 with open("results.csv", newline="") as file:
-    saved = {row["sample"]: (int(row["age_cycles"]), row["outcome"]) for row in csv.DictReader(file)}
+    rows = list(csv.DictReader(file))
+saved = {row["sample"]: (int(row["age_cycles"]), row["outcome"]) for row in rows}
 assert saved == {sample: fate(sample) for sample in cracks}, saved
+for row in rows:
+    assert (row["baseline_ohms"], row["failed_by"]) == new_columns(row["sample"]), row
