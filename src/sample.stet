@@ -172,5 +172,7 @@ proof fn stay_old(events: [Int], age: Int, later: Int, intermittent: Intermitten
   claim recent(recent(events, age, intermittent), later, intermittent)
     == recent(events, later, intermittent)
 
-  if events.size > 0 { stay_old(events[..events.size - 1], age, later, intermittent) }
+  if events.size > 0 {
+    stay_old(events[..events.size - 1], age, later, intermittent)
+  }
 }
