@@ -77,7 +77,7 @@ pub fn save(edit state: App, edit restart: Restart?, edit exchange: Exchange) ->
   if dropped == 0 { return none }
   notice = exchange.notice.take() else panic("the board is replaced only by a save's last step")
   count = dropped.with_noun("decision was", "decisions were")
-  "{count} dropped, as {app.decisions_file} has changed.\n{notice.text}"
+  "{count} dropped. {notice.text}"
 }
 
 // Returns how the save ended, or none if it's still under way.

@@ -1187,3 +1187,12 @@ test "a long save tells of dropped decisions when it ends, and one that keeps th
   screen = bench.finish_saving()
   expect screen.contains("Saved") and screen.contains(two_dropped) == has_log
 }
+
+test "the warning of dropped decisions takes no more room than the confirmation" {
+  var bench = bench_after(["....", "x..."])
+  _ = bench.press("{down}ry")
+  io.remove(app.decisions_file)
+  screen = bench.press("s")
+  expect screen.lines().has("1 decision was dropped. Saved results.csv at 2 cycles.")
+  expect panels_in(screen) == panels_in(bench.press("s"))
+}
