@@ -1,8 +1,7 @@
 # Notes
 
 ## Open questions
-1. **Should a failure by a rise say to check the fixture?** A crack that shows only when hot reads good at the cold end of each cycle. Its failure is by a run, so the screen then says "reads good now. Check its fixture", as for any run. Only an intermittent failure is spared that.
-2. **Should s warn when an old decisions.json brings back a decision that was undone?** It warns only of decisions that it drops, so that one stands again with the plain confirmation.
+None.
 
 ## Rules that must always hold
 1. A cycle counts only if the chamber was seen to hold both temperatures for the required time, and no hold counts twice.
@@ -18,6 +17,8 @@
 11. While the log can be read, the table that s saves is the one that a restart would save.
 12. Once a sample has a baseline, no later reading or decision changes it.
 13. With neither `max_rise_percent` nor `intermittent`, a reading is bad only if it's open or above `max_ohms`, and only a run fails a sample.
+14. A forecast is always called one, and never replaces a life that the curve has reached.
+15. `b_life` changes no age, outcome or curve, and nothing in results.csv.
 
 ## Other rules
 - A sample's age is the number of cycles that were complete at its last good reading before any removal, or before a failure that stands. So a crack during cycle 301 is a failure at 300. A failure by events goes back to the age of the earliest.
@@ -30,7 +31,9 @@
 - A decision that sets a failure aside gives the sample that age at once, counting good readings made while it stood as failed. The question gives the age first, and saved decisions follow the same rule. Undo brings back the failure with its old age and time.
 - Every sample's age counts from the start of the log. None can join late, so a new batch needs a test of its own.
 - A sample that's removed or running at the very age of a failure counts as at risk at that age.
-- A curve that lands on exactly one half has its median at that step, and not midway to the next.
+- A curve that lands on exactly one half has its median at that step, and not midway to the next. The same goes for a B-life.
+- If a B-life's line is too long for the screen, the design's name is shortened. If it still doesn't fit, no figure is given.
+- The screen says to check a sample's fixture only if it failed by a run, its latest reading is good, and the cycle count is at least 2 above what it was at its latest bad reading, even one made while it stood as failed. A bad reading on the row that completes a cycle has the new count.
 - A new swing begins when the chamber returns from the far third of its range to the starting third. If the last swing lacked a hold, it's shown as "not counted", and adds to no sample's age.
 - A blank or unreadable cell neither extends a run of bad readings nor ends it. A resistance of -9.9E+37 or below is an open circuit. Any other negative one is unreadable, and so is a temperature outside -273.15 to 1000 °C.
 - A failed sample can't be removed with r, so taking a cracked joint out for analysis leaves it a failure.
@@ -46,7 +49,7 @@
 - A log that's replaced, cut or edited is read again from the start. An edit in place that keeps the length, and arrives along with new rows, may go unnoticed until s or a restart, except while rows are shut out. One that lands while s is reading makes s begin again.
 - No results are shown or saved, and no decision is taken, until the log has been read to its end. The same goes while a standing decision is from before the log's first reading or after its last. The board names that decision, and u undoes it.
 - While s is reading the files again, only quitting works, which leaves results.csv alone. Afterwards the same sample is chosen, or the first if it has left the plan. If the plan or the decisions would stop a start, s says why and the board goes on as it was.
-- If s drops decisions that stood on the board, the screen says how many until the next key, even if the table then can't be saved. One is dropped if decisions.json no longer has a standing decision with the same sample, action and reading.
+- If s drops decisions that stood on the board, the screen says how many until the next key, even if the table then can't be saved. One is dropped if decisions.json no longer has a standing decision with the same sample, action and reading. There's no warning when an old decisions.json brings one back.
 - If the log goes missing or can't be read, the last results stay on the screen with a warning and can be saved, whatever has become of the other files, but no removal or dismissal is taken.
 - The board reads nothing outside the test's folder, so readings.csv can't be a link to a file elsewhere.
 - Only one board at a time can have a test open. Times are shown in UTC.
