@@ -22,6 +22,8 @@ pub data Channel {
   resistance: Resistance? = none,
   // When its failure was confirmed or its removal recorded, by the log's clock.
   ended: Moment? = none,
+  // The cycles that were complete at its latest bad reading, whatever had become of the sample.
+  cycles_at_last_bad: Size? = none,
 }
 
 pub type Board {
@@ -107,6 +109,7 @@ pub spec fn Channel.fate(self) -> Fate {
     faults_dismissed: @sample.faults_dismissed,
     ended: @ended,
     baseline: @limit.baseline,
+    cycles_at_last_bad: @cycles_at_last_bad,
   }
 }
 
@@ -342,6 +345,7 @@ fn Channel.measure(
 
   @resistance = resistance
   verdict = @verdict() else return
+  if verdict is :bad { @cycles_at_last_bad = completed }
   @sample.observe(verdict, completed)
   if @sample.outcome is :failed and @ended is none { @ended = time }
   if is_soaked

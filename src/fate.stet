@@ -18,6 +18,7 @@ pub spec data Fate {
   faults_dismissed: Int = 0,
   ended: Moment? = none,
   baseline: Ohms? = none,
+  cycles_at_last_bad: Int? = none,
 }
 
 // A reading is bad if the circuit is open or it's above either limit. A missing one is neither.
@@ -44,7 +45,11 @@ pub spec fn Fate.after_reading(
   is_soaked: Bool,
 ) -> Fate {
   verdict = verdict_on(resistance, sample.max_ohms, own_limit(@baseline, sample.max_rise_percent))
-  judged = @after_verdict(sample, verdict, time, cycles)
+  judged = Fate {
+    ..@after_verdict(sample, verdict, time, cycles),
+    cycles_at_last_bad: if verdict is some(:bad) { cycles } else { @cycles_at_last_bad },
+  }
+
   if sample.max_rise_percent is not none
       and @baseline is none
       and @outcome is not :removed
@@ -110,6 +115,7 @@ pub spec fn Fate.after_decision(self, decision: Decision) -> Fate {
       faults_dismissed: @faults_dismissed + if @outcome is :failed { 1 } else { 0 },
       ended: none,
       baseline: @baseline,
+      cycles_at_last_bad: @cycles_at_last_bad,
     }
   }
 }

@@ -9,6 +9,10 @@ import ./styles
 // Goes before the state of a running sample that has recent events.
 const event_mark = "~"
 
+// A crack may read good for part of every cycle. Once the count is this far past a sample's latest
+// bad reading, a whole cycle has gone by without one.
+const cycles_to_suspect_fixture = 2
+
 fn columns(test_plan: Plan) -> [ui.TableColumn; 5] {
   state_width = if test_plan.intermittent is none { 8 } else { 8 + event_mark.size }
   [
@@ -41,7 +45,8 @@ pub fn details(test_board: Board, selected: Size) -> List<Text> {
   channel = test_board.channels[selected]
   has_more = test_board.plan.intermittent is not none
     or test_board.plan.designs.any(design => design.max_rise_percent is not none)
-  if has_more { [summary(channel), signs(channel)] } else { [summary(channel)] }
+  line = summary(channel, test_board.counter.completed)
+  if has_more { [line, signs(channel)] } else { [line] }
 }
 
 // A sentence about a running sample's recent events, if it has any.
@@ -68,18 +73,25 @@ fn baseline_note(channel: Channel) -> Text? {
   "Its baseline is {ohms} ohms."
 }
 
-fn summary(channel: Channel) -> Text {
+fn summary(channel: Channel, completed: Size) -> Text {
   age = styles.cycles(channel.sample.age)
   ended = if channel.ended is some(moment) { styles.timestamp(moment) } else { "" }
   match channel.sample.outcome {
     :running =>
       "{channel.name} has survived {age}. Readings above {channel.limit.ohms} ohms are bad."
     :removed => "{channel.name} was removed intact after {age}, on {ended}."
-    :failed if channel.sample.failed_by == :run and channel.verdict() == :good => {
+    :failed if is_fixture_suspect(channel, completed) => {
       "{channel.name} failed after {age}, but reads good now. Check its fixture."
     }
     :failed => "{channel.name} failed after {age}, confirmed on {ended}."
   }
+}
+
+fn is_fixture_suspect(channel: Channel, completed: Size) -> Bool {
+  channel.sample.failed_by == :run
+    and channel.verdict() == :good
+    and channel.cycles_at_last_bad is some(cycles)
+    and completed - cycles >= cycles_to_suspect_fixture
 }
 
 // The newest failure is named, since its row may be out of sight.

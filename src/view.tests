@@ -77,7 +77,7 @@ test "the chamber shows its count, its hold and what didn't count" {
 
 test "the arrows choose a sample, and n goes round the ones that need a look" {
   var bench = bench_after(["....", ".x..", "... "])
-  expect bench.press("n").contains("A2 failed after 1 cycle, but reads good now.")
+  expect bench.press("n").contains("A2 failed after 1 cycle, confirmed on 1970-01-01 00:08:00 UTC.")
   expect bench.press("n").contains("B2 has survived 2 cycles.")
   expect bench.press("n{down}").contains("B1 has survived 3 cycles.")
 }
@@ -1195,4 +1195,67 @@ test "the warning of dropped decisions takes no more room than the confirmation"
   screen = bench.press("s")
   expect screen.lines().has("1 decision was dropped. Saved results.csv at 2 cycles.")
   expect panels_in(screen) == panels_in(bench.press("s"))
+}
+
+// README.md's first plan with four samples of SnPb.
+fn wide_plan() -> Text { lot_plan.replace(`"A2"`, `"A2", "A3", "A4"`) }
+
+// These lines of a log of that plan. `is_open` is given a sample, a line's number and whether it's
+// at 126 °C.
+fn wide_rows(first: Int, last: Int, is_open: fn(Str, Int, Bool) -> Bool) -> Text {
+  crack_rows(first, last, (line, is_hot) => {
+    ["A1", "A2", "A3", "A4", "B1"]
+      .map(name => Text(if is_open(name, line, is_hot) { "open" } else { "1" }))
+      .join(",")
+  })
+}
+
+fn wide_bench(test_plan: Str, last_line: Int, is_open: fn(Str, Int, Bool) -> Bool) -> Bench {
+  io.save(app.plan_file, test_plan)
+  io.save(app.log_file, "time,celsius,A1,A2,A3,A4,B1\n" + wide_rows(2, last_line, is_open))
+  opened_bench()
+}
+
+fn a1_is_loose(name: Str, line: Int, _is_hot: Bool) -> Bool {
+  name == "A1" and 1502 <= line <= 1506
+}
+
+test "a fixture is suspected two cycles after the latest bad reading, so never for a hot crack" {
+  confirmed = "confirmed on 2027-01-02 01:04:00 UTC."
+  suspected = "but reads good now. Check its fixture."
+  (last_line, ending) = each((1559, confirmed), (1560, suspected), (3001, suspected))
+  var bench = wide_bench(wide_plan(), last_line, (name, line, is_hot) => {
+    a1_is_loose(name, line, is_hot) or (name == "A2" and line >= 1502 and is_hot)
+  })
+
+  expect bench.press("").lines().has("A1 failed after 50 cycles, {ending}")
+  expect bench.press(down)
+    .lines()
+    .has("A2 failed after 50 cycles, confirmed on 2027-01-02 01:07:00 UTC.")
+}
+
+test "a fixture is suspected only while the sample reads good, and any bad reading starts the wait again" {
+  // The last bad reading is the one that completes cycle 2.
+  var bench = bench_after(["....", "x..."])
+  for step, (marks, is_suspected) in [
+    ("....", false),
+    ("....", true),
+    (" ...", false),
+    ("....", true),
+    ("x...", false),
+    ("....", false),
+    ("....", true),
+  ] {
+    expect bench.log(log_rows([marks], 2 + step)).contains("Check its fixture") == is_suspected
+  }
+}
+
+test "neither a rise that shows only when hot nor an old set of events is blamed on the fixture" {
+  var bench = crack_bench(3001, (line, is_hot) => {
+    a1 = if line is 1510 | 1660 | 1810 { "open" } else { "1" }
+    "{a1},{if line >= 1502 and is_hot { "1.6" } else { "1" }},1"
+  })
+
+  expect bench.press("").contains("A1 failed after 50 cycles, confirmed on")
+  expect bench.press(down).contains("A2 failed after 50 cycles, confirmed on")
 }
