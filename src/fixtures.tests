@@ -1,6 +1,7 @@
 // A small test, with its plan and its log, that the other tests share.
 import ./plan { Plan }
 import ./readings { Parser, Reading }
+import ./survival { Life }
 
 pub const plan_json = """
   \{
@@ -43,4 +44,9 @@ pub fn log_rows(cycles: [Str], first: Int = 0) -> Text {
 pub fn readings_of(cycles: [Str]) -> List<Reading> {
   var parser = Parser.new(small_plan().sample_names(), 90s)
   parser.add(log_header + log_rows(cycles))
+}
+
+pub fn lives_of(failed: [Size], censored: [Size]) -> List<Life> {
+  failed.map(age => Life { age, has_failed: true })
+    + censored.map(age => Life { age, has_failed: false })
 }

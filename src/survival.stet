@@ -12,6 +12,8 @@ pub data Step { age: Size, surviving: Share }
 
 pub data Curve { steps: List<Step>, median: Size? }
 
+pub type Percent = Int where 1 <= it <= 99
+
 pub fn estimate(lives: [Life]) -> Curve {
   // **The curve is the estimate.** It has a step for each age at which a sample failed, in order.
   claim every step in result.steps {
@@ -82,6 +84,11 @@ pub fn estimate(lives: [Life]) -> Curve {
   Curve { steps, median }
 }
 
+// The first age at which the estimate is at or below 100 minus `percent` percent, if there is one.
+pub fn percentile(lives: [Life], percent: Percent) -> Size? {
+  estimate(lives).steps.first_where(step => step.surviving.has_lost(percent))?.age
+}
+
 // The estimate at the end of the curve.
 pub fn Curve.latest(self) -> Share {
   if @steps.last() is some(step) { step.surviving } else { Share.whole() }
@@ -101,6 +108,10 @@ fn Share.times(self, numerator: Int, denominator: Int) -> Share {
 }
 
 fn Share.is_at_most_half(self) -> Bool { @numerator.mul_int(2).compare(@denominator) <= 0 }
+
+fn Share.has_lost(self, percent: Percent) -> Bool {
+  @numerator.mul_int(100).compare(@denominator.mul_int(100 - percent)) <= 0
+}
 
 // The lowest age, from `from` on, at which a sample failed.
 fn next_failure(lives: [Life], from: Int) -> Size? {

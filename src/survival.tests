@@ -1,7 +1,4 @@
-fn lives_of(failed: [Size], censored: [Size]) -> List<Life> {
-  failed.map(age => Life { age, has_failed: true })
-    + censored.map(age => Life { age, has_failed: false })
-}
+import ./fixtures { lives_of }
 
 fn rounded(curve: Curve) -> List<Text> {
   curve.steps.map(step => "{step.age}: {step.surviving.to_float().to_fixed(3)}")
@@ -54,4 +51,9 @@ test "it agrees with Efron's rule" (drawn: List<(u8, Bool)>) {
   for step in estimate(lives).steps {
     expect (step.surviving.to_float() - redistributed(lives, step.age)).abs() < 1e-9
   }
+}
+
+test "each percentile is reached by the very failure that lands on it" {
+  percent = each(1..=99)
+  expect percentile(lives_of(List.filled_by(100, i => Size(i + 1)), []), percent) == percent
 }

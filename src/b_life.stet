@@ -1,0 +1,28 @@
+// A design's B-life, which is the age by which some percentage of its samples have failed.
+import ./survival { Life, Percent }
+
+// Which life the plan asks for. `shape` is the Weibull slope that a forecast assumes.
+pub data Target { percent: Percent, shape: Shape }
+
+pub type Shape = F64 where 1.0 <= it <= 20.0
+
+pub type BLife = reached(Size) | forecast(Size) | unknown
+
+pub fn estimate(lives: [Life], target: Target) -> BLife {
+  if survival.percentile(lives, target.percent) is some(age) { return :reached(age) }
+  if not lives.any(life => life.has_failed) { return :unknown }
+
+  oldest = lives.map(life => life.age).max() else panic("a sample has failed")
+  :forecast(max(weibull_life(lives, target), oldest))
+}
+
+// The life of the likeliest Weibull distribution that has this shape, to the nearest cycle.
+fn weibull_life(lives: [Life], target: Target) -> Size {
+  require lives.any(life => life.has_failed)
+
+  hazard = -(1.0 - F64(target.percent) / 100.0).ln()
+  exposure = lives.sum(life => F64(life.age).pow(target.shape))
+  failures = lives.count(life => life.has_failed)
+  age = (hazard * exposure / F64(failures)).pow(1.0 / target.shape)
+  age.round().to_int() else panic("no log has enough cycles to overflow a float")
+}
