@@ -41,6 +41,23 @@ test "it says why it can't start" with scenarios {
   })
 }
 
+test "a wrong b_life stops a start, and is named" with scenarios {
+  (wrong, name) = each(
+    (`{"percent": 0, "shape": 3}`, "percent"),
+    (`{"percent": 100, "shape": 3}`, "percent"),
+    (`{"percent": 63.2, "shape": 3}`, "percent"),
+    (`{"percent": 63, "shape": 0.5}`, "shape"),
+    (`{"percent": 63, "shape": 21}`, "shape"),
+    (`{"percent": 63}`, "shape"),
+  )
+  scenarios.run(main, autostart: false, () => {
+    write_file("trial/plan.json", plan_json.replace(`"Trial"`, `"Trial", "b_life": ` + wrong))
+    refused = run_command("trial", has_terminal: false)
+    expect refused.exit_code == 1
+    expect refused.stderr.contains("b_life") and refused.stderr.contains(name)
+  })
+}
+
 test "the screen follows the log as it grows" with scenarios {
   scenarios.run(main, autostart: false, () => {
     write_file("trial/plan.json", plan_json)

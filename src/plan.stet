@@ -1,5 +1,6 @@
 // The plan of a test, as the lab writes it in plan.json.
 import json { Json }
+import ./b_life { Target }
 import ./cycles { Profile }
 import ./limit { RisePercent }
 import ./readings { Ohms, temperature_column, time_column }
@@ -21,6 +22,7 @@ pub data Plan {
   cycle: Profile,
   bad_readings_to_fail: RunLength,
   intermittent: Intermittent? = none,
+  b_life: Target? = none,
   designs: List<Design>,
 } where designs.size > 0, "needs at least one design"
 

@@ -48,3 +48,22 @@ test "intermittent takes two whole numbers, and a wrong one is refused by name" 
   )
   expect refusal(`"Trial"`, `"intermittent": ` + wrong) is some(reason) and reason.contains(name)
 }
+
+test "b_life takes a whole percentage and a shape, and a wrong one is refused by name" {
+  right = each(`1, "shape": 1}`, `99, "shape": 20}`, `63, "shape": 2.5}`)
+  expect refusal(`"Trial"`, `"b_life": {"percent": ` + right) is none
+  (wrong, name) = each(
+    (`{"percent": 0, "shape": 3}`, "b_life.percent"),
+    (`{"percent": 100, "shape": 3}`, "b_life.percent"),
+    (`{"percent": 63.2, "shape": 3}`, "b_life.percent"),
+    (`{"percent": 63, "shape": 0.5}`, "b_life.shape"),
+    (`{"percent": 63, "shape": 21}`, "b_life.shape"),
+    (`{"percent": 63, "shape": "NaN"}`, "b_life.shape"),
+    (`{"percent": 63}`, "shape"),
+    (`{"shape": 3}`, "percent"),
+    (`{"percent": 63, "shape": 3, "slope": 3}`, "b_life"),
+    ("63", "b_life"),
+    ("null", "b_life"),
+  )
+  expect refusal(`"Trial"`, `"b_life": ` + wrong) is some(reason) and reason.contains(name)
+}

@@ -1,6 +1,7 @@
 // Every design's curve, above a table of its counts and its median life.
 import extra/term_ui as ui
 import extra/tui { Style }
+import ./b_life { BLife }
 import ./board { Board }
 import ./chart { Series }
 import ./styles
@@ -29,6 +30,33 @@ pub fn show(test_board: Board, in_front: Size) {
       table_row(name, figures(test_board, design, series.curve), series.style)
     }
   }))
+}
+
+// A line with the design's B-life, if the plan asks for one.
+pub fn show_b_life(test_board: Board, design: Size) {
+  target = test_board.plan.b_life else return
+  life = b_life.estimate(test_board.lives(design), target)
+  figure = " B{target.percent}: {wording(life)}"
+  style = styles.of_design(design)
+
+  // Only the name is ever shortened, so that a forecast can't lose the word that says it's one.
+  ui.column(height: :fixed(1), () => ui.with_size((columns, _) => ui.row(() => {
+    room = columns - figure.size
+    if room < 1 {
+      return ui.label("No room for the B-life", style: styles.muted)
+    }
+
+    ui.label(test_board.plan.designs[design].name, style: style, width: :at_most(room))
+    ui.label(figure, style: style)
+  })))
+}
+
+fn wording(life: BLife) -> Text {
+  match life {
+    :reached(age) => styles.cycles(age)
+    :forecast(age) => "about {styles.cycles(age)} (forecast)"
+    :unknown => "-"
+  }
 }
 
 fn series_of(test_board: Board, design: Size) -> Series {

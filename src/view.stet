@@ -81,6 +81,10 @@ fn body(state: App, edit controls: Controls, now: Moment) {
   }
 
   for warning in warnings(state, now) { ui.label(warning, style: styles.warning) }
+  if state.hold_up() is none {
+    survival_panel.show_b_life(state.board, state.board.channels[controls.selected].design)
+  }
+
   status_line(state, edit controls)
 }
 
