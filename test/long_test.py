@@ -4,12 +4,13 @@
 The saved table is compared with the lives that the log was made from, and the screen with a
 Kaplan-Meier estimate that's worked out here. The table is saved after false readings near the log's
 start have been corrected in place, along with a new row. Design B's cracks show only as a rise,
-and design C's only as flickers.
+and design C's only as flickers. Design A's curve reaches its B63, and design D's is a forecast.
 """
 import csv
 import datetime
 import fcntl
 import json
+import math
 import os
 import pty
 import random
@@ -62,6 +63,7 @@ def write_files():
         "cycle": {"hot_celsius": 125, "cold_celsius": -40, "dwell_seconds": 600, "max_gap_seconds": 90},
         "bad_readings_to_fail": 5,
         "intermittent": {"events": 3, "within_cycles": 10},
+        "b_life": {"percent": 63, "shape": 3},
         "designs": [{"name": d, "max_ohms": 1.2, "samples": designs[d]} for d in designs],
     }
     plan["designs"][1]["max_rise_percent"] = 20
@@ -95,11 +97,29 @@ def write_first_cells(cell):
             file.seek(start + len(row))
 
 
-def expected_figures(design):
-    fates = [fate(sample) for sample in designs[design]]
-    surviving, median = Fraction(1), None
+def curve(fates):
+    surviving = Fraction(1)
+    yield 0, surviving
     for age in sorted({age for age, outcome in fates if outcome == "failed"}):
         surviving *= 1 - Fraction(fates.count((age, "failed")), sum(a >= age for a, _ in fates))
+        yield age, surviving
+
+
+def expected_b63(design):
+    fates = [fate(sample) for sample in designs[design]]
+    for age, surviving in curve(fates):
+        if surviving <= Fraction(37, 100):
+            return f"{design} B63: {age:,} cycles"
+    ages = [age for age, _ in fates]
+    failures = sum(outcome == "failed" for _, outcome in fates)
+    life = (-math.log(0.37) * sum(age**3 for age in ages) / failures) ** (1 / 3)
+    return f"{design} B63: about {max(round(life), *ages):,} cycles (forecast)"
+
+
+def expected_figures(design):
+    fates = [fate(sample) for sample in designs[design]]
+    median = None
+    for age, surviving in curve(fates):
         if median is None and surviving <= Fraction(1, 2):
             median = age
     counts = [sum(o == outcome for _, o in fates) for outcome in ("running", "failed", "removed")]
@@ -149,6 +169,11 @@ try:
     os.write(keyboard, b"\x0c")  # Ctrl-L draws the whole screen again.
     for design in designs:
         wait_for(expected_figures(design))
+
+    assert "forecast" not in expected_b63("A") and "forecast" in expected_b63("D")
+    wait_for(expected_b63("A"))
+    os.write(keyboard, b"\x1b[F\x0c")  # End chooses the last sample.
+    wait_for(expected_b63("D"))
 
     # A save that's quit leaves the last table alone.
     output, table = b"", os.stat("results.csv")
