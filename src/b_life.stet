@@ -1,5 +1,5 @@
 // A design's B-life, which is the age by which some percentage of its samples have failed.
-import ./survival { Life, Percent }
+import ./survival { Life, Percent, is_first_to_lose, loses }
 
 // Which life the plan asks for. `shape` is the Weibull slope that a forecast assumes.
 pub data Target { percent: Percent, shape: Shape }
@@ -9,6 +9,21 @@ pub type Shape = F64 where 1.0 <= it <= 20.0
 pub type BLife = reached(Size) | forecast(Size) | unknown
 
 pub fn estimate(lives: [Life], target: Target) -> BLife {
+  // **A life that the curve has reached is always given,** and no other is given as reached.
+  claim if result is :reached(found) {
+    is_first_to_lose(lives, found, target.percent)
+  } else {
+    every age: Size { not loses(lives, age, target.percent) }
+  }
+
+  // There's a figure exactly when a sample has failed.
+  claim (result is :unknown) == lives.all(life => not life.has_failed)
+
+  // **A forecast is never an age that the test has already passed.**
+  claim if result is :forecast(age) {
+    every life in lives { life.age <= age }
+  }
+
   if survival.percentile(lives, target.percent) is some(age) { return :reached(age) }
   if not lives.any(life => life.has_failed) { return :unknown }
 

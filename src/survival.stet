@@ -86,7 +86,24 @@ pub fn estimate(lives: [Life]) -> Curve {
 
 // The first age at which the estimate is at or below 100 minus `percent` percent, if there is one.
 pub fn percentile(lives: [Life], percent: Percent) -> Size? {
-  estimate(lives).steps.first_where(step => step.surviving.has_lost(percent))?.age
+  claim if result is some(found) {
+    is_first_to_lose(lives, found, percent)
+  } else {
+    every age: Size { not loses(lives, age, percent) }
+  }
+
+  claim if lives.all(life => not life.has_failed) { result is none }
+
+  steps = estimate(lives).steps
+  prove every age: Size {
+    if loses(lives, age, percent) {
+      any step in steps { step.age <= age and loses(lives, step.age, percent) }
+    }
+  } by {
+    loses_at_a_failure(lives, age, percent)
+  }
+
+  steps.filter(step => step.surviving.has_lost(percent)).min_by(step => step.age)?.age
 }
 
 // The estimate at the end of the curve.
@@ -159,6 +176,15 @@ spec fn reaches_half(lives: [Life], age: Int) -> Bool {
   2 * product_of_survivors(lives, age) <= product_at_risk(lives, age)
 }
 
+// Whether the estimate at this age is at or below 100 minus `percent` percent.
+pub spec fn loses(lives: [Life], age: Int, percent: Int) -> Bool {
+  100 * product_of_survivors(lives, age) <= (100 - percent) * product_at_risk(lives, age)
+}
+
+pub spec fn is_first_to_lose(lives: [Life], age: Int, percent: Int) -> Bool {
+  loses(lives, age, percent) and every earlier in 0..age { not loses(lives, earlier, percent) }
+}
+
 spec fn is_same_estimate(lives: [Life], earlier: Int, later: Int) -> Bool {
   product_of_survivors(lives, earlier) == product_of_survivors(lives, later)
     and product_at_risk(lives, earlier) == product_at_risk(lives, later)
@@ -172,6 +198,17 @@ proof fn is_flat(lives: [Life], from: Int, to: Int) {
   claim is_same_estimate(lives, from - 1, to)
 
   if from <= to { is_flat(lives, from, to - 1) }
+}
+
+// Whatever the estimate has lost by some age, it had lost at a failure.
+proof fn loses_at_a_failure(lives: [Life], age: Int, percent: Percent) {
+  require loses(lives, age, percent)
+
+  claim any life in lives {
+    life.has_failed and life.age <= age and loses(lives, life.age, percent)
+  }
+
+  if age >= 0 and failures_at(lives, age) == 0 { loses_at_a_failure(lives, age - 1, percent) }
 }
 
 // The estimate stays between 0 and 1, and never rises.

@@ -34,6 +34,16 @@ pub fn show(test_board: Board, in_front: Size) {
 
 // A line with the design's B-life, if the plan asks for one.
 pub fn show_b_life(test_board: Board, design: Size) {
+  // It's the life that the plan asks for, from that design's own samples.
+  claim before b_life.estimate(given, wanted) {
+    test_board.plan.b_life is some(planned)
+      and identical(wanted, planned)
+      and last Board.lives(asked, of) returned lives
+      and identical(asked, test_board)
+      and of == design
+      and given == lives
+  }
+
   target = test_board.plan.b_life else return
   life = b_life.estimate(test_board.lives(design), target)
   figure = " B{target.percent}: {wording(life)}"
@@ -52,6 +62,9 @@ pub fn show_b_life(test_board: Board, design: Size) {
 }
 
 fn wording(life: BLife) -> Text {
+  // **A forecast is always called one.**
+  claim if life is :forecast(_) { result.ends_with("(forecast)") }
+
   match life {
     :reached(age) => styles.cycles(age)
     :forecast(age) => "about {styles.cycles(age)} (forecast)"

@@ -73,6 +73,9 @@ fn save(edit state: App, edit controls: Controls) {
 fn body(state: App, edit controls: Controls, now: Moment) {
   claim if (old controls).suit(state) { controls.suit(state) }
 
+  // A B-life is a result too, so it isn't shown early.
+  claim before survival_panel.show_b_life(_, _) { state.hold_up() is none }
+
   if state.hold_up() is some(reason) {
     message(reason)
     actions.listen_while_held_up(state, edit controls.exchange)
