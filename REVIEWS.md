@@ -38,3 +38,29 @@ These gaps are in README.md, and earlier tickets accepted them. Each can still g
 - A log that has lost its first 40 cycles saves A1 as failed at 10, with no warning.
 - An outage of 20 cycles, or a clock that's set back an hour, makes later ages 20 or 2 too low. The screen tells of the gap or the rows, but results.csv doesn't.
 - If a cracked sample's channel is reused, the screen says to check its fixture, and d then turns A1's failure at 50 into a sample that's running at 100.
+
+## 2027-01-09, second review, at ef0aec6
+One more bug was found. The code hasn't changed since the review above, so its three still stand.
+
+I ran the built program in a terminal, and tried what that review didn't:
+- Dates that are corrected after decisions were made, a clock that sticks, and times finer than a microsecond.
+- Meters' own formats such as `+9.90000000E+37`, logs joined with their byte-order marks, and lines that end in CR alone.
+- Other keys, clicks and pasted text while a question is open, a sample that fails behind one, a stream of keys while rows arrive, and a board that's suspended while the log grows.
+- The whole demo under random keys and resizes. A restart saved the same table.
+- Links from results.csv to the other files, a named pipe as the log, odd paths to the folder, repeated or unknown settings, and a hand-edited decisions.json.
+- 60 samples with long names, and 120,000 cycles. The Age column cuts a six-digit age to `1025…`, but the line below has it whole.
+- A logger that writes its headings before every row. The log is read, but slowly: 96 samples and 6,000 cycles take 7 seconds to open in place of 1, and 200 samples and 20,000 cycles take 81 in place of 4. So does each s.
+
+The inputs below use the plan and the log of the review above.
+
+### Bug
+**1. Correcting the log's dates moves the decisions that were made under them, so a dismissed fault becomes a failure again.**
+- Input: The logger's clock is set back an hour, so every row from line 902 on is dated an hour early. A2 is open on lines 1802 to 1806, and is dismissed with d and y when the log ends at line 1816. A3 is removed with r and y when it ends at line 2101, and is open from then on. With the whole log, s saves A2 as running at 98 with 1 fault dismissed, and A3 as removed at 68. Now correct the dates, as README.md says to, and press s.
+- Right answer: A2 is running at 100 with 1 fault dismissed, A3 is removed at 70, and SnPb has no median. The same readings and keys give that when the clock is right throughout. Or else the board says that the decisions no longer fit, as it does when a correction leaves one outside the log. By rules 3, 6 and 8 of NOTES.md, an accepted decision is never lost, and both samples keep every cycle that they were seen to survive.
+- What it did: It said "Saved results.csv at 100 cycles", with no warning about either decision. results.csv has A2 as **failed at 60** with no fault dismissed, and A3 as removed at **68**. The screen gives SnPb a **median of 60**. A restart saves the same table, though both decisions still stand in decisions.json.
+- It can also hide a failure. Have the clock an hour ahead from line 902 on. Dismiss A2 as above, and have it open again on lines 1832 to 1840. s saves it as failed at 61. Once the dates are corrected, s saves it as **running at 100**, though nobody dismissed that second failure.
+
+### For the owner to decide
+1. **Should a clock that sticks after a gap count as shutting rows out?** With every row from line 602 on dated 2027-01-01T10:10:00Z, none of those 2,400 rows is used. The screen warns of 2,399 problems, but s saves every sample as running at 20, and r removes A2 at 20, where it stays once the dates are corrected. With the clock stuck at 10:00 instead, s is refused. That follows the rule about the last two rows, but not the aim of rule 10 in NOTES.md.
+2. **Should the board warn when the log gets shorter while it's open?** Press r on A2 at 100 cycles, and then start to copy the log over itself from elsewhere, so that it ends at line 1201 for a while. The open question changes to 40 cycles, y removes A2 at 40, and s saves A1 as running at 40. Nothing says that 60 cycles have gone, beyond "Is the logger running?". A2 stays at 40 once the copy is complete.
+3. **Should later headings that aren't quite right stop the results?** With `Time,celsius,B1,A4,A3,A2,A1` on a line of its own after line 1000, and the rows below it in that order, s saves A1 as running at 100 and B1 as failed at 50. The only sign is "1 problem in the log". NOTES.md asks for `time`, so this is as written, but the harm is that of bug 2 above, and a cure for that one may miss it.
