@@ -1389,3 +1389,25 @@ test "the B-life and the curves both fit at 80 by 24 with every warning, and no 
   expect warnings(bench.state, bench.now).size == 5
   expect screen.lines().has("SnPb B63: 55 cycles") and screen.contains("100%┤")
 }
+
+test "B50 is a dash while the curve is above one half, and its neighbors are forecasts" {
+  (percent, line) = each(
+    (49, "SnPb B49: about 128 cycles (forecast)"),
+    (50, "SnPb B50: -"),
+    (51, "SnPb B51: about 131 cycles (forecast)"),
+  )
+  var bench = wide_bench(with_b_life(wide_plan(), percent), 3001, a1_cracks)
+  screen = bench.press(each("", "z"))
+  expect screen.lines().has(line) and screen.contains("1 SnPb 3 1 0 75.0% -")
+}
+
+test "B50 comes and goes with the median" {
+  var bench = wide_bench(with_b_life(wide_plan(), 50), 3001, (name, line, is_hot) => {
+    a1_cracks(name, line, is_hot) or (name == "A2" and line >= 1802)
+  })
+
+  reached = bench.press("")
+  expect reached.lines().has("SnPb B50: 60 cycles") and reached.contains("1 SnPb 2 2 0 50.0% 60")
+  set_aside = bench.press("{down}di")
+  expect set_aside.lines().has("SnPb B50: -") and set_aside.contains("1 SnPb 2 1 1 75.0% -")
+}
