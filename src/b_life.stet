@@ -16,6 +16,15 @@ pub fn estimate(lives: [Life], target: Target) -> BLife {
     every age: Size { not loses(lives, age, target.percent) }
   }
 
+  // **No median life is given under another name.** B50 is the curve's median, or nothing.
+  claim if target.percent == 50 {
+    if survival.estimate(lives).median is some(median) {
+      result == :reached(median)
+    } else {
+      result is :unknown
+    }
+  }
+
   // There's a figure exactly when a sample has failed.
   claim (result is :unknown) == lives.all(life => not life.has_failed)
 
