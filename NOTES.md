@@ -8,7 +8,7 @@ None.
 2. A sample fails only by a full run of bad readings or a full set of recent events, and a failure by events has the age of the earliest. It stays failed, at the same age, until a technician says otherwise.
 3. A sample removed intact keeps the cycles that it survived, and never counts as a failure. Readings after a removal never change its age or outcome.
 4. Each curve is the Kaplan-Meier estimate. Removed and running samples count for as long as they were seen to survive, and no longer.
-5. No median life is shown until the curve reaches one half.
+5. No median life is shown, under any name, until the curve reaches one half.
 6. A decision that the board has accepted is never lost, and a restart shows the same results.
 7. The board never changes a real test's readings.
 8. A sample whose failure is set aside gets every cycle that it was seen to survive, and no others.

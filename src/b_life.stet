@@ -25,8 +25,10 @@ pub fn estimate(lives: [Life], target: Target) -> BLife {
     }
   }
 
-  // There's a figure exactly when a sample has failed.
-  claim (result is :unknown) == lives.all(life => not life.has_failed)
+  // Any other life has a figure exactly when a sample has failed.
+  claim if target.percent != 50 {
+    (result is :unknown) == lives.all(life => not life.has_failed)
+  }
 
   // **A forecast is never an age that the test has already passed.**
   claim if result is :forecast(age) {
@@ -34,7 +36,7 @@ pub fn estimate(lives: [Life], target: Target) -> BLife {
   }
 
   if survival.percentile(lives, target.percent) is some(age) { return :reached(age) }
-  if not lives.any(life => life.has_failed) { return :unknown }
+  if target.percent == 50 or not lives.any(life => life.has_failed) { return :unknown }
 
   oldest = lives.map(life => life.age).max() else panic("a sample has failed")
   :forecast(max(weibull_life(lives, target), oldest))
