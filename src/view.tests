@@ -1411,3 +1411,26 @@ test "B50 comes and goes with the median" {
   set_aside = bench.press("{down}di")
   expect set_aside.lines().has("SnPb B50: -") and set_aside.contains("1 SnPb 2 1 1 75.0% -")
 }
+
+// The test in the ticket's cases, in which A1 has cracked at 50 of 100 cycles.
+fn cracked_bench() -> Bench { wide_bench(with_b_life(wide_plan()), 3001, a1_cracks) }
+
+test "an undo is refused while the log is missing, and the last results can still be saved" {
+  var bench = cracked_bench()
+  _ = bench.press("{down}ry")
+  saved = io.read(app.decisions_file)
+
+  (before, after) = each(("", "uy"), ("u", "y"))
+  _ = bench.press(before)
+  io.rename(app.log_file, "elsewhere.csv")
+  if each(true, false) { _ = bench.wait() }
+  expect bench.press(after).contains("Nothing can be undone until readings.csv can be read again.")
+  expect io.read(app.decisions_file) == saved and bench.wait().contains("1 SnPb 2 1 1 75.0% -")
+  expect bench.saved_ages()
+    == ["50 failed", "100 removed", "100 running", "100 running", "100 running"]
+
+  io.rename("elsewhere.csv", app.log_file)
+  _ = bench.settle()
+  _ = bench.press("uy")
+  expect bench.settle().contains("A2 SnPb 1.0000 100 running")
+}
