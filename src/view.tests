@@ -1434,3 +1434,35 @@ test "an undo is refused while the log is missing, and the last results can stil
   _ = bench.press("uy")
   expect bench.settle().contains("A2 SnPb 1.0000 100 running")
 }
+
+// A key, or none for a pause in which the board looks at the log.
+table Stroke | text: Str? {
+  remove     | "r"
+  dismiss    | "d"
+  undo       | "u"
+  yes        | "y"
+  intact     | "i"
+  next       | "\x1b[B"
+  save       | "s"
+  pause      | none
+}
+
+type Strokes = List<Stroke> where it.size == 12
+
+test "once the log has gone, no keys take the last results away" (
+  strokes: Strokes,
+  is_unreadable: Bool,
+) {
+  // Every sample has a decision to undo, and any question may be open as the log goes.
+  var bench = bench_after(["....", "xx.."])
+  _ = bench.press("dy{down}di{down}ry{down}ry{up.repeat(3)}{each("", "r", "u")}")
+  io.remove(app.log_file)
+  if is_unreadable { io.make_folders(app.log_file) }
+  for stroke in strokes {
+    _ = if stroke.text is some(key) { bench.press(key) } else { bench.wait() }
+    expect bench.state.hold_up() is none
+  }
+
+  expect bench.press("n").contains("Median")
+  expect bench.press("s").contains("Saved results.csv at 2 cycles.")
+}
