@@ -19,6 +19,7 @@ None.
 13. With neither `max_rise_percent` nor `intermittent`, a reading is bad only if it's open or above `max_ohms`, and only a run fails a sample.
 14. A forecast is always called one, and never replaces a life that the curve has reached.
 15. `b_life` changes no age, outcome or curve, and nothing in results.csv.
+16. While the log is missing, no decision or undo takes the last results away.
 
 ## Other rules
 - A sample's age is the number of cycles that were complete at its last good reading before any removal, or before a failure that stands. So a crack during cycle 301 is a failure at 300. A failure by events goes back to the age of the earliest.
@@ -50,6 +51,6 @@ None.
 - No results are shown or saved, and no decision is taken, until the log has been read to its end. The same goes while a standing decision is from before the log's first reading or after its last. The board names that decision, and u undoes it.
 - While s is reading the files again, only quitting works, which leaves results.csv alone. Afterwards the same sample is chosen, or the first if it has left the plan. If the plan or the decisions would stop a start, s says why and the board goes on as it was.
 - If s drops decisions that stood on the board, the screen says how many until the next key, even if the table then can't be saved. One is dropped if decisions.json no longer has a standing decision with the same sample, action and reading. There's no warning when an old decisions.json brings one back.
-- If the log goes missing or can't be read, the last results stay on the screen with a warning and can be saved, whatever has become of the other files, but no removal or dismissal is taken.
+- If the log goes missing or can't be read, the last results stay on the screen with a warning and can be saved, whatever has become of the other files, but no removal, dismissal or undo is taken.
 - The board reads nothing outside the test's folder, so readings.csv can't be a link to a file elsewhere.
 - Only one board at a time can have a test open. Times are shown in UTC.

@@ -24,9 +24,10 @@ const dialog_width = 60
 
 // `row` is the selected sample's, which can't change while a question is open.
 pub fn listen(state: App, row: Size, edit exchange: Exchange) {
-  // **u asks about the chosen sample's latest standing decision,** whenever it has one.
+  // **u asks about the chosen sample's latest standing decision,** whenever it has one and the log
+  // could be read.
   claim if ui.is_pressed(:char('u')) returned true {
-    if state.has_decision(row) {
+    if state.has_decision(row) and state.log_error is none {
       exchange.question is some(:undo(at)) and state.is_last_decision(row, at)
     } else {
       exchange.question is none
@@ -46,7 +47,7 @@ pub fn listen(state: App, row: Size, edit exchange: Exchange) {
 
   if ui.is_pressed(:char('u'), help: "undo") {
     if state.last_decision(row) is some(at) {
-      exchange.question = :undo(at)
+      exchange.ask_unless(state.undo_objection(), :undo(at))
     } else {
       exchange.refuse("There's nothing to undo for {state.board.channels[row].name}.")
     }
@@ -56,10 +57,11 @@ pub fn listen(state: App, row: Size, edit exchange: Exchange) {
 // No sample can be chosen while there are no results, so u goes to the decision that's in the way.
 pub fn listen_while_held_up(state: App, edit exchange: Exchange) {
   claim exchange.question == old exchange.question
+    or (exchange.question is none and state.log_error is not none)
     or (exchange.question is some(:undo_stray(at)) and state.stray_decision() == at)
 
   if state.stray_decision() is some(at) and ui.is_pressed(:char('u'), help: "undo") {
-    exchange.question = :undo_stray(at)
+    exchange.ask_unless(state.undo_objection(), :undo_stray(at))
   }
 }
 

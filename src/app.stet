@@ -13,6 +13,7 @@ pub const decisions_file = "decisions.json"
 pub const results_file = "results.csv"
 
 const shut_out = "wrong dates shut out the last rows."
+const undo_needs_log = "Nothing can be undone until {log_file} can be read again."
 
 pub type App {
   folder: Path,
@@ -266,14 +267,21 @@ pub fn App.stray_decision(self) -> Size? {
   )
 }
 
+// Why nothing can be undone right now.
+pub fn App.undo_objection(self) -> Text? {
+  if @log_error is none { none } else { undo_needs_log }
+}
+
 // Takes back the decision at this position in `made`. The log is then read again, so that its
 // sample gets the age and the outcome that it would have had.
 pub fn App.undo(edit self, at: Size, now: Moment) {
   require at < @made.size and @made[at].undone is none
 
-  claim before App.new(_, _, _) { io.save returned _ }
   claim if fails { identical(self, old self) }
-  claim succeeds == io.save never failed
+
+  // **The last results are given up only for a log that can be read.**
+  claim before save_decisions(_, _) { Follower.next returned _ }
+  claim succeeds == (Follower.next never failed and io.save never failed)
 
   // **Undo takes back one decision,** as if it were never made.
   claim if succeeds {
@@ -286,8 +294,13 @@ pub fn App.undo(edit self, at: Size, now: Moment) {
   var made = @made
   made[at].undone = now
   proof decisions.undone_is_ignored(@made, at, now)
+
+  // The log may have gone since it was last polled.
+  var fresh = App.new(@folder, @board.plan, made)
+  fresh.poll()
+  if fresh.undo_objection() is some(reason) { fail Refusal { reason } }
   save_decisions(@folder, made)
-  self = App.new(@folder, @board.plan, made)
+  self = fresh
 }
 
 // Takes one step of a save, and returns what the next step needs, or none once the table is saved.
