@@ -1466,3 +1466,46 @@ test "once the log has gone, no keys take the last results away" (
   expect bench.press("n").contains("Median")
   expect bench.press("s").contains("Saved results.csv at 2 cycles.")
 }
+
+const unread = "Not recorded: decisions.json has a decision that the board hasn't read. Press s."
+
+test "decisions that are put back aren't saved over, and s takes them in" {
+  var bench = cracked_bench()
+  _ = bench.press("{down}ry{down}ry")
+  io.rename(app.decisions_file, "elsewhere.json")
+  if each(true, false) { _ = bench.press("s") } else { bench = opened_bench() }
+  io.rename("elsewhere.json", app.decisions_file)
+  saved = io.read(app.decisions_file)
+
+  _ = bench.log(wide_rows(3002, 3301, (name, _, _) => ["A1", "A2", "A3"].has(name)))
+  for keys in ["{up.repeat(4)}dy", "di", "{down.repeat(4)}ry"] {
+    expect bench.press(keys).contains(unread) and io.read(app.decisions_file) == saved
+  }
+
+  ages: List<Text> = ["50 failed", "100 removed", "100 removed", "110 running"]
+  expect bench.saved_ages() == ages + ["110 running"]
+  expect bench.press("ry").contains("Recorded the removal of B1.")
+  if each(false, true) { bench = opened_bench() }
+  expect bench.saved_ages() == ages + ["110 removed"]
+}
+
+test "a second board's decision isn't saved over, as after the folder is replaced by a copy" {
+  var first = cracked_bench()
+  _ = first.press("{down.repeat(3)}ry")
+  var second = opened_bench()
+  _ = second.press("{down}ry")
+  expect first.press(each("{down}ry", "uy")).contains(unread)
+
+  var restarted = opened_bench()
+  expect restarted.saved_ages()
+    == ["50 failed", "100 removed", "100 running", "100 removed", "100 running"]
+}
+
+test "a decisions.json that can't be read isn't saved over, since it may hold decisions" {
+  var bench = bench_after(["...."])
+  _ = bench.press("ry")
+  damaged = io.read_text(app.decisions_file).first_bytes(each(0, 60))
+  io.save(app.decisions_file, damaged)
+  expect bench.press(each("{down}ry", "uy")).contains("Not recorded: can't read decisions.json")
+  expect io.read_text(app.decisions_file) == damaged
+}
