@@ -1,4 +1,5 @@
 import system { FakeDisk }
+import tasks
 import ./fixtures { log_header, log_rows, plan_json, small_plan }
 import ./sample { Cause, Outcome, Verdict }
 
@@ -373,4 +374,17 @@ test "baselines, events and failures agree with a plain model, with either setti
     first_baseline = first_baseline else baseline
     expect baseline == first_baseline
   }
+}
+
+test "of boards that decide at the same time in one folder, none loses another's decision" {
+  _ = opened_after(["...."])
+  boards = List.filled_by(3, row => (row, reopened()))
+  confirmed = simulate(only: [], () => tasks.map(boards, ((row, opened)) => {
+    var state = copy opened
+    state.decide(row, :removed_intact, noon) catch Refusal(_) {}
+    state.made
+  }))
+
+  expect confirmed.flat_map(made => made) == read_decisions(".")
+  expect read_decisions(".").size == 1
 }

@@ -1509,3 +1509,44 @@ test "a decisions.json that can't be read isn't saved over, since it may hold de
   expect bench.press(each("{down}ry", "uy")).contains("Not recorded: can't read decisions.json")
   expect io.read_text(app.decisions_file) == damaged
 }
+
+// Two boards have the same folder. At each visit something may happen first, and then one of them
+// removes a sample, or undoes its removal.
+data Visit { first: Handling?, on_second: Bool, row: Sample }
+type Handling = save | back_up | restore | lose
+type Visits = List<Visit> where it.size == 12
+
+fn decisions_in_folder() -> List<decisions.Decision> {
+  if io.exists(app.decisions_file) { saved_decisions() } else { [] }
+}
+
+test "taking or undoing a decision never wipes out another that was in the folder" (
+  visits: Visits,
+) {
+  var boards = [bench_after(["...."]), opened_bench()], backup = List<decisions.Decision>()
+  for step, visit in visits {
+    edit bench = boards[Int(visit.on_second)]
+    bench.now = time_of_row(step)
+    match visit.first {
+      some(:save) => _ = bench.press("s")
+      some(:back_up) => backup = decisions_in_folder()
+      some(:restore) => io.save(app.decisions_file, decisions.encode(backup))
+      some(:lose) => io.remove(app.decisions_file)
+      none => {}
+    }
+
+    (before, known) = (decisions_in_folder(), copy bench.state.made)
+    name = bench.state.board.channels[visit.row].name
+    is_undo = bench.state.last_decision(visit.row) is not none
+    _ = bench.press(up.repeat(3) + down.repeat(visit.row) + if is_undo { "uy" } else { "ry" })
+
+    after = decisions_in_folder()
+    for decision in before {
+      undone = decisions.Decision { ..decision, undone: bench.now }
+      expect after.has(decision) or (is_undo and decision.sample == name and after.has(undone))
+    }
+
+    // A file that only lacks decisions is no reason to refuse.
+    expect (bench.state.made != known) == before.all(decision => known.has(decision))
+  }
+}
