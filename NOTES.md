@@ -20,6 +20,7 @@ None.
 14. A forecast is always called one, and never replaces a life that the curve has reached.
 15. `b_life` changes no age, outcome or curve, and nothing in results.csv.
 16. While the log is missing, no decision or undo takes the last results away.
+17. Taking or undoing a decision never wipes out another that was in the folder.
 
 ## Other rules
 - A sample's age is the number of cycles that were complete at its last good reading before any removal, or before a failure that stands. So a crack during cycle 301 is a failure at 300. A failure by events goes back to the age of the earliest.
@@ -40,7 +41,8 @@ None.
 - A failed sample can't be removed with r, so taking a cracked joint out for analysis leaves it a failure.
 - A dismissal covers every bad reading before it and starts the run and the events afresh, so a fixture that's still faulty fails the sample again. Cycles during the fault count once the sample reads good.
 - A decision takes effect at the log's latest reading. One that's undone stays in decisions.json, marked with the time.
-- A decision or an undo whose save fails is refused. If the disk kept it anyway, it appears after a restart or s, unless another decision was saved first.
+- A decision or an undo whose save fails is refused. If the disk kept it anyway, it appears after a restart or s, and until then it's one that the board hasn't read.
+- A decision in decisions.json counts as unread unless the board has it exactly, so also if only one of the two has undone it. The refusal comes when the question is answered. A file that's missing, or only lacks decisions, gets all of the board's again.
 - The plan is read at the start and by s, and a changed one applies to the whole log. A recorded removal stands, whatever the new limits say, and sets aside any failure that they put before it. A recorded dismissal starts the run and the events afresh even if they put no failure there.
 - A row that's damaged, or isn't later than the one before, is left out, and the screen gives the line of the latest such problem. A stray quote or a line break in any cell damages its row, even in a column that's ignored. A line isn't read until its line break is written.
 - A later line that has the headings `time` and `celsius`, and no time, gives the columns of the rows below it. Like the first, it has to name every sample once, or there are no results.
@@ -53,4 +55,4 @@ None.
 - If s drops decisions that stood on the board, the screen says how many until the next key, even if the table then can't be saved. One is dropped if decisions.json no longer has a standing decision with the same sample, action and reading. There's no warning when an old decisions.json brings one back.
 - If the log goes missing or can't be read, the last results stay on the screen with a warning and can be saved, whatever has become of the other files, but no removal, dismissal or undo is taken.
 - The board reads nothing outside the test's folder, so readings.csv can't be a link to a file elsewhere.
-- Only one board at a time can have a test open. Times are shown in UTC.
+- Only one board at a time can have a test open, unless its folder is replaced meanwhile. Times are shown in UTC.

@@ -1,4 +1,5 @@
 // The state of the program, and its dealings with the test's folder.
+import file_changes { Snapshot }
 import io
 import ./board { Board, is_carried_out }
 import ./decisions { Action, Decision, standing }
@@ -203,16 +204,16 @@ pub fn App.objection(self, row: Size, action: Action) -> Text? {
 
 pub fn App.decide(edit self, row: Size, action: Action, now: Moment) {
   // **Saved first.** The board changes only once the decision is on the disk.
-  claim before Board.apply(_, _) { io.save returned _ }
+  claim before Board.apply(_, _) { Snapshot.replace_if_unchanged returned _ }
   claim if fails { identical(self, old self) }
 
   // **No decision is dated by a stale reading.** The latest attempt to read the log got to its end,
   // and its newest rows aren't shut out.
   claim if succeeds { old @log_error is none and (old @log).is_at_end() }
-  claim before io.save(_, _) { (old @parser).rows_behind < 2 }
+  claim before save_decisions(_, _, _) { (old @parser).rows_behind < 2 }
 
   // It's refused only for an objection or a failed save.
-  claim succeeds == ((old self).objection(row, action) is none and io.save never failed)
+  claim succeeds == ((old self).objection(row, action) is none and save_decisions never failed)
 
   // **It does what was asked** to the sample in this row, and keeps every earlier decision.
   claim if succeeds {
@@ -229,13 +230,14 @@ pub fn App.decide(edit self, row: Size, action: Action, now: Moment) {
     }
   }
 
+  claim before save_decisions(_, known, _) { known == old @made }
   claim if succeeds { is_saved(@made) }
 
   if @objection(row, action) is some(reason) { fail Refusal { reason } }
   after_reading = @board.time else panic("a board with no hold-up has a reading")
   decision = Decision { sample: @board.channels[row].name, action, after_reading, recorded: now }
   made = @made + [decision]
-  save_decisions(@folder, made)
+  save_decisions(@folder, @made, made)
   @made = made
   @board.apply(decision)
 }
@@ -280,8 +282,8 @@ pub fn App.undo(edit self, at: Size, now: Moment) {
   claim if fails { identical(self, old self) }
 
   // **The last results are given up only for a log that can be read.**
-  claim before save_decisions(_, _) { Follower.next returned _ }
-  claim succeeds == (Follower.next never failed and io.save never failed)
+  claim before save_decisions(_, _, _) { Follower.next returned _ }
+  claim succeeds == (Follower.next never failed and save_decisions never failed)
 
   // **Undo takes back one decision,** as if it were never made.
   claim if succeeds {
@@ -289,6 +291,7 @@ pub fn App.undo(edit self, at: Size, now: Moment) {
       and standing(@made) == standing((old @made).without(at))
   }
 
+  claim before save_decisions(_, known, _) { known == old @made }
   claim if succeeds { is_saved(@made) }
 
   var made = @made
@@ -299,7 +302,7 @@ pub fn App.undo(edit self, at: Size, now: Moment) {
   var fresh = App.new(@folder, @board.plan, made)
   fresh.poll()
   if fresh.undo_objection() is some(reason) { fail Refusal { reason } }
-  save_decisions(@folder, made)
+  save_decisions(@folder, @made, made)
   self = fresh
 }
 
@@ -375,11 +378,35 @@ fn App.save_results(self) {
   }
 }
 
-fn save_decisions(folder: Path, made: [Decision]) {
-  claim never uses files except [io.save]
-  claim before io.save(path, _, durable) { path == decisions_path(folder) and durable }
+// Saves `made` in place of `known`, which are the decisions that the board has read or saved.
+fn save_decisions(folder: Path, known: [Decision], made: [Decision]) {
+  claim never uses files except [file_changes.snapshot, Snapshot.replace_if_unchanged]
 
-  io.save(decisions_path(folder), decisions.encode(made)) catch e {
+  // **No decision is wiped out.** The file is replaced only if the board knows all that it holds.
+  claim before Snapshot.replace_if_unchanged(replaced, path, _, _) {
+    path == decisions_path(folder)
+      and if replaced.bytes is some(bytes) {
+        decisions.decode(bytes) returns held and every decision in held { known.has(decision) }
+      }
+  }
+
+  path = decisions_path(folder)
+  seen = file_changes.snapshot(path) catch e { fail Refusal { reason: "Not recorded: {e}" } }
+  if seen.bytes is some(bytes) {
+    held = decisions.decode(bytes) catch e {
+      fail Refusal {
+        reason: "Not recorded: can't read {decisions_file}: {e}. Mend it, and press s.",
+      }
+    }
+
+    if not held.all(decision => known.has(decision)) {
+      fail Refusal {
+        reason: "Not recorded: {decisions_file} has a decision that the board hasn't read. Press s.",
+      }
+    }
+  }
+
+  seen.replace_if_unchanged(path, decisions.encode(made)) catch e {
     fail Refusal { reason: "Not recorded: {e}" }
   }
 }
@@ -396,7 +423,7 @@ fn results_path(folder: Path) -> Path { "{folder}/{results_file}" }
 spec fn is_saved(made: [Decision]) -> Bool {
   last decisions.encode(encoded) returned text
     and encoded == made
-    and last io.save(_, saved) returned _
+    and last Snapshot.replace_if_unchanged(_, _, saved, _) returned _
     and saved == text.bytes
 }
 
