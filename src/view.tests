@@ -1550,3 +1550,41 @@ test "taking or undoing a decision never wipes out another that was in the folde
     expect (bench.state.made != known) == before.all(decision => known.has(decision))
   }
 }
+
+// A board on a log whose logger lost power at line 1001. That line has `start` and then the other
+// headings, and the rows below it are in their order. A1 cracks at line 1502.
+fn restarted_logger_bench(start: Str, is_reversed: Bool) -> Bench {
+  headings = if is_reversed { "celsius,B1,A4,A3,A2,A1" } else { "celsius,A1,A2,A3,A4,B1" }
+  io.save(app.plan_file, with_b_life(wide_plan()))
+  io.save(
+    app.log_file,
+    "time,celsius,A1,A2,A3,A4,B1\n{wide_rows(2, 1000, a1_cracks)}{start},{headings}\n"
+      + wide_rows(1002, 3001, (name, line, _) => {
+        line >= 1502 and name == if is_reversed { "B1" } else { "A1" }
+      }),
+  )
+  opened_bench()
+}
+
+fn each_broken_start() -> Text {
+  each(
+    "2027-01-01T16:39:00Z,12time",
+    "2027-01-01T16:39:00Z,126,1,1,1,1,1time",
+    "\0".repeat(40) + "time",
+    "Time",
+  )
+}
+
+test "moved headings that follow a broken row, or say Time, give no results and name their line" {
+  var bench = restarted_logger_bench(each_broken_start(), is_reversed: true)
+  screen = bench.press("s")
+  expect not io.exists(app.results_file) and not screen.contains("Median")
+  expect screen.contains("Can't use readings.csv: line 1001 seems to have new headings")
+}
+
+test "such headings in the old order cost only their own line" {
+  var bench = restarted_logger_bench(each_broken_start(), is_reversed: false)
+  expect bench.press("").contains("1 problem in the log. Line 1001:")
+  expect bench.saved_ages()
+    == ["50 failed", "100 running", "100 running", "100 running", "100 running"]
+}
