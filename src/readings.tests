@@ -142,3 +142,47 @@ test "each value is read by the headings above it, however often they change" (r
   (readings, parser) = read_all(log)
   expect readings == logged and parser.problem_count == 0
 }
+
+// How a logger restarts: what's left of the row that it was writing, and how it writes its
+// headings.
+data Outage { kept_bytes: KeptBytes, has_nuls: Bool, swaps: Swaps, style: Style }
+type KeptBytes = Size where it <= 48
+type Swaps = List<(Place, Place)> where it.size <= 2
+type Style = plain | capitals | quoted | marked
+
+test "whatever headings follow a broken row, the rows below are read rightly or the line is named" (
+  outage: Outage,
+  are_numbers: Bool,
+) {
+  (first, second) = if are_numbers { ("1", "2") } else { ("A1", "A2") }
+  names = ["time", "celsius", first, second, "set_celsius", "unit"]
+  row = "{at(0)},20,1,open,125,celsius"
+  var order = [0, 1, 2, 3, 4, 5]
+  for (one, other) in outage.swaps { order.swap(one, other) }
+
+  plain = order.map(column => Text(names[column])).join(",")
+  headings = match outage.style {
+    :plain => plain
+    :capitals => plain.replace("time", "Time").replace("celsius", "CELSIUS")
+    :quoted => "\"{plain.replace(",", `","`)}\""
+    :marked => "\u{feff}{plain}"
+  }
+
+  var log = "{names.join(",")}\n{row}\n{row.replace("{at(0)}", "{at(1)}")}\n"
+  log.add(row.replace("{at(0)}", "{at(2)}").first_bytes(outage.kept_bytes))
+  log.add("{"\0".repeat(if outage.has_nuls { 40 } else { 0 })}{headings}\n")
+  cells = row.replace("{at(0)}", "{at(2)}").split(',').map(cell => Text(cell))
+  log.add(order.map(column => cells[column]).join(",") + "\n")
+
+  var parser = Parser.new([first, second], 90s)
+  readings = parser.add(log)
+  expect readings.all(reading => {
+    reading.celsius == 20.0 and reading.resistances == [:ohms(1.0), :open]
+  })
+
+  if parser.header_problem() is some(reason) {
+    expect reason.contains("line 4") and not order.is_sorted()
+  } else {
+    expect readings.size == 3 and parser.problem_count <= 1
+  }
+}
