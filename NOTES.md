@@ -21,6 +21,7 @@ None.
 15. `b_life` changes no age, outcome or curve, and nothing in results.csv.
 16. While the log is missing, no decision or undo takes the last results away.
 17. Taking or undoing a decision never wipes out another that was in the folder.
+18. Rows below headings that the board has noticed are read by those headings, or not at all.
 
 ## Other rules
 - A sample's age is the number of cycles that were complete at its last good reading before any removal, or before a failure that stands. So a crack during cycle 301 is a failure at 300. A failure by events goes back to the age of the earliest.
@@ -46,6 +47,7 @@ None.
 - The plan is read at the start and by s, and a changed one applies to the whole log. A recorded removal stands, whatever the new limits say, and sets aside any failure that they put before it. A recorded dismissal starts the run and the events afresh even if they put no failure there.
 - A row that's damaged, or isn't later than the one before, is left out, and the screen gives the line of the latest such problem. A stray quote or a line break in any cell damages its row, even in a column that's ignored. A line isn't read until its line break is written.
 - A later line that has the headings `time` and `celsius`, and no time, gives the columns of the rows below it. Like the first, it has to name every sample once, or there are no results.
+- A damaged line names a column if a cell is a sample's name, or ends in `time` or `celsius`. It keeps the old order if, counting from its end, those two and each sample have their old places. Only the two may then differ in case.
 - The first row, and any row after a gap, waits for the next one. It's left out if that one is no later, so that a single wrong date can't shut out the rest. A last row that's still unread gets no notice.
 - Rows are shut out while the log's last two, leaving aside damaged lines and headings, are both no later than the latest reading. The results stay on the screen, and u works. If the log then goes missing, its last results still aren't saved.
 - A gap is more than `max_gap_seconds` between one temperature and the next, among the rows that stand. It begins at the earlier one. One line gives the gaps' number, their total in hours and whole minutes, and when the latest began. They change no age and refuse nothing.

@@ -29,6 +29,8 @@ pub type Parser {
   header: Header = :awaited,
   unfinished_line: List<u8> = [],
   line_number: Size = 0,
+  // The text of the last line that wasn't damaged or headings.
+  last_row: Text = "",
   pub readonly latest_time: Moment? = none,
   // The line that has that time.
   pub readonly latest_line: Size = 0,
@@ -115,18 +117,29 @@ pub fn Parser.is_shut_out(self) -> Bool { @rows_behind >= 2 }
 
 fn Parser.add_line(edit self, line: Str, edit readings: List<Reading>) {
   if line.is_empty() { return }
+  row = @read_line(line) catch damage {
+    @stop_at_hidden_headings(line)
+    fail damage
+  }
+
+  reading = take row else return
+  @last_row = line
+  @put_in_order(reading, edit readings)
+}
+
+// Returns the line's reading if it's a row, and fails if it's damaged.
+fn Parser.read_line(edit self, line: Str) -> Reading? {
   match @header {
     :awaited => @header = :found(find_columns(split_cells(line), @sample_names))
     :found(columns) => {
       cells = split_cells(line)
-      if are_headings(cells) {
-        @header = later_header(cells, @sample_names, @line_number)
-      } else {
-        @put_in_order(@read_row(cells, columns), edit readings)
-      }
+      if not are_headings(cells) { return @read_row(cells, columns) }
+      @header = later_header(cells, @sample_names, @line_number)
     }
     :unusable(_) => {}
   }
+
+  none
 }
 
 // A row has a time, so it's never taken for headings, whatever its other cells say.
@@ -142,6 +155,53 @@ fn later_header(cells: [Text], sample_names: [Text], line: Size) -> Header {
   }
 
   :found(columns)
+}
+
+// Headings that follow a half-written row, or are spelled another way, look like a damaged line.
+// The rows below can't be trusted unless their columns are where they were.
+fn Parser.stop_at_hidden_headings(edit self, line: Str) {
+  :found(columns) = @header else return
+  if @names_columns(line) and not ends_with_headings(line, columns) {
+    @header = :unusable(
+      "line {@line_number} seems to have new headings. Give them a line of their own, with the "
+        + "names {time_column} and {temperature_column}"
+    )
+  }
+}
+
+// Whether it names two or more. Words that the last row had too don't count.
+fn Parser.names_columns(self, line: Str) -> Bool {
+  names = words_in(line).filter(word => {
+    word.ends_with(time_column)
+      or word.ends_with(temperature_column)
+      or @sample_names.any(name => name.equals_no_case_ascii(word))
+  })
+
+  names.size >= 2 and names.difference(words_in(@last_row)).size >= 2
+}
+
+// The cells that aren't numbers, in lower case.
+fn words_in(line: Str) -> Set<Text> {
+  words = loose_cells(line).filter(cell => cell.trim().to_float() is none)
+  Set.of(words.map(word => word.trim().lower_ascii()))
+}
+
+// Whether a damaged line ends with headings that leave every value in the column that it has.
+fn ends_with_headings(line: Str, columns: Columns) -> Bool {
+  cells = loose_cells(line)
+  start = Size.of(cells.size - columns.headings.size) else return false
+  ([columns.time, columns.celsius] + columns.samples).all(column => {
+    (name, cell) = (columns.headings[column].trim(), cells[start + column].trim())
+
+    // What was left of the row runs into the first heading.
+    heading = if column == 0 { cell.last_bytes(name.size) } else { cell }
+    if columns.samples.has(column) { heading == name } else { heading.equals_no_case_ascii(name) }
+  })
+}
+
+// A line's cells, even if its quotes don't pair up.
+fn loose_cells(line: Str) -> List<Text> {
+  split_cells(line) catch _ { line.split(',').map(cell => cell.replace("\"", "")) }
 }
 
 fn split_cells(line: Str) -> List<Text> {

@@ -94,7 +94,8 @@ test "it doesn't matter where the log is cut into pieces" {
 
 test "no bytes but new headings stop it from reading the rows after them" (noise: List<u8>) {
   (readings, parser) = read_all(concat([header, noise, "\n{at(1)},20,1,1\n{at(2)},20,1,1\n"]))
-  has_headings = noise.contains("time") and noise.contains("celsius")
+  has_headings =
+    ["time", "celsius", "a1", "a2"].count(name => noise.lower_ascii().contains(name)) >= 2
   is_reported =
     parser.header_problem() is not none or parser.latest_problem?.line == parser.line_number
   expect readings.last()?.time == at(2) or (has_headings and is_reported)
@@ -185,4 +186,20 @@ test "whatever headings follow a broken row, the rows below are read rightly or 
   } else {
     expect readings.size == 3 and parser.problem_count <= 1
   }
+}
+
+test "a damaged row isn't taken for headings by its numbers, one name, or the words of every row" {
+  sound = "20,1,2,time,celsius"
+  damaged = each("{sound},1", "20,1,2", "20,1,2,A1", "checked A1 and 2 at this time")
+  var parser = Parser.new(["1", "2", "A1"], 90s)
+  readings = parser.add(
+    "time,A1,celsius,1,2,trigger,unit\n{at(0)},1,{sound}\n{at(1)},1,{damaged}\n{at(1)},1,{sound}\n"
+  )
+  expect readings.size == 2 and parser.problem_count == 1
+}
+
+test "moved headings are noticed by their samples' names alone" {
+  (readings, parser) = read_all("{header}Date,Temp,A2,A1\n{at(0)},20,1,1\n{at(1)},20,1,1\n")
+  expect readings.is_empty()
+  expect parser.header_problem() is some(reason) and reason.starts_with("line 2 ")
 }
