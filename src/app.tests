@@ -388,3 +388,67 @@ test "of boards that decide at the same time in one folder, none loses another's
   expect confirmed.flat_map(made => made) == read_decisions(".")
   expect read_decisions(".").size == 1
 }
+
+type Damage = extra_cell | cut_short | stray_quote | no_line_break | repeated
+type Repair = leave | mend | delete
+
+// A row's text as it was logged, or as it is after a repair.
+fn damaged(row: Str, damage: Damage, repair: Repair) -> Text {
+  torn = row.first_bytes(27)
+  match (damage, repair) {
+    (:extra_cell, :leave) => row.replace("\n", ",1\n")
+    (:cut_short, :leave) | (:no_line_break, :mend) => "{torn}\n"
+    (:stray_quote, :leave) => "{torn}\"\n"
+    (:no_line_break, :leave) => torn
+    (:repeated, :leave) => row + row
+    (:repeated, _) | (_, :mend) => row
+    (_, :delete) => ""
+  }
+}
+
+// The clock is off from one row on, by some half minutes. Every sixth row may be damaged.
+data Mishaps { from_row: EarlyRow, half_minutes: HalfMinutes, damage: [(Damage, Repair)?; 4] }
+type EarlyRow = Int where 0 <= it <= 12
+type HalfMinutes = Int where -12 <= it <= 12
+
+fn log_with(mishaps: Mishaps, offset: Duration, is_repaired: Bool, rows: Int) -> Text {
+  var log = Text(log_header)
+  for row in 0..rows {
+    stamp = fixtures.time_of_row(row) + if row >= mishaps.from_row { offset } else { 0s }
+    text = "{stamp},{if row % 6 < 3 { 125 } else { -40 }},1,1,1,0.{row}\n"
+    if row % 6 == 1 and mishaps.damage.get(row / 6) is some(some((damage, repair))) {
+      log.add(damaged(text, damage, if is_repaired { repair } else { :leave }))
+    } else {
+      log.add(text)
+    }
+  }
+
+  log
+}
+
+test "a decision stays at its own row or stops the results, and only a new date stops them" (
+  mishaps: Mishaps,
+  is_corrected: Bool,
+) {
+  // A repair can pass for a correction by a few rows, as README.md says, so the clock is further
+  // off for each one.
+  repairs = mishaps.damage.count(slot => slot is some((_, :mend | :delete)))
+  offset = 30s * (mishaps.half_minutes + 6 * repairs * mishaps.half_minutes.sign())
+
+  io.save(plan_file, plan_json)
+  io.save(log_file, log_with(mishaps, offset, is_repaired: false, rows: 42))
+  var state = reopened()
+  state.decide(0, :removed_intact, noon)
+
+  left = if is_corrected { 0s } else { offset }
+  io.save(log_file, log_with(mishaps, left, is_repaired: true, rows: 66))
+  catch_up(edit state)
+  for opened in [state, reopened()] {
+    if opened.hold_up() is none {
+      own_time = fixtures.time_of_row(41) + left
+      expect opened.board.channels[0].ended is some(ended) and own_time <= ended < own_time + 1m
+    } else {
+      expect left != offset and opened.stray_decision() == 0
+    }
+  }
+}
