@@ -22,6 +22,7 @@ None.
 16. While the log is missing, no decision or undo takes the last results away.
 17. Taking or undoing a decision never wipes out another that was in the folder.
 18. Rows below headings that the board has noticed are read by those headings, or not at all.
+19. Correcting the log's dates leaves a decision at its row or stops the results, within the limits in README.md. Mending or deleting a damaged line, correcting a resistance or changing the plan stops none from fitting.
 
 ## Other rules
 - A sample's age is the number of cycles that were complete at its last good reading before any removal, or before a failure that stands. So a crack during cycle 301 is a failure at 300. A failure by events goes back to the age of the earliest.
@@ -42,6 +43,7 @@ None.
 - A failed sample can't be removed with r, so taking a cracked joint out for analysis leaves it a failure.
 - A dismissal covers every bad reading before it and starts the run and the events afresh, so a fixture that's still faulty fails the sample again. Cycles during the fault count once the sample reads good.
 - A decision takes effect at the log's latest reading. One that's undone stays in decisions.json, marked with the time.
+- A decision's row is the latest reading at or before its date. Rows are numbered without headings, blank lines or damaged lines, but with those that were left out for their dates. The number may rise by as many rows as the damaged lines that have gone from above it could have held, which is one each, and one more for each full row's worth of commas. An exact copy of the row before it counts as a damaged line here.
 - A decision or an undo whose save fails is refused. If the disk kept it anyway, it appears after a restart or s, and until then it's one that the board hasn't read.
 - A decision in decisions.json counts as unread unless the board has it exactly, so also if only one of the two has undone it. The refusal comes when the question is answered. A file that's missing, or only lacks decisions, gets all of the board's again.
 - The plan is read at the start and by s, and a changed one applies to the whole log. A recorded removal stands, whatever the new limits say, and sets aside any failure that they put before it. A recorded dismissal starts the run and the events afresh even if they put no failure there.
@@ -52,7 +54,7 @@ None.
 - Rows are shut out while the log's last two, leaving aside damaged lines and headings, are both no later than the latest reading. The results stay on the screen, and u works. If the log then goes missing, its last results still aren't saved.
 - A gap is more than `max_gap_seconds` between one temperature and the next, among the rows that stand. It begins at the earlier one. One line gives the gaps' number, their total in hours and whole minutes, and when the latest began. They change no age and refuse nothing.
 - A log that's replaced, cut or edited is read again from the start. An edit in place that keeps the length, and arrives along with new rows, may go unnoticed until s or a restart, except while rows are shut out. One that lands while s is reading makes s begin again.
-- No results are shown or saved, and no decision is taken, until the log has been read to its end. The same goes while a standing decision is from before the log's first reading or after its last. The board names that decision, and u undoes it.
+- No results are shown or saved, and no decision is taken, until the log has been read to its end. The same goes while a standing decision is from before the log's first reading or after its last, or its date now belongs to another row. The board names that decision, and u undoes it.
 - While s is reading the files again, only quitting works, which leaves results.csv alone. Afterwards the same sample is chosen, or the first if it has left the plan. If the plan or the decisions would stop a start, s says why and the board goes on as it was.
 - If s drops decisions that stood on the board, the screen says how many until the next key, even if the table then can't be saved. One is dropped if decisions.json no longer has a standing decision with the same sample, action and reading. There's no warning when an old decisions.json brings one back.
 - If the log goes missing or can't be read, the last results stay on the screen with a warning and can be saved, whatever has become of the other files, but no removal, dismissal or undo is taken.

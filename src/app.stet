@@ -142,13 +142,20 @@ pub fn App.hold_up(self) -> Text? {
       and @log.is_at_end()
       and @board.time is not none
       and @board.applied == standing(@made)
-      and @spans_decisions())
+      and @spans_decisions()
+      and every decision in @made { decision.undone is not none or not @has_moved(decision) })
 
   if @parser.header_problem() is some(reason) { return "Can't use {log_file}: {reason}." }
   percent = @log.percent_read()
   if percent < 100 { return @log_error else "Reading {log_file}: {percent}%" }
   if @stray_decision() is some(at) {
     stray = @made[at]
+    if @board.spans(stray.after_reading) {
+      return "A decision about {stray.sample}, made at {stray.after_reading}, no longer fits: "
+        + "another row of {log_file} now has that date. Restore the log, or if the log is right, "
+        + "press u to undo the decision, and take it again."
+    }
+
     misfit = if @board.begins_after(stray.after_reading) { "begins after" } else { "ends before" }
     return "{log_file} {misfit} a decision about {stray.sample}, made at {stray.after_reading}. "
       + "Restore the whole log, or if the log is right, press u to undo the decision."
@@ -172,6 +179,13 @@ spec fn App.spans_decisions(self) -> Bool {
         and first.time <= decision.after_reading <= last.time
     }
   }
+}
+
+// Whether the decision's date now belongs to another row than the one where it was taken.
+fn App.has_moved(self, decision: Decision) -> Bool {
+  decision.place is some(before)
+    and @board.places_reached.get(decision.after_reading) is some(now)
+    and @parser.tally.shows_other_row(before, now)
 }
 
 // Why this can't be done to the sample in this row right now.
@@ -223,6 +237,7 @@ pub fn App.decide(edit self, row: Size, action: Action, now: Moment) {
         action,
         after_reading,
         recorded: now,
+        place: (old @board).place,
       }
 
       @made == old @made + [decision]
@@ -235,7 +250,14 @@ pub fn App.decide(edit self, row: Size, action: Action, now: Moment) {
 
   if @objection(row, action) is some(reason) { fail Refusal { reason } }
   after_reading = @board.time else panic("a board with no hold-up has a reading")
-  decision = Decision { sample: @board.channels[row].name, action, after_reading, recorded: now }
+  decision = Decision {
+    sample: @board.channels[row].name,
+    action,
+    after_reading,
+    recorded: now,
+    place: @board.place,
+  }
+
   made = @made + [decision]
   save_decisions(@folder, @made, made)
   @made = made
@@ -261,11 +283,12 @@ pub spec fn App.has_decision(self, row: Size) -> Bool {
   any decision in @made { stands_for(decision, @board.channels[row].name) }
 }
 
-// The position in `made` of a standing decision that lies outside the log, once that's read.
+// The position in `made` of a standing decision that doesn't fit the log, once that's read.
 pub fn App.stray_decision(self) -> Size? {
   if not @has_read_log() { return none }
   @made.find_last_where(
-    decision => decision.undone is none and not @board.spans(decision.after_reading)
+    decision => decision.undone is none
+      and (not @board.spans(decision.after_reading) or @has_moved(decision))
   )
 }
 

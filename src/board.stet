@@ -4,6 +4,7 @@ import ./decisions { Decision, is_in_order, standing }
 import ./fate { Fate, Subject, fate_of, points_in, verdict_on }
 import ./gaps { Gaps }
 import ./limit { Limit, own_limit }
+import ./places { Place }
 import ./plan { Plan, are_distinct }
 import ./readings { Reading, Resistance }
 import ./sample { Outcome, Sample, Verdict }
@@ -34,6 +35,10 @@ pub type Board {
   // The times of the first reading and of the latest.
   pub readonly began: Moment? = none,
   pub readonly time: Moment? = none,
+  // Where the latest reading is in the log, and where each of the earlier runs' decisions has taken
+  // effect, by its date.
+  pub readonly place: Place? = none,
+  pub readonly places_reached: Map<Moment, Place> = Map(),
   pub readonly temperatures: Deque<Celsius> = Deque(),
   pub readonly gaps: Gaps = Gaps {},
   // Earlier runs' decisions that the log hasn't reached yet, in order.
@@ -246,6 +251,7 @@ fn Board.apply_next(edit self) {
   claim @pending == (old @pending)[1..] and @applied == old @applied + [(old @pending)[0]]
 
   next = @pending.remove(0)
+  if @place is some(place) { @places_reached[next.after_reading] = place }
   proof names_differ(@channels, @plan)
   carry_out(next, edit @channels)
   @applied = proof_only(@applied + [next])
@@ -272,7 +278,7 @@ fn Board.measure(edit self, reading: Reading) {
   }
 
   if @began is none { @began = reading.time }
-  @time = reading.time
+  (@time, @place) = (reading.time, reading.place)
   @readings = proof_only(@readings + [reading])
   var is_soaked = false
   if reading.celsius is some(celsius) {

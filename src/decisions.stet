@@ -1,5 +1,6 @@
 // What the technicians have decided. The log and these decisions together determine every result.
 import json { Json }
+import ./places { Place }
 
 // `unplugged_intact` is the removal of a sample that the board had taken for failed.
 pub table Action   | noun: Str   | applies_to_failed: Bool {
@@ -16,6 +17,8 @@ pub data Decision {
   // These two are by the computer's clock. A decision that's undone stays on record.
   recorded: Moment,
   undone: Moment? = none,
+  // Where that reading was in the log. Earlier releases didn't save this.
+  place: Place? = none,
 }
 
 data Saved { decisions: List<Decision> }
@@ -41,13 +44,14 @@ pub fn in_effect(made: [Decision]) -> List<Decision> {
   ordered
 }
 
-// How many of the decisions that stood before no longer do. When one was recorded changes no
-// result, so it doesn't tell two apart.
+// How many of the decisions that stood before no longer do. Two are the same if they have the same
+// sample, action and reading.
 pub fn count_dropped(before: [Decision], after: [Decision]) -> Size {
   var unmatched = in_effect(after), dropped: Size = 0
   for decision in in_effect(before) {
-    kept =
-      unmatched.find_where(other => Decision { ..other, recorded: decision.recorded } == decision)
+    kept = unmatched.find_where(
+      other => Decision { ..other, recorded: decision.recorded, place: decision.place } == decision
+    )
     if kept is some(at) { _ = unmatched.remove(at) } else { dropped += 1 }
   }
 

@@ -2,6 +2,7 @@
 import csv
 import time
 import ./cycles { Celsius }
+import ./places { Place, Tally }
 
 pub const time_column = "time"
 pub const temperature_column = "celsius"
@@ -11,7 +12,13 @@ pub type Ohms = F64 where it >= 0.0
 pub type Resistance = ohms(Ohms) | open
 
 // One row of the log. A none is a cell that's blank or unreadable.
-pub data Reading { time: Moment, celsius: Celsius?, resistances: List<Resistance?> }
+pub data Reading {
+  time: Moment,
+  celsius: Celsius?,
+  resistances: List<Resistance?>,
+  // The parser fills this in once the row's cells have been read.
+  place: Place? = none,
+}
 
 // Something in the log that had to be left out.
 pub data Problem { line: Size, reason: Text }
@@ -31,6 +38,7 @@ pub type Parser {
   line_number: Size = 0,
   // The text of the last line that wasn't damaged or headings.
   last_row: Text = "",
+  pub readonly tally: Tally = Tally.new(),
   pub readonly latest_time: Moment? = none,
   // The line that has that time.
   pub readonly latest_line: Size = 0,
@@ -118,11 +126,12 @@ pub fn Parser.is_shut_out(self) -> Bool { @rows_behind >= 2 }
 fn Parser.add_line(edit self, line: Str, edit readings: List<Reading>) {
   if line.is_empty() { return }
   row = @read_line(line) catch damage {
-    @stop_at_hidden_headings(line)
+    @note_damage(line)
     fail damage
   }
 
-  reading = take row else return
+  var reading = take row else return
+  reading.place = @tally.add_row(reading.time, reading.celsius, is_copy: line == @last_row)
   @last_row = line
   @put_in_order(reading, edit readings)
 }
@@ -157,10 +166,12 @@ fn later_header(cells: [Text], sample_names: [Text], line: Size) -> Header {
   :found(columns)
 }
 
-// Headings that follow a half-written row, or are spelled another way, look like a damaged line.
-// The rows below can't be trusted unless their columns are where they were.
-fn Parser.stop_at_hidden_headings(edit self, line: Str) {
+fn Parser.note_damage(edit self, line: Str) {
   :found(columns) = @header else return
+  @tally.add_damaged(line, columns.headings.size)
+
+  // Headings that follow a half-written row, or are spelled another way, look like a damaged line.
+  // The rows below can't be trusted unless their columns are where they were.
   if @names_columns(line) and not ends_with_headings(line, columns) {
     @header = :unusable(
       "line {@line_number} seems to have new headings. Give them a line of their own, with the "

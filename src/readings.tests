@@ -4,9 +4,10 @@ fn new_parser() -> Parser { Parser.new(["A1", "A2"], 90s) }
 
 fn at(minute: Int) -> Moment { Moment.epoch() + 1m * minute }
 
+// The readings have just what their cells gave them, and no places.
 fn read_all(log: [u8]) -> (List<Reading>, Parser) {
   var parser = new_parser()
-  readings = parser.add(log)
+  readings = parser.add(log).map(reading => Reading { ..reading, place: none })
   (readings, parser)
 }
 
@@ -86,9 +87,9 @@ test "readings always come out in order of time" (minutes: List<u8>) {
 test "it doesn't matter where the log is cut into pieces" {
   log = "{header}{at(1)},125,0.5,open\r\n{at(2)},12.5,10.25,1\n{at(3)},20,1,1"
   cut = each(0..log.size)
-  var parser = new_parser()
+  var parser = new_parser(), uncut = new_parser()
   first = parser.add(log.bytes[..cut])
-  expect first + parser.add(log.bytes[cut..]) == read_all(log).0
+  expect first + parser.add(log.bytes[cut..]) == uncut.add(log)
   expect read_all(log).0.size == 2
 }
 
@@ -120,8 +121,8 @@ test "a column that's given to something else is no longer read as the sample's"
 }
 
 // A run of the logger writes its headings, with two pairs of columns swapped, and then two rows.
-data Run { swaps: [(Place, Place); 2], has_mark: Bool }
-type Place = Size where it < 6
+data Run { swaps: [(Column, Column); 2], has_mark: Bool }
+type Column = Size where it < 6
 type Runs = List<Run> where 1 <= it.size <= 5
 
 test "each value is read by the headings above it, however often they change" (runs: Runs) {
@@ -148,7 +149,7 @@ test "each value is read by the headings above it, however often they change" (r
 // headings.
 data Outage { kept_bytes: KeptBytes, has_nuls: Bool, swaps: Swaps, style: Style }
 type KeptBytes = Size where it <= 48
-type Swaps = List<(Place, Place)> where it.size <= 2
+type Swaps = List<(Column, Column)> where it.size <= 2
 type Style = plain | capitals | quoted | marked
 
 test "whatever headings follow a broken row, the rows below are read rightly or the line is named" (
