@@ -43,7 +43,7 @@ None.
 - A failed sample can't be removed with r, so taking a cracked joint out for analysis leaves it a failure.
 - A dismissal covers every bad reading before it and starts the run and the events afresh, so a fixture that's still faulty fails the sample again. Cycles during the fault count once the sample reads good.
 - A decision takes effect at the log's latest reading. One that's undone stays in decisions.json, marked with the time.
-- A decision's row is the latest reading at or before its date. Rows are numbered without headings, blank lines or damaged lines, but with those that were left out for their dates. The number may rise by as many rows as the damaged lines that have gone from above it could have held, which is one each, and one more for each full row's worth of commas. An exact copy of the row before it counts as a damaged line here.
+- A decision's row is the latest reading at or before its date. Rows are numbered without headings, blank lines or damaged lines, but with those that were left out for their dates. The number may rise by as many rows as the damaged lines that have gone from above it could have held, which is one each, and one more for each full row's worth of commas. It may fall in the same way for lines that have been damaged since. An exact copy of the row before it counts as a damaged line here.
 - A decision or an undo whose save fails is refused. If the disk kept it anyway, it appears after a restart or s, and until then it's one that the board hasn't read.
 - A decision in decisions.json counts as unread unless the board has it exactly, so also if only one of the two has undone it. The refusal comes when the question is answered. A file that's missing, or only lacks decisions, gets all of the board's again.
 - The plan is read at the start and by s, and a changed one applies to the whole log. A recorded removal stands, whatever the new limits say, and sets aside any failure that they put before it. A recorded dismissal starts the run and the events afresh even if they put no failure there.

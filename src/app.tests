@@ -452,3 +452,16 @@ test "a decision stays at its own row or stops the results, and only a new date 
     }
   }
 }
+
+test "a decision still fits if a corrected resistance makes a row a copy of the one before" {
+  row = "{fixtures.time_of_row(5)},-40,1,1,1,1\n"
+  start = log_header + log_rows(["...."])
+  io.save(plan_file, plan_json)
+  io.save(log_file, start + row.replace(",1\n", ",9\n") + log_rows(["...."], 1))
+  var state = reopened()
+  state.decide(0, :removed_intact, noon)
+
+  io.save(log_file, start + row + log_rows(["...."], 1))
+  state = reopened()
+  expect state.hold_up() is none and state.board.ages(0, :removed) == [2]
+}

@@ -39,8 +39,9 @@ pub fn Tally.shows_other_row(self, before: Place, now: Place) -> Bool {
   has_same_start = now.first.time == before.first.time
     or (now.first.millicelsius == before.first.millicelsius and @rows >= before.row)
 
-  mended = max(before.damage - now.damage, 0)
-  has_same_start and not (before.row <= now.row <= before.row + mended)
+  // Rows may only have come out of the damage, or gone into it.
+  mended = before.damage - now.damage
+  has_same_start and not (min(mended, 0) <= now.row - before.row <= max(mended, 0))
 }
 
 fn in_thousandths(celsius: Celsius) -> Int {
