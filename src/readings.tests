@@ -95,11 +95,20 @@ test "it doesn't matter where the log is cut into pieces" {
 
 test "no bytes but new headings stop it from reading the rows after them" (noise: List<u8>) {
   (readings, parser) = read_all(concat([header, noise, "\n{at(1)},20,1,1\n{at(2)},20,1,1\n"]))
-  has_headings =
-    ["time", "celsius", "a1", "a2"].count(name => noise.lower_ascii().contains(name)) >= 2
+  text = noise.utf8_lossy().lower_ascii().replace("\"", "")
+  cells = text.replace("\n", ",").split(',').list()
+  has_headings = ["time", "celsius", "a1", "a2"].count(name => text.contains(name)) >= 2
+    or ["time", "celsius"].any(name => cells.count(cell => cell.trim().ends_with(name)) >= 2)
   is_reported =
     parser.header_problem() is not none or parser.latest_problem?.line == parser.line_number
   expect readings.last()?.time == at(2) or (has_headings and is_reported)
+}
+
+test "two different cells that end in the same name, or a name with a stray quote, count as names" {
+  line = each("time,\0time", `A"2,A1`)
+  (readings, parser) = read_all("{header}{line}\n{at(1)},20,1,1\n{at(2)},20,1,1\n")
+  expect readings.is_empty()
+  expect parser.header_problem() is some(reason) and reason.starts_with("line 2 ")
 }
 
 test "later headings that are cut short are refused, by their line" {
