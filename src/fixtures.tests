@@ -1,4 +1,4 @@
-// A small test, with its plan and its log, that the other tests share.
+// The Trial: a small test, with its plan and its log, that the other tests share.
 import ./plan { Plan }
 import ./readings { Parser, Reading }
 import ./survival { Life }
@@ -41,9 +41,15 @@ pub fn log_rows(cycles: [Str], first: Int = 0) -> Text {
   rows
 }
 
+// A whole log of these cycles.
+pub fn log_of(cycles: [Str]) -> Text { log_header + log_rows(cycles) }
+
+// The same, with enough blank lines after it that it takes three steps to read.
+pub fn long_log_of(cycles: [Str]) -> Text { log_of(cycles) + "{" ".repeat(9999)}\n".repeat(250) }
+
 pub fn readings_of(cycles: [Str]) -> List<Reading> {
   var parser = Parser.new(small_plan().sample_names(), 90s)
-  parser.add(log_header + log_rows(cycles))
+  parser.add(log_of(cycles))
 }
 
 pub fn lives_of(failed: [Size], censored: [Size]) -> List<Life> {

@@ -4,29 +4,33 @@ import io
 import system { FakeDisk }
 import time
 import ./decisions
-import ./fixtures { log_header, log_rows, plan_json, time_of_row }
+import ./fixtures { log_header, log_of, log_rows, long_log_of, plan_json, time_of_row }
 import ./results
 
 with Fs, Disk, FileInfo, FileControl = FakeDisk.new()
 
-const up = "\x1b[A"
-const down = "\x1b[B"
+pub const up = "\x1b[A"
+pub const down = "\x1b[B"
 
-type Bench {
+pub data Bench {
   state: App,
   controls: Controls = Controls {},
   session: ui.Session,
   now: Moment = Moment.epoch(),
 }
 
-// A board that has read these cycles, as `log_rows` writes them.
-fn bench_after(cycles: [Str], size: (Int, Int) = (80, 24)) -> Bench {
-  io.save(app.plan_file, plan_json)
-  io.save(app.log_file, log_header + log_rows(cycles))
-  opened_bench(size)
+// What results.csv has for each sample: its whole row, and its age and outcome, as in "50 failed".
+pub data Table { rows: List<Text>, ages: List<Text> }
+
+// Writes the test's two files, and starts a board on them.
+pub fn Bench.open(test_plan: Str, log: Str, size: (Int, Int) = (80, 24)) -> Bench {
+  io.save(app.plan_file, test_plan)
+  io.save(app.log_file, log)
+  Bench.start(size)
 }
 
-fn opened_bench(size: (Int, Int) = (80, 24)) -> Bench {
+// Starts a board on the folder as it is, for a restart or a second board.
+pub fn Bench.start(size: (Int, Int) = (80, 24)) -> Bench {
   var bench = Bench { state: App.open("."), session: ui.Session.new(size) }
   _ = bench.press("")
   _ = bench.wait()
@@ -34,7 +38,7 @@ fn opened_bench(size: (Int, Int) = (80, 24)) -> Bench {
 }
 
 // Returns the screen, with each run of spaces made into one.
-fn Bench.press(edit self, keys: Str) -> Text {
+pub fn Bench.press(edit self, keys: Str) -> Text {
   @session.send_keys(keys)
   frame = @session.render((edit provider) => with ui.View = edit provider {
     show(edit @state, edit @controls, @now)
@@ -43,18 +47,73 @@ fn Bench.press(edit self, keys: Str) -> Text {
   frame.text().lines().map(line => line.words().list().join(" ")).join("\n")
 }
 
-fn Bench.wait(edit self) -> Text {
+// Gives the board one look at the log.
+pub fn Bench.wait(edit self) -> Text {
   @session.advance(poll_interval)
   @press("")
 }
 
-fn Bench.log(edit self, rows: Str) -> Text {
+// Appends to the log, as the logger would.
+pub fn Bench.log(edit self, rows: Str) -> Text {
   io.append_lines(app.log_file, rows)
   @wait()
 }
 
+// Waits until the board has noticed a change in the log, and has read it all.
+pub fn Bench.settle(edit self) -> Text {
+  _ = @wait()
+  while @state.is_catching_up() { _ = @wait() }
+  @press("")
+}
+
+// Lets a notice run out.
+pub fn Bench.outlast_notice(edit self) { @session.advance(notice_time) }
+
+pub fn Bench.warning_count(self) -> Int { warnings(@state, @now).size }
+
+// Presses s, expects it to save, and reads the table back.
+pub fn Bench.save(edit self) -> Table {
+  expect @press("s").contains("Saved")
+  saved = io.read_text(app.results_file)
+  Table {
+    rows: saved.lines()[1..].map(line => Text(line)),
+    ages: csv.rows(saved, ',')[1..].map(cells => cells[2..4].join(" ")),
+  }
+}
+
+pub fn Bench.finish_saving(edit self) -> Text {
+  while @controls.saving is not none { _ = @wait() }
+  @press("")
+}
+
+// The table that a board which started now would save, if any.
+pub fn table_after_restart() -> Text? {
+  var restarted = App.open(".") catch _ { return none }
+  while restarted.is_catching_up() { restarted.poll() }
+  if restarted.hold_up() is not none { return none }
+  results.to_csv(restarted.board)
+}
+
+pub fn decisions_on_disk() -> List<decisions.Decision> {
+  decisions.decode(io.read(app.decisions_file))
+}
+
+// Writes over the file from its first byte, without cutting it first.
+pub fn write_in_place(path: Path, text: Str) {
+  Fs.time += 1_000_000_000
+  file = io.open_to_write(path)
+  file.write_at(0, text)
+}
+
+// The lines of a screen that are about the Trial's samples and designs.
+pub fn panels_in(screen: Str) -> List<Text> {
+  screen.lines()
+    .filter(line => line.contains("Lead") or line.contains("Tin"))
+    .map(line => Text(line))
+}
+
 test "each sample shows its reading, age and state" {
-  var bench = bench_after(["....", "x..."])
+  var bench = Bench.open(plan_json, log_of(["....", "x..."]))
   screen = bench.log("{time_of_row(12)},20,open,0.01234,7.5,\n")
   expect screen.contains("Samples: 1 failed, latest A1")
   expect screen.contains("A1 Lead open 1 FAILED") and screen.contains("A2 Lead 0.0123 2 running")
@@ -63,7 +122,7 @@ test "each sample shows its reading, age and state" {
 }
 
 test "the chamber shows its count, its hold and what didn't count" {
-  var bench = bench_after(["...."])
+  var bench = Bench.open(plan_json, log_of(["...."]))
   expect bench.press("").contains("1 cycle Between cycles -40.0 °C")
   expect bench.press("").contains("███▁▁▁")
   var rows = ""
@@ -76,47 +135,47 @@ test "the chamber shows its count, its hold and what didn't count" {
 }
 
 test "the arrows choose a sample, and n goes round the ones that need a look" {
-  var bench = bench_after(["....", ".x..", "... "])
+  var bench = Bench.open(plan_json, log_of(["....", ".x..", "... "]))
   expect bench.press("n").contains("A2 failed after 1 cycle, confirmed on 1970-01-01 00:08:00 UTC.")
   expect bench.press("n").contains("B2 has survived 2 cycles.")
   expect bench.press("n{down}").contains("B1 has survived 3 cycles.")
 }
 
 test "a median appears only when its design's curve reaches one half" {
-  var bench = bench_after(["....", "....", "...."])
+  var bench = Bench.open(plan_json, log_of(["....", "....", "...."]))
   expect bench.press("").contains("1 Lead 2 0 0 100.0% -")
   screen = bench.log(log_rows(["x..."], 3))
   expect screen.contains("1 Lead 1 1 0 50.0% 3") and screen.contains("2 Tin 2 0 0 100.0% -")
 }
 
 test "z gives the curves the whole screen, and takes it back" {
-  var bench = bench_after(["...."])
+  var bench = Bench.open(plan_json, log_of(["...."]))
   zoomed = bench.press("z")
   expect zoomed.contains("Median") and not zoomed.contains("Samples")
   expect bench.press("z{down}").contains("A2 has survived")
 }
 
 test "the selected sample's design stays in a table that's too short for all" {
-  var bench = bench_after(["...."], (80, 14))
+  var bench = Bench.open(plan_json, log_of(["...."]), (80, 14))
   expect not bench.press("").contains("2 Tin 2 0 0")
   expect bench.press(down + down).contains("2 Tin 2 0 0")
 }
 
 test "a removal is asked about first, and then outlasts the empty channel's readings" {
-  var bench = bench_after(["....", "...."])
+  var bench = Bench.open(plan_json, log_of(["....", "...."]))
   expect bench.press("r").contains("Was it removed intact, after 2 cycles?")
   expect bench.press(each("n", "\x1b")).contains("A1 Lead 1.0000 2 running")
   expect bench.press("ry").contains("Recorded the removal of A1.")
   screen = bench.log(log_rows(["x..."], 2))
   expect screen.contains("A1 Lead 2 removed") and screen.contains("1 Lead 1 0 1 100.0% -")
 
-  bench.session.advance(notice_time)
+  bench.outlast_notice()
   expect bench.press("").contains("A1 was removed intact after 2 cycles")
 }
 
 test "dismissing a fault takes the failure and its median off the board" {
   (key, figures) = each(("y", "1 Lead 2 0 0 100.0% -"), ("i", "1 Lead 1 0 1 100.0% -"))
-  var bench = bench_after(["....", "x...", "...."])
+  var bench = Bench.open(plan_json, log_of(["....", "x...", "...."]))
   expect bench.press("r").contains("A1 has failed, so it can't be removed intact.")
   expect bench.press("d{key}").contains(figures)
 
@@ -129,13 +188,13 @@ test "dismissing a fault takes the failure and its median off the board" {
 }
 
 test "a notice gives way when another sample is chosen" {
-  var bench = bench_after(["...."])
+  var bench = Bench.open(plan_json, log_of(["...."]))
   expect bench.press("d").contains("A1 has no failure to dismiss.")
   expect bench.press(down).contains("A2 has survived 1 cycle.")
 }
 
 test "a sample that fails while its removal is being asked about stays failed" {
-  var bench = bench_after(["...."])
+  var bench = Bench.open(plan_json, log_of(["...."]))
   _ = bench.press("r")
   _ = bench.log(log_rows(["x..."], 1))
   screen = bench.press("y")
@@ -143,7 +202,7 @@ test "a sample that fails while its removal is being asked about stays failed" {
 }
 
 test "no keys or clicks turn a sound sample into a failure" (choices: List<u8>) {
-  var bench = bench_after(["....", "x..."])
+  var bench = Bench.open(plan_json, log_of(["....", "x..."]))
   for choice in choices.first_items(25) {
     events = bench.session.active_events()
     bench.session.send_event(events[choice % events.size])
@@ -153,7 +212,7 @@ test "no keys or clicks turn a sound sample into a failure" (choices: List<u8>) 
 }
 
 test "a table that can't be saved, or would be incomplete, leaves the last one alone" {
-  var bench = bench_after(["...."])
+  var bench = Bench.open(plan_json, log_of(["...."]))
   io.save(app.results_file, "earlier")
   if each(true, false) {
     Fs.free_bytes = 0
@@ -168,7 +227,7 @@ test "a table that can't be saved, or would be incomplete, leaves the last one a
 }
 
 test "trouble with the log is shown" {
-  var bench = bench_after(["...."])
+  var bench = Bench.open(plan_json, log_of(["...."]))
   expect bench.log("oops\n").contains("1 problem in the log. Line 8: expected 6 cells, but found 1")
   expect not bench.wait().contains("No reading")
   bench.now = time_of_row(5) + 90m + 20s
@@ -178,7 +237,7 @@ test "trouble with the log is shown" {
 }
 
 test "a screen of any size can be drawn" (columns: u8, rows: u8) {
-  _ = bench_after(["....", "x..."], (Int(columns), Int(rows)))
+  _ = Bench.open(plan_json, log_of(["....", "x..."]), (Int(columns), Int(rows)))
 }
 
 // A plain model of a sample. Its history has a mark for each cycle, as in `log_rows`, and a d or an
@@ -252,9 +311,10 @@ test "the screen and results.csv agree with a plain model, through any keys and 
   happenings: Happenings,
 ) {
   // Two samples begin as failed, and the columns aren't in the plan's order.
-  io.save(app.plan_file, plan_json.replace(`"A2"`, `"A2", "A3"`).replace(`"B2"`, `"B2", "B3"`))
-  io.save(app.log_file, "time,celsius,B3,B2,B1,A3,A2,A1\n" + log_rows(["......", "..x..x"]))
-  var bench = opened_bench()
+  var bench = Bench.open(
+    plan_json.replace(`"A2"`, `"A2", "A3"`).replace(`"B2"`, `"B2", "B3"`),
+    "time,celsius,B3,B2,B1,A3,A2,A1\n" + log_rows(["......", "..x..x"]),
+  )
   var histories: List<Text> = [".x", "..", "..", ".x", "..", ".."]
   var cycles = 2
   for happening in happenings {
@@ -286,7 +346,7 @@ test "the screen and results.csv agree with a plain model, through any keys and 
           }
         }
       }
-      :restart => bench = opened_bench()
+      :restart => bench = Bench.start()
     }
 
     bench.expect_results(histories)
@@ -340,27 +400,21 @@ fn lot_bench(b1: fn(Int) -> Text) -> Bench {
 }
 
 fn lot_restarted() -> Bench {
-  var bench = opened_bench()
+  var bench = Bench.start()
   _ = bench.press(down + down)
   bench
 }
 
-// Saves the results, and returns the last sample's row.
-fn Bench.saved_row(edit self) -> Text {
-  expect @press("s").contains("Saved")
-  io.read_text(app.results_file).lines().last() else panic("the table has rows")
-}
-
 test "a sample taken out long after a fixture fault keeps the cycles that it survived since" {
   var bench = lot_bench(loose_in_21)
-  expect bench.saved_row() == "B1,SAC305,20,failed,1,2027-01-01T10:04:00.000Z,0,,run"
+  expect bench.save().rows[2] == "B1,SAC305,20,failed,1,2027-01-01T10:04:00.000Z,0,,run"
   expect bench.press("").contains("2 SAC305 0 1 0 0.0% 20")
 
   expect bench.press("di").contains("2 SAC305 0 0 1 100.0% -")
   removed = "B1,SAC305,100,removed,0,2027-01-03T01:59:00.000Z,0,,"
-  expect bench.saved_row() == removed
+  expect bench.save().rows[2] == removed
   expect bench.log(lot_rows(3000, 300, loose_in_21)).contains("110 cycles")
-  expect bench.saved_row() == removed
+  expect bench.save().rows[2] == removed
 }
 
 test "the question about a fault gives the age that the sample would get" {
@@ -371,42 +425,42 @@ test "the question about a fault gives the age that the sample would get" {
 test "a dismissal gives the sample its age at once, with no further reading" {
   var bench = lot_bench(loose_in_21)
   expect bench.press("dy").contains("B1 SAC305 1.0000 100 running")
-  expect bench.saved_row() == "B1,SAC305,100,running,0,,1,,"
+  expect bench.save().rows[2] == "B1,SAC305,100,running,0,,1,,"
   expect bench.press("r").contains("Was it removed intact, after 100 cycles?")
   _ = bench.press("y")
-  expect bench.saved_row() == "B1,SAC305,100,removed,0,2027-01-03T01:59:00.000Z,1,,"
+  expect bench.save().rows[2] == "B1,SAC305,100,removed,0,2027-01-03T01:59:00.000Z,1,,"
 }
 
 test "a sample that cracked behind an old fault fails again at the age of its crack" {
   var bench = lot_bench(cycle => if cycle >= 61 { "open" } else { loose_in_21(cycle) })
   _ = bench.press("dy")
-  expect bench.saved_row() == "B1,SAC305,60,running,0,,1,,"
+  expect bench.save().rows[2] == "B1,SAC305,60,running,0,,1,,"
   _ = bench.log(lot_rows(3000, 4, _ => "open"))
-  expect bench.saved_row() == "B1,SAC305,60,running,0,,1,,"
+  expect bench.save().rows[2] == "B1,SAC305,60,running,0,,1,,"
   _ = bench.log(lot_rows(3004, 1, _ => "open"))
 
   if each(false, true) { bench = lot_restarted() }
-  expect bench.saved_row() == "B1,SAC305,60,failed,1,2027-01-03T02:04:00.000Z,1,,run"
+  expect bench.save().rows[2] == "B1,SAC305,60,failed,1,2027-01-03T02:04:00.000Z,1,,run"
   expect bench.press("").contains("2 SAC305 0 1 0 0.0% 60")
 }
 
 test "a dismissal gives no age for cycles in which the sample wasn't measured" {
   var bench = lot_bench(cycle => if cycle >= 71 { "" } else { loose_in_21(cycle) })
   _ = bench.press("dy")
-  expect bench.saved_row() == "B1,SAC305,70,running,0,,1,,"
+  expect bench.save().rows[2] == "B1,SAC305,70,running,0,,1,,"
 }
 
 test "a sample that never read good again is taken out at the age of its failure" {
   var bench = lot_bench(cycle => if cycle >= 51 { "open" } else { "1.0" })
   _ = bench.press("di")
-  expect bench.saved_row() == "B1,SAC305,50,removed,0,2027-01-03T01:59:00.000Z,0,,"
+  expect bench.save().rows[2] == "B1,SAC305,50,removed,0,2027-01-03T01:59:00.000Z,0,,"
 }
 
 test "undo brings back a failure with its old age and time" {
   var bench = lot_bench(loose_in_21)
   _ = bench.press(each("diuy", "dyuy"))
   _ = bench.wait()
-  expect bench.saved_row() == "B1,SAC305,20,failed,1,2027-01-01T10:04:00.000Z,0,,run"
+  expect bench.save().rows[2] == "B1,SAC305,20,failed,1,2027-01-01T10:04:00.000Z,0,,run"
 }
 
 test "a saved decision gives the cycles that were survived up to its own reading" {
@@ -425,24 +479,22 @@ test "a saved decision gives the cycles that were survived up to its own reading
 
   io.save(app.decisions_file, saved)
   var bench = lot_bench(loose_in_21)
-  expect bench.saved_row() == "B1,SAC305,80,removed,0,2027-01-02T15:59:00.000Z,0,,"
+  expect bench.save().rows[2] == "B1,SAC305,80,removed,0,2027-01-02T15:59:00.000Z,0,,"
 }
 
 test "a decision made under a wrong date can be undone once the date is corrected" {
-  var bench = bench_after(["....", "...."])
+  var bench = Bench.open(plan_json, log_of(["....", "...."]))
   _ = bench.log(log_rows(["...."], 1_000_000))
   expect bench.press("{down}ry{up}").contains("A2 Lead 3 removed")
 
-  io.save(app.log_file, log_header + log_rows(["....", "....", "....", "...."]))
-  if each(false, true) { bench = opened_bench() }
+  io.save(app.log_file, log_of(["....", "....", "....", "...."]))
+  if each(false, true) { bench = Bench.start() }
   _ = bench.wait()
   expect bench.wait().contains("ends before a decision")
   expect bench.press("u").contains("Undo its removal")
   _ = bench.press("y")
   expect bench.wait().contains("A2 Lead 1.0000 4 running")
 }
-
-fn saved_decisions() -> List<decisions.Decision> { decisions.decode(io.read(app.decisions_file)) }
 
 // In each of six cycles, one sample's failure is set aside by y or by i.
 type Turns = List<(Sample, Bool)> where it.size == 6
@@ -451,7 +503,7 @@ type Sample = Size where it < 4
 test "whatever part of the log is left, the keys bring the board back with the decisions in it" (
   turns: Turns,
 ) {
-  var bench = bench_after(["...."])
+  var bench = Bench.open(plan_json, log_of(["...."]))
   for cycle, (row, is_taken_out) in turns {
     _ = bench.log(log_rows(["xxxx"], cycle + 1))
     _ = bench.press(up.repeat(3) + down.repeat(row) + if is_taken_out { "di" } else { "dy" })
@@ -468,33 +520,33 @@ test "whatever part of the log is left, the keys bring the board back with the d
 
   _ = bench.wait()
   expect bench.press("s").contains("Saved")
-  for decision in saved_decisions() {
+  for decision in decisions_on_disk() {
     expect (decision.undone is none)
       == (time_of_row(start) <= decision.after_reading < time_of_row(end))
   }
 }
 
 test "a logger that starts its file afresh doesn't take away a removed sample's cycles" {
-  var bench = bench_after(["....", "....", "...."])
+  var bench = Bench.open(plan_json, log_of(["....", "....", "...."]))
   _ = bench.press("ry")
   removed = "A1,Lead,3,removed"
   expect bench.press("s").contains("Saved") and io.read_text(app.results_file).contains(removed)
 
   io.save(app.log_file, log_header + log_rows(["x..."], 3))
-  if each(false, true) { bench = opened_bench() }
+  if each(false, true) { bench = Bench.start() }
   _ = bench.wait()
   _ = bench.wait()
   screen = bench.press("s")
   expect io.read_text(app.results_file).contains(removed)
   expect screen.contains("readings.csv begins after a decision about A1")
 
-  io.save(app.log_file, log_header + log_rows(["....", "....", "....", "x..."]))
+  io.save(app.log_file, log_of(["....", "....", "....", "x..."]))
   _ = bench.wait()
   expect bench.wait().contains("A1 Lead 3 removed")
 }
 
 test "a removal isn't recorded at an old age while the log can't be read" {
-  var bench = bench_after(["...."])
+  var bench = Bench.open(plan_json, log_of(["...."]))
   (before, after) = each(("", "ry"), ("r", "y"))
   _ = bench.press(before)
   io.rename(app.log_file, "elsewhere.csv")
@@ -518,16 +570,10 @@ fn lot_log(last_line: Int, change: fn(Int, Text) -> Text) -> Text {
 fn lot_opened(log: Str) -> Bench {
   io.save(app.plan_file, lot_plan)
   io.save(app.log_file, log)
-  opened_bench()
+  Bench.start()
 }
 
 fn with_ohms(row: Str, a1: Str, a2: Str = "1.0") -> Text { row.replace(",1.0,1.0,", ",{a1},{a2},") }
-
-// Saves the results, and returns each sample's age and outcome.
-fn Bench.saved_ages(edit self) -> List<Text> {
-  expect @press("s").contains("Saved")
-  csv.rows(io.read_text(app.results_file), ',')[1..].map(cells => cells[2..4].join(" "))
-}
 
 test "a negative overload is an open circuit, and any other negative resistance is unreadable" {
   var bench = lot_opened(lot_log(3001, (line, row) => if line >= 1502 {
@@ -540,7 +586,7 @@ test "a negative overload is an open circuit, and any other negative resistance 
   expect screen.contains("A1 failed after 50 cycles, confirmed on 2027-01-02 01:04:00 UTC.")
   expect screen.contains("1,500 problems in the log. Line 3001: the resistance of A2 is unreadable")
   expect screen.contains("1 SnPb 1 1 0 50.0% 50")
-  expect bench.saved_ages() == ["50 failed", "50 running", "100 running"]
+  expect bench.save().ages == ["50 failed", "50 running", "100 running"]
 }
 
 test "an outage is shown, with every other stretch that has no temperature for too long" {
@@ -554,12 +600,12 @@ test "an outage is shown, with every other stretch that has no temperature for t
   screen = bench.press("")
   expect screen.lines().has("{summary} in all. Latest began 2027-01-01 19:59:00 UTC.")
   expect screen.contains("80 cycles")
-  expect bench.saved_ages() == ["80 running", "80 running", "80 running"]
+  expect bench.save().ages == ["80 running", "80 running", "80 running"]
   expect bench.press("ry").contains("Recorded the removal of A1.")
 }
 
 test "gaps are among the rows that stand, and their seconds add up before they're rounded down" {
-  var bench = bench_after(["...."])
+  var bench = Bench.open(plan_json, log_of(["...."]))
   expect not bench.log("{time_of_row(999)},20,1,1,1,1\n{time_of_row(6)},20,1,1,1,1\n")
     .contains("gap")
 
@@ -570,25 +616,11 @@ test "gaps are among the rows that stand, and their seconds add up before they'r
 test "the line about gaps can be read whole, however many and long they are" {
   var rows = ""
   for step in 0..=1000 { rows.add("{Moment.epoch() + 70_000h * step},20,1,1,1,1\n") }
-  var bench = bench_after([])
+  var bench = Bench.open(plan_json, log_of([]))
   screen = bench.log("{rows}{Moment.epoch() + 70_000_000h + 1m},20,1,1,1,1\n")
   expect screen.lines().any(
     line => line.starts_with("1,000 gaps, 70000000 h 0 min in all.") and line.ends_with(":00 UTC.")
   )
-}
-
-// Writes over the file from its first byte, without cutting it first.
-fn write_in_place(path: Path, text: Str) {
-  Fs.time += 1_000_000_000
-  file = io.open_to_write(path)
-  file.write_at(0, text)
-}
-
-// Waits until the board has noticed a change in the log, and has read it all.
-fn Bench.settle(edit self) -> Text {
-  _ = @wait()
-  while @state.is_catching_up() { _ = @wait() }
-  @press("")
 }
 
 fn misdated_log() -> Text {
@@ -604,10 +636,10 @@ test "nothing is saved or removed behind two rows with a wrong year, until they'
     and screen.contains("Correct the dates")
 
   write_in_place(app.log_file, lot_log(3001, (_, row) => row))
-  bench.session.advance(notice_time)
+  bench.outlast_notice()
   corrected = bench.settle()
   expect not corrected.contains("dates") and not corrected.contains("gap")
-  expect bench.saved_ages() == ["100 running", "100 running", "100 running"]
+  expect bench.save().ages == ["100 running", "100 running", "100 running"]
 }
 
 test "a clock that's set back stops s from its second row until it has caught up" {
@@ -622,7 +654,7 @@ test "a clock that's set back stops s from its second row until it has caught up
   screen = bench.press("s")
   expect io.exists(app.results_file) == (cycles is not none) and not screen.contains("gap")
   expect screen.contains("line 301, dated 2027-01-01 04:59") == (cycles is none)
-  if cycles is some(age) { expect bench.saved_ages() == List.filled(3, "{age} running") }
+  if cycles is some(age) { expect bench.save().ages == List.filled(3, "{age} running") }
 }
 
 // What the logger writes next. `repeat` has the latest reading's time, and `early` is before it.
@@ -634,7 +666,7 @@ test "s and decisions are refused just while the log's last two rows are shut ou
   entries: Entries,
 ) {
   // A1 has failed, and A2 is running.
-  var bench = bench_after(["....", "x..."])
+  var bench = Bench.open(plan_json, log_of(["....", "x..."]))
   var latest = time_of_row(11), latest_line = 13, line = 13, were_left_out = [false, false]
   for entry in entries {
     moments: List<Moment> = match entry {
@@ -669,12 +701,12 @@ test "s and decisions are refused just while the log's last two rows are shut ou
 }
 
 test "while rows are shut out, an open question is refused too, and u still works" {
-  var bench = bench_after(["....", "x..."])
+  var bench = Bench.open(plan_json, log_of(["....", "x..."]))
   _ = bench.press("{down}ry{up}d")
   _ = bench.log(log_rows(["...."]))
   expect bench.press(each("y", "i")).contains("Not recorded: wrong dates")
   expect bench.press("{down}uy").contains("Undid the removal of A2.")
-  expect bench.settle().contains("1 Lead 1 1 0") and saved_decisions().size == 1
+  expect bench.settle().contains("1 Lead 1 1 0") and decisions_on_disk().size == 1
 }
 
 test "the last results of a missing log aren't saved if its rows were shut out" {
@@ -695,7 +727,7 @@ test "s saves a correction that was written in place along with new rows" {
 
   write_in_place(app.log_file, lot_log(3031, (_, row) => row))
   if each(true, false) { _ = bench.settle() }
-  expect bench.saved_ages() == ["101 running", "101 running", "101 running"]
+  expect bench.save().ages == ["101 running", "101 running", "101 running"]
   expect bench.press("").contains("A1 SnPb 1.0000 101 running")
 }
 
@@ -705,7 +737,7 @@ test "s saves the last results of a log that's missing or can't be read" {
   if each(false, true) { io.make_folders(app.log_file) }
   if each(false, true) { io.save(app.plan_file, "") }
   if each(false, true) { _ = bench.wait() }
-  expect bench.saved_ages() == ["100 running", "100 running", "100 running"]
+  expect bench.save().ages == ["100 running", "100 running", "100 running"]
   expect bench.wait().contains("A1 SnPb 1.0000 100 running")
 }
 
@@ -732,25 +764,11 @@ fn edited_plan(change: PlanEdit) -> Text {
   }
 }
 
-// The table that a board which started now would save, if any.
-fn table_after_restart() -> Text? {
-  var restarted = App.open(".") catch _ { return none }
-  while restarted.is_catching_up() { restarted.poll() }
-  if restarted.hold_up() is not none { return none }
-  results.to_csv(restarted.board)
-}
-
-fn panels_in(screen: Str) -> List<Text> {
-  screen.lines()
-    .filter(line => line.contains("Lead") or line.contains("Tin"))
-    .map(line => Text(line))
-}
-
 test "however the files are changed, s saves what a restart would, or nothing" (changes: Changes) {
   // The blank line keeps the corrections far from the log's end.
   var early = ["1", "1", "1", "1"], cycles = 3
   var later = " ".repeat(70_000) + "\n" + log_rows(["...."], 2)
-  var bench = bench_after(["...."])
+  var bench = Bench.open(plan_json, log_of(["...."]))
   for change in [Change.correct(0, adds_rows: false)] + changes {
     match change {
       :correct(row, adds_rows) => {
@@ -761,7 +779,7 @@ test "however the files are changed, s saves what a restart would, or nothing" (
         }
 
         second = log_rows(["...."], 1).replace(",1,1,1,1\n", ",{early.join(",")}\n")
-        write_in_place(app.log_file, log_header + log_rows(["...."]) + second + later)
+        write_in_place(app.log_file, log_of(["...."]) + second + later)
       }
       :plan(version) => io.save(app.plan_file, edited_plan(version))
       :lose_decisions => io.remove(app.decisions_file)
@@ -776,32 +794,15 @@ test "however the files are changed, s saves what a restart would, or nothing" (
     expect io.read_text(app.results_file) == (expected else "earlier")
     expect screen.contains("Saved") == (expected is not none)
     if expected is not none {
-      var restarted = opened_bench()
+      var restarted = Bench.start()
       expect panels_in(screen) == panels_in(restarted.press("s"))
     }
   }
 }
 
-// A board on a log that takes three steps to read, in which A1 has failed.
-fn long_bench() -> Bench {
-  io.save(app.plan_file, plan_json)
-  io.save(app.log_file, long_log(["....", "x..."]))
-  var bench = opened_bench()
-  _ = bench.settle()
-  bench
-}
-
-fn long_log(cycles: [Str]) -> Text {
-  log_header + log_rows(cycles) + "{" ".repeat(9999)}\n".repeat(250)
-}
-
-fn Bench.finish_saving(edit self) -> Text {
-  while @controls.saving is not none { _ = @wait() }
-  @press("")
-}
-
 test "a long save shows that it's working, takes no decision, and can be quit" {
-  var bench = long_bench()
+  var bench = Bench.open(plan_json, long_log_of(["....", "x..."]))
+  _ = bench.settle()
   screen = bench.press("{down}sry")
   expect screen.contains("Reading readings.csv again: 41%") and screen.ends_with("\nq quit")
   if each(true, false) {
@@ -815,7 +816,8 @@ test "a long save shows that it's working, takes no decision, and can be quit" {
 }
 
 test "a long save takes in a plan or decisions that change meanwhile" {
-  var bench = long_bench()
+  var bench = Bench.open(plan_json, long_log_of(["....", "x..."]))
+  _ = bench.settle()
   _ = bench.press("dis")
   if each(true, false) {
     io.remove(app.decisions_file)
@@ -829,7 +831,8 @@ test "a long save takes in a plan or decisions that change meanwhile" {
 }
 
 test "a log that goes missing during a long save leaves the last results to be saved" {
-  var bench = long_bench()
+  var bench = Bench.open(plan_json, long_log_of(["....", "x..."]))
+  _ = bench.settle()
   _ = bench.press("s")
   io.remove(app.log_file)
   screen = bench.finish_saving()
@@ -840,25 +843,27 @@ test "a log that goes missing during a long save leaves the last results to be s
 test "the chosen sample stays chosen through a change of plan, if it's still there" {
   (keys, version, chosen) =
     each((1, PlanEdit.reordered, "A2"), (3, PlanEdit.shorter, "A1"), (2, PlanEdit.shorter, "B1"))
-  var bench = bench_after(["...."])
+  var bench = Bench.open(plan_json, log_of(["...."]))
   io.save(app.plan_file, edited_plan(version))
   expect bench.press(down.repeat(keys) + "s").contains("Saved")
   expect bench.press("ry").contains("Recorded the removal of {chosen}.")
 }
 
 test "a correction in place that lands at any step of a long save is in the table" {
-  var bench = long_bench()
+  var bench = Bench.open(plan_json, long_log_of(["....", "x..."]))
+  _ = bench.settle()
   _ = bench.press("s")
   for _ in 0..each(0, 1) { _ = bench.wait() }
 
-  corrected = long_log(["....", "x..."]).replace("open", "1.00")
+  corrected = long_log_of(["....", "x..."]).replace("open", "1.00")
   write_in_place(app.log_file, corrected + log_rows(["...."], 2))
   expect bench.finish_saving().contains("Saved results.csv at 3 cycles.")
   expect io.read_text(app.results_file) == table_after_restart()
 }
 
 test "a long save ends even though the log grows at every step" {
-  var bench = long_bench()
+  var bench = Bench.open(plan_json, long_log_of(["....", "x..."]))
+  _ = bench.settle()
   _ = bench.press("s")
   _ = bench.log(log_rows(["...."], 2))
   expect bench.log(log_rows(["...."], 3)).contains("Saved results.csv at 4 cycles.")
@@ -882,9 +887,7 @@ test "wherever and whenever a long log is corrected, s saves one version of it" 
     after.add(rows.replace("open", "1.00") + padding)
   }
 
-  io.save(app.plan_file, plan_json)
-  io.save(app.log_file, before)
-  var bench = opened_bench()
+  var bench = Bench.open(plan_json, before)
   _ = bench.press("s")
   for _ in 0..each(0..3) { _ = bench.wait() }
   write_in_place(app.log_file, after + log_rows(["...."], 3))
@@ -904,7 +907,7 @@ test "u undoes the chosen sample's decisions, latest first, and never another's"
   for a1 in ["A1,SnPb,50,running,0,,1,,", "A1,SnPb,10,failed,1,2027-01-01T05:04:00.000Z,0,,run"] {
     _ = bench.press("uy")
     _ = bench.settle()
-    expect bench.saved_ages()[1..] == ["40 removed", "50 running"]
+    expect bench.save().ages[1..] == ["40 removed", "50 running"]
     expect io.read_text(app.results_file).lines()[1] == a1
   }
 
@@ -933,13 +936,7 @@ fn crack_rows(first: Int, last: Int, cells: fn(Int, Bool) -> Text) -> Text {
 fn crack_bench(last_line: Int, cells: fn(Int, Bool) -> Text) -> Bench {
   io.save(app.plan_file, crack_plan())
   io.save(app.log_file, "time,celsius,A1,A2,B1\n" + crack_rows(2, last_line, cells))
-  opened_bench()
-}
-
-// Saves the results, and returns each sample's row.
-fn Bench.saved_rows(edit self) -> List<Text> {
-  expect @press("s").contains("Saved")
-  io.read_text(app.results_file).lines()[1..].map(line => Text(line))
+  Bench.start()
 }
 
 test "a sample that only warms up is sound, and one that rises as far from a lower start fails" {
@@ -953,7 +950,7 @@ test "a sample that only warms up is sound, and one that rises as far from a low
   b1 = bench.press(down + down)
   expect b1.contains("B1 has survived 100 cycles. Readings above 1.2")
     and not b1.contains("baseline")
-  expect bench.saved_rows() == [
+  expect bench.save().rows == [
     "A1,SnPb,100,running,0,,0,1.39,",
     "A2,SnPb,50,failed,1,2027-01-02T01:07:00.000Z,0,1,run",
     "B1,SAC305,100,running,0,,0,,",
@@ -963,7 +960,7 @@ test "a sample that only warms up is sound, and one that rises as far from a low
 test "a rise of exactly the percentage is good" {
   var bench =
     crack_bench(3001, (line, _) => if line <= 1501 { "1.13,1.13,1" } else { "1.356,1.3561,1" })
-  expect bench.saved_rows()[..2] == [
+  expect bench.save().rows[..2] == [
     "A1,SnPb,100,running,0,,0,1.13,",
     "A2,SnPb,50,failed,1,2027-01-02T01:04:00.000Z,0,1.13,run",
   ]
@@ -986,13 +983,13 @@ test "a baseline waits for a good reading above 0, even through a failure, and o
   expect bench.log(crack_rows(45, 45, late_baselines)).contains("Its baseline is 2 ohms.")
 
   _ = bench.log(crack_rows(46, 901, late_baselines))
-  expect bench.saved_rows()[1] == "A2,SnPb,0,failed,1,2027-01-01T00:04:00.000Z,0,4.5,run"
+  expect bench.save().rows[1] == "A2,SnPb,0,failed,1,2027-01-01T00:04:00.000Z,0,4.5,run"
   _ = bench.press("{down}dy")
-  bench.session.advance(notice_time)
+  bench.outlast_notice()
   expect bench.press("").contains("Readings above 5 ohms are bad.\nIts baseline is 4.5 ohms.")
 
   _ = bench.log(crack_rows(902, 3001, late_baselines))
-  expect bench.saved_rows()[..2] == [
+  expect bench.save().rows[..2] == [
     "A1,SnPb,100,running,0,,0,2,",
     "A2,SnPb,50,failed,1,2027-01-02T01:04:00.000Z,1,4.5,run",
   ]
@@ -1001,7 +998,7 @@ test "a baseline waits for a good reading above 0, even through a failure, and o
 test "a baseline is saved unrounded" {
   ohms = each("0.12345678901234568", "0.000012345", "4.000000001")
   var bench = crack_bench(31, (_, _) => "{ohms},1,1")
-  expect bench.saved_rows()[0] == "A1,SnPb,1,running,0,,0,{ohms},"
+  expect bench.save().rows[0] == "A1,SnPb,1,running,0,,0,{ohms},"
 }
 
 // What's read on this line, if each sample is open on the lines that are listed for it.
@@ -1028,7 +1025,7 @@ test "samples with recent events are marked, and fail only if enough are close t
   expect screen.contains("B1 SAC305 1.0000 100 running") and not screen.contains("events")
   expect screen.contains("1 SnPb 0 2 0 0.0% 50")
   expect bench.press("nnn").contains("A1 failed after 50 cycles")
-  expect bench.saved_rows() == [
+  expect bench.save().rows == [
     "A1,SnPb,50,failed,1,2027-01-02T06:08:00.000Z,0,1,events",
     "A2,SnPb,55,failed,1,2027-01-02T08:38:00.000Z,0,1,events",
     "B1,SAC305,100,running,0,,0,,",
@@ -1057,7 +1054,7 @@ test "a blank doesn't split an event, a rise can be one, and a run keeps its own
     "{a1},{if line == 1510 or line >= 1660 { "open" } else { "1" }},1"
   })
 
-  expect bench.saved_rows()[..2] == [
+  expect bench.save().rows[..2] == [
     "A1,SnPb,49,failed,1,2027-01-02T01:38:00.000Z,0,1,events",
     "A2,SnPb,55,failed,1,2027-01-02T03:42:00.000Z,0,1,run",
   ]
@@ -1101,14 +1098,14 @@ test "r tells of recent events, and a removed sample gets no more of them and no
   _ = bench.press("y")
   screen = bench.log(crack_rows(1802, 3001, (line, _) => open_on(line, lines)))
   expect screen.contains("A1 SnPb 60 removed") and screen.contains("1 SnPb 0 0 2 100.0% -")
-  expect bench.saved_rows()[..2] == [
+  expect bench.save().rows[..2] == [
     "A1,SnPb,60,removed,0,2027-01-02T05:59:00.000Z,0,1,",
     "A2,SnPb,0,removed,0,2027-01-01T00:09:00.000Z,0,,",
   ]
 
   _ = bench.press("uy")
   expect bench.settle().contains("1 SnPb 0 1 1 0.0% 50")
-  expect bench.saved_rows()[0] == "A1,SnPb,50,failed,1,2027-01-02T06:08:00.000Z,0,1,events"
+  expect bench.save().rows[0] == "A1,SnPb,50,failed,1,2027-01-02T06:08:00.000Z,0,1,events"
 }
 
 test "either setting works without the other" {
@@ -1121,7 +1118,7 @@ test "either setting works without the other" {
   })
 
   io.save(app.plan_file, crack_plan().replace(dropped, ""))
-  expect bench.saved_ages() == [a1, a2, "100 running"]
+  expect bench.save().ages == [a1, a2, "100 running"]
 }
 
 const two_dropped = "2 decisions were dropped"
@@ -1130,16 +1127,16 @@ test "s says how many decisions it dropped, until the next key" {
   var bench = crack_bench(3001, (_, _) => "1,1,1")
   _ = bench.press("ry{down}ry{each("", "z")}")
   io.remove(app.decisions_file)
-  expect bench.saved_ages() == ["100 running", "100 running", "100 running"]
+  expect bench.save().ages == ["100 running", "100 running", "100 running"]
 
-  bench.session.advance(notice_time * 10)
+  for _ in 0..10 { bench.outlast_notice() }
   expect bench.log(crack_rows(3002, 3010, (_, _) => "1,1,1")).contains(two_dropped)
   screen = bench.press(each("x", "z", "s", "r", "\x1b", up))
   expect not screen.contains("dropped")
 }
 
 test "the key that ends the warning also does its own job, and a click doesn't end it" {
-  var bench = bench_after(["...."])
+  var bench = Bench.open(plan_json, log_of(["...."]))
   _ = bench.press("ry{down}ry{up}")
   io.remove(app.decisions_file)
   _ = bench.press("s")
@@ -1149,7 +1146,7 @@ test "the key that ends the warning also does its own job, and a click doesn't e
 }
 
 test "only decisions that stood, and no longer do, count as dropped" {
-  var bench = bench_after(["...."])
+  var bench = Bench.open(plan_json, log_of(["...."]))
   _ = bench.press("ry{down}ry")
   older = io.read(app.decisions_file)
   _ = bench.press("uy")
@@ -1164,7 +1161,7 @@ test "only decisions that stood, and no longer do, count as dropped" {
 }
 
 test "dropped decisions are told of even if the table then isn't saved" {
-  var bench = bench_after(["...."])
+  var bench = Bench.open(plan_json, log_of(["...."]))
   _ = bench.press("ry{down}ry")
   io.remove(app.decisions_file)
   match each(0..3) {
@@ -1178,7 +1175,8 @@ test "dropped decisions are told of even if the table then isn't saved" {
 }
 
 test "a long save tells of dropped decisions when it ends, and one that keeps the board drops none" {
-  var bench = long_bench()
+  var bench = Bench.open(plan_json, long_log_of(["....", "x..."]))
+  _ = bench.settle()
   _ = bench.press("di{down}ry")
   io.remove(app.decisions_file)
   _ = bench.press("s")
@@ -1189,7 +1187,7 @@ test "a long save tells of dropped decisions when it ends, and one that keeps th
 }
 
 test "the warning of dropped decisions takes no more room than the confirmation" {
-  var bench = bench_after(["....", "x..."])
+  var bench = Bench.open(plan_json, log_of(["....", "x..."]))
   _ = bench.press("{down}ry")
   io.remove(app.decisions_file)
   screen = bench.press("s")
@@ -1213,7 +1211,7 @@ fn wide_rows(first: Int, last: Int, is_open: fn(Str, Int, Bool) -> Bool) -> Text
 fn wide_bench(test_plan: Str, last_line: Int, is_open: fn(Str, Int, Bool) -> Bool) -> Bench {
   io.save(app.plan_file, test_plan)
   io.save(app.log_file, "time,celsius,A1,A2,A3,A4,B1\n" + wide_rows(2, last_line, is_open))
-  opened_bench()
+  Bench.start()
 }
 
 fn a1_is_loose(name: Str, line: Int, _is_hot: Bool) -> Bool {
@@ -1236,7 +1234,7 @@ test "a fixture is suspected two cycles after the latest bad reading, so never f
 
 test "a fixture is suspected only while the sample reads good, and any bad reading starts the wait again" {
   // The last bad reading is the one that completes cycle 2.
-  var bench = bench_after(["....", "x..."])
+  var bench = Bench.open(plan_json, log_of(["....", "x..."]))
   for step, (marks, is_suspected) in [
     ("....", false),
     ("....", true),
@@ -1286,10 +1284,10 @@ test "the chosen sample's design shows its B-life, under z too, and only if the 
     }
   }
 
-  _ = bench.saved_rows()
+  _ = bench.save()
   saved = io.read_text(app.results_file)
   io.save(app.plan_file, wide_plan())
-  _ = bench.saved_rows()
+  _ = bench.save()
   expect io.read_text(app.results_file) == saved
   expect not bench.press("").contains("B10") and not bench.press("z").contains("B10")
 }
@@ -1321,7 +1319,7 @@ test "a forecast follows a removal, a restart and an undo" {
   lower = "SnPb B63: about 128 cycles (forecast)"
   expect bench.log(wide_rows(602, 3001, a1_cracks)).lines().has(lower)
 
-  bench = opened_bench()
+  bench = Bench.start()
   expect bench.press(down).lines().has(lower)
   _ = bench.press("uy")
   expect bench.settle().lines().has(first_forecast)
@@ -1348,15 +1346,13 @@ test "more failures lower a forecast, until the curve has the life" {
 }
 
 test "no B-life is shown while there are no results" {
-  io.save(app.plan_file, with_b_life(plan_json))
-  io.save(app.log_file, long_log(["....", "x..."]))
-  var bench = opened_bench()
+  var bench = Bench.open(with_b_life(plan_json), long_log_of(["....", "x..."]))
   expect not bench.press("").contains("B63")
   expect bench.settle().lines().has("Lead B63: about 2 cycles (forecast)")
   expect not bench.press("{down}rys").contains("B63")
   expect bench.finish_saving().contains("B63")
 
-  io.save(app.log_file, log_header + log_rows(["x..."]))
+  io.save(app.log_file, log_of(["x..."]))
   screen = bench.settle()
   expect screen.contains("ends before a decision") and not screen.contains("B63")
 }
@@ -1370,9 +1366,11 @@ test "a forecast is called one at any width, however long its design's name is" 
     "👩‍🔬".repeat(50),
   )
   columns = each(0, 12, 20, 31, 32, 33, 40, 79, 80, 200)
-  io.save(app.plan_file, with_b_life(plan_json.replace("Lead", name)))
-  io.save(app.log_file, log_header + log_rows(["....", "x..."]))
-  var bench = opened_bench((columns, 24))
+  var bench = Bench.open(
+    with_b_life(plan_json.replace("Lead", name)),
+    log_of(["....", "x..."]),
+    (columns, 24),
+  )
   screen = bench.press("")
   expect screen.contains("B63") == (columns >= 32)
   expect screen.contains("B63: about 2 cycles (forecast)") == (columns >= 32)
@@ -1386,7 +1384,7 @@ test "the B-life and the curves both fit at 80 by 24 with every warning, and no 
   io.remove(app.log_file)
   expect bench.wait().lines().has("SnPb B63: 55 cycles")
   screen = bench.press("n")
-  expect warnings(bench.state, bench.now).size == 5
+  expect bench.warning_count() == 5
   expect screen.lines().has("SnPb B63: 55 cycles") and screen.contains("100%┤")
 }
 
@@ -1426,7 +1424,7 @@ test "an undo is refused while the log is missing, and the last results can stil
   if each(true, false) { _ = bench.wait() }
   expect bench.press(after).contains("Nothing can be undone until readings.csv can be read again.")
   expect io.read(app.decisions_file) == saved and bench.wait().contains("1 SnPb 2 1 1 75.0% -")
-  expect bench.saved_ages()
+  expect bench.save().ages
     == ["50 failed", "100 removed", "100 running", "100 running", "100 running"]
 
   io.rename("elsewhere.csv", app.log_file)
@@ -1454,7 +1452,7 @@ test "once the log has gone, no keys take the last results away" (
   is_unreadable: Bool,
 ) {
   // Every sample has a decision to undo, and any question may be open as the log goes.
-  var bench = bench_after(["....", "xx.."])
+  var bench = Bench.open(plan_json, log_of(["....", "xx.."]))
   _ = bench.press("dy{down}di{down}ry{down}ry{up.repeat(3)}{each("", "r", "u")}")
   io.remove(app.log_file)
   if is_unreadable { io.make_folders(app.log_file) }
@@ -1473,7 +1471,7 @@ test "decisions that are put back aren't saved over, and s takes them in" {
   var bench = cracked_bench()
   _ = bench.press("{down}ry{down}ry")
   io.rename(app.decisions_file, "elsewhere.json")
-  if each(true, false) { _ = bench.press("s") } else { bench = opened_bench() }
+  if each(true, false) { _ = bench.press("s") } else { bench = Bench.start() }
   io.rename("elsewhere.json", app.decisions_file)
   saved = io.read(app.decisions_file)
 
@@ -1483,26 +1481,26 @@ test "decisions that are put back aren't saved over, and s takes them in" {
   }
 
   ages: List<Text> = ["50 failed", "100 removed", "100 removed", "110 running"]
-  expect bench.saved_ages() == ages + ["110 running"]
+  expect bench.save().ages == ages + ["110 running"]
   expect bench.press("ry").contains("Recorded the removal of B1.")
-  if each(false, true) { bench = opened_bench() }
-  expect bench.saved_ages() == ages + ["110 removed"]
+  if each(false, true) { bench = Bench.start() }
+  expect bench.save().ages == ages + ["110 removed"]
 }
 
 test "a second board's decision isn't saved over, as after the folder is replaced by a copy" {
   var first = cracked_bench()
   _ = first.press("{down.repeat(3)}ry")
-  var second = opened_bench()
+  var second = Bench.start()
   _ = second.press("{down}ry")
   expect first.press(each("{down}ry", "uy")).contains(unread)
 
-  var restarted = opened_bench()
-  expect restarted.saved_ages()
+  var restarted = Bench.start()
+  expect restarted.save().ages
     == ["50 failed", "100 removed", "100 running", "100 removed", "100 running"]
 }
 
 test "a decisions.json that can't be read isn't saved over, since it may hold decisions" {
-  var bench = bench_after(["...."])
+  var bench = Bench.open(plan_json, log_of(["...."]))
   _ = bench.press("ry")
   damaged = io.read_text(app.decisions_file).first_bytes(each(0, 60))
   io.save(app.decisions_file, damaged)
@@ -1517,13 +1515,14 @@ type Handling = save | back_up | restore | lose
 type Visits = List<Visit> where it.size == 12
 
 fn decisions_in_folder() -> List<decisions.Decision> {
-  if io.exists(app.decisions_file) { saved_decisions() } else { [] }
+  if io.exists(app.decisions_file) { decisions_on_disk() } else { [] }
 }
 
 test "taking or undoing a decision never wipes out another that was in the folder" (
   visits: Visits,
 ) {
-  var boards = [bench_after(["...."]), opened_bench()], backup = List<decisions.Decision>()
+  var boards = [Bench.open(plan_json, log_of(["...."])), Bench.start()]
+  var backup = List<decisions.Decision>()
   for step, visit in visits {
     edit bench = boards[Int(visit.on_second)]
     bench.now = time_of_row(step)
@@ -1563,7 +1562,7 @@ fn restarted_logger_bench(start: Str, is_reversed: Bool) -> Bench {
         line >= 1502 and name == if is_reversed { "B1" } else { "A1" }
       }),
   )
-  opened_bench()
+  Bench.start()
 }
 
 fn each_broken_start() -> Text {
@@ -1585,7 +1584,7 @@ test "moved headings that follow a broken row, or say Time, give no results and 
 test "such headings in the old order cost only their own line" {
   var bench = restarted_logger_bench(each_broken_start(), is_reversed: false)
   expect bench.press("").contains("1 problem in the log. Line 1001:")
-  expect bench.saved_ages()
+  expect bench.save().ages
     == ["50 failed", "100 running", "100 running", "100 running", "100 running"]
 }
 
@@ -1611,7 +1610,7 @@ fn misclocked_lines(offset: Duration, is_open: fn(Str, Int) -> Bool) -> List<Tex
 // A board that has followed these lines, with keys pressed when the log ended at some of them.
 fn bench_through(lines: [Text], presses: [(Int, Str)]) -> Bench {
   io.save(app.plan_file, with_b_life(wide_plan()))
-  var bench = opened_bench(), logged = 0
+  var bench = Bench.start(), logged = 0
   for (last_line, keys) in presses + [(lines.size, "")] {
     _ = bench.log(lines[logged..last_line].join(""))
     _ = bench.press(keys)
@@ -1631,7 +1630,7 @@ fn dismissed_and_removed(lines: [Text]) -> Bench {
 
 // Presses s, here or after a restart, and expects it to name a decision and save nothing.
 fn Bench.expect_misfit(edit self, sample: Str) {
-  if each(false, true) { self = opened_bench() }
+  if each(false, true) { self = Bench.start() }
   io.remove(app.results_file)
   screen = @press("s")
   expect not io.exists(app.results_file) and not screen.contains("Median")
@@ -1640,7 +1639,7 @@ fn Bench.expect_misfit(edit self, sample: Str) {
 
 test "decisions made while the clock was behind don't move when its dates are corrected" {
   var bench = dismissed_and_removed(misclocked_lines(-1h, a2_is_loose_and_a3_goes))
-  expect bench.saved_ages()[1..3] == ["98 running", "68 removed"]
+  expect bench.save().ages[1..3] == ["98 running", "68 removed"]
 
   io.save(app.log_file, misclocked_lines(0s, a2_is_loose_and_a3_goes).join(""))
   bench.expect_misfit("A3")
@@ -1650,7 +1649,7 @@ test "decisions made while the clock was behind don't move when its dates are co
   // They can be undone and taken again.
   _ = bench.press("uy")
   _ = bench.press("{up.repeat(4)}{down}dy{down}di")
-  expect bench.saved_ages()[1..3] == ["100 running", "70 removed"]
+  expect bench.save().ages[1..3] == ["100 running", "70 removed"]
 }
 
 fn a2_is_open_twice(name: Str, line: Int) -> Bool {
@@ -1659,7 +1658,7 @@ fn a2_is_open_twice(name: Str, line: Int) -> Bool {
 
 test "a dismissal made while the clock was ahead doesn't hide a later failure once that's corrected" {
   var bench = bench_through(misclocked_lines(1h, a2_is_open_twice), [(1816, "{down}dy")])
-  expect bench.saved_ages()[1] == "61 failed"
+  expect bench.save().ages[1] == "61 failed"
 
   io.save(app.log_file, misclocked_lines(0s, a2_is_open_twice).join(""))
   bench.expect_misfit("A2")
@@ -1702,16 +1701,16 @@ test "decisions outlast a mended or deleted line, a corrected resistance and a c
   io.save(app.log_file, lines.join(""))
   screen = bench.press("s")
   expect screen.contains("Saved") and not screen.contains("dropped")
-  expect bench.saved_rows()[1..3]
+  expect bench.save().rows[1..3]
     == ["A2,SnPb,100,running,0,,1,,", "A3,SnPb,70,removed,0,2027-01-02T10:59:00.000Z,0,,"]
 
   io.save(app.plan_file, wide_plan().replace("600", "700"))
-  expect bench.saved_ages() == ["0 failed", "0 running", "0 removed", "0 running", "0 running"]
+  expect bench.save().ages == ["0 failed", "0 running", "0 removed", "0 running", "0 running"]
 }
 
 test "a log that has lost its start, but spans every decision, is still taken as the whole test" {
   lines = misclocked_lines(0s, a2_is_loose_and_a3_goes)
   var bench = dismissed_and_removed(lines)
   io.save(app.log_file, lines[0] + lines[1201..].join(""))
-  expect bench.saved_ages()[..3] == ["10 failed", "60 running", "30 removed"]
+  expect bench.save().ages[..3] == ["10 failed", "60 running", "30 removed"]
 }
