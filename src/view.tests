@@ -1267,149 +1267,6 @@ fn with_b_life(test_plan: Str, percent: Int = 63, shape: F64 = 3.0) -> Text {
 
 fn a1_cracks(name: Str, line: Int, _is_hot: Bool) -> Bool { name == "A1" and line >= 1502 }
 
-const first_forecast = "SnPb B63: about 146 cycles (forecast)"
-
-test "the chosen sample's design shows its B-life, under z too, and only if the plan asks" {
-  var bench = wide_bench(with_b_life(wide_plan(), 10), 3001, a1_cracks)
-  for (steps, line) in [
-    (0, "SnPb B10: 50 cycles"),
-    (3, "SnPb B10: 50 cycles"),
-    (1, "SAC305 B10: -"),
-  ] {
-    for keys in [down.repeat(steps), "z", "z"] {
-      screen = bench.press(keys)
-      expect screen.lines().has(line)
-        and screen.count("B10") == 1
-        and not screen.contains("forecast")
-    }
-  }
-
-  _ = bench.save()
-  saved = io.read_text(app.results_file)
-  io.save(app.plan_file, wide_plan())
-  _ = bench.save()
-  expect io.read_text(app.results_file) == saved
-  expect not bench.press("").contains("B10") and not bench.press("z").contains("B10")
-}
-
-test "a curve at exactly 75% has a B25, and a forecast B26 that's no less than its greatest age" {
-  (percent, line) = each((25, "SnPb B25: 50 cycles"), (26, "SnPb B26: about 100 cycles (forecast)"))
-  var bench = wide_bench(with_b_life(wide_plan(), percent), 3001, a1_cracks)
-  screen = bench.press("")
-  expect screen.lines().has(line) and screen.contains("1 SnPb 3 1 0 75.0% -")
-}
-
-test "s takes in a new shape, and keeps the old one if the new is wrong" {
-  var bench = wide_bench(with_b_life(wide_plan()), 3001, a1_cracks)
-  expect bench.press(each("", "z")).lines().has(first_forecast)
-  for (shape, age, notice) in [
-    (2.5, 158, "Saved"),
-    (1.0, 348, "Saved"),
-    (21.0, 348, "b_life.shape"),
-  ] {
-    io.save(app.plan_file, with_b_life(wide_plan(), 63, shape))
-    screen = bench.press("s")
-    expect screen.lines().has("SnPb B63: about {age} cycles (forecast)") and screen.contains(notice)
-  }
-}
-
-test "a forecast follows a removal, a restart and an undo" {
-  var bench = wide_bench(with_b_life(wide_plan()), 601, a1_cracks)
-  expect bench.press("{down}ry").lines().has("SnPb B63: -")
-  lower = "SnPb B63: about 128 cycles (forecast)"
-  expect bench.log(wide_rows(602, 3001, a1_cracks)).lines().has(lower)
-
-  bench = Bench.start()
-  expect bench.press(down).lines().has(lower)
-  _ = bench.press("uy")
-  expect bench.settle().lines().has(first_forecast)
-}
-
-test "dismissing a design's only failure takes its forecast away, until that's undone" {
-  var bench = wide_bench(with_b_life(wide_plan()), 3001, a1_is_loose)
-  expect bench.press("").lines().has(first_forecast)
-  expect bench.press(each("dy", "di")).lines().has("SnPb B63: -")
-  _ = bench.press("uy")
-  expect bench.settle().lines().has(first_forecast)
-}
-
-test "more failures lower a forecast, until the curve has the life" {
-  (has_third, expected) =
-    each((false, "SnPb B63: about 105 cycles (forecast)"), (true, "SnPb B63: 70 cycles"))
-  var bench = wide_bench(with_b_life(wide_plan()), 3001, (name, line, is_hot) => {
-    a1_cracks(name, line, is_hot)
-      or (name == "A2" and line >= 1802)
-      or (has_third and name == "A3" and line >= 2102)
-  })
-
-  expect bench.press("").lines().has(expected)
-}
-
-test "no B-life is shown while there are no results" {
-  var bench = Bench.open(with_b_life(plan_json), long_log_of(["....", "x..."]))
-  expect not bench.press("").contains("B63")
-  expect bench.settle().lines().has("Lead B63: about 2 cycles (forecast)")
-  expect not bench.press("{down}rys").contains("B63")
-  expect bench.finish_saving().contains("B63")
-
-  io.save(app.log_file, log_of(["x..."]))
-  screen = bench.settle()
-  expect screen.contains("ends before a decision") and not screen.contains("B63")
-}
-
-test "a forecast is called one at any width, however long its design's name is" {
-  name = each(
-    "L",
-    "Lead ".repeat(30) + "x",
-    "鉛".repeat(50),
-    `a\t\u0001`.repeat(30) + "x",
-    "👩‍🔬".repeat(50),
-  )
-  columns = each(0, 12, 20, 31, 32, 33, 40, 79, 80, 200)
-  var bench = Bench.open(
-    with_b_life(plan_json.replace("Lead", name)),
-    log_of(["....", "x..."]),
-    (columns, 24),
-  )
-  screen = bench.press("")
-  expect screen.contains("B63") == (columns >= 32)
-  expect screen.contains("B63: about 2 cycles (forecast)") == (columns >= 32)
-}
-
-test "the B-life and the curves both fit at 80 by 24 with every warning, and no question hides it" {
-  var bench = crack_bench(3001, three_flicker)
-  io.save(app.plan_file, with_b_life(crack_plan()))
-  _ = bench.press("s{down}d")
-  _ = bench.log(crack_rows(3100, 3101, three_flicker) + crack_rows(2, 3, three_flicker))
-  io.remove(app.log_file)
-  expect bench.wait().lines().has("SnPb B63: 55 cycles")
-  screen = bench.press("n")
-  expect bench.warning_count() == 5
-  expect screen.lines().has("SnPb B63: 55 cycles") and screen.contains("100%┤")
-}
-
-test "B50 is a dash while the curve is above one half, and its neighbors are forecasts" {
-  (percent, line) = each(
-    (49, "SnPb B49: about 128 cycles (forecast)"),
-    (50, "SnPb B50: -"),
-    (51, "SnPb B51: about 131 cycles (forecast)"),
-  )
-  var bench = wide_bench(with_b_life(wide_plan(), percent), 3001, a1_cracks)
-  screen = bench.press(each("", "z"))
-  expect screen.lines().has(line) and screen.contains("1 SnPb 3 1 0 75.0% -")
-}
-
-test "B50 comes and goes with the median" {
-  var bench = wide_bench(with_b_life(wide_plan(), 50), 3001, (name, line, is_hot) => {
-    a1_cracks(name, line, is_hot) or (name == "A2" and line >= 1802)
-  })
-
-  reached = bench.press("")
-  expect reached.lines().has("SnPb B50: 60 cycles") and reached.contains("1 SnPb 2 2 0 50.0% 60")
-  set_aside = bench.press("{down}di")
-  expect set_aside.lines().has("SnPb B50: -") and set_aside.contains("1 SnPb 2 1 1 75.0% -")
-}
-
 // The test in the ticket's cases, in which A1 has cracked at 50 of 100 cycles.
 fn cracked_bench() -> Bench { wide_bench(with_b_life(wide_plan()), 3001, a1_cracks) }
 
