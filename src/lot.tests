@@ -39,6 +39,12 @@ pub const sensitive_lot = Lot {
   has_intermittent: true,
 }
 
+// The same, in which each sample has three or four events from 50 cycles on.
+pub const flickering_lot = sensitive_lot
+  .with_cells_on("A1", "open", [1510, 1660, 1810])
+  .with_cells_on("A2", "open", [1510, 1660, 1840, 1960])
+  .with_cells_on("B1", "open", [1510, 1660, 1840])
+
 // With four samples of SnPb, and its B63.
 pub const large_lot = Lot { snpb_samples: ["A1", "A2", "A3", "A4"], b_life: (63, 3.0) }
 

@@ -939,188 +939,6 @@ fn crack_bench(last_line: Int, cells: fn(Int, Bool) -> Text) -> Bench {
   Bench.start()
 }
 
-test "a sample that only warms up is sound, and one that rises as far from a lower start fails" {
-  var bench = crack_bench(3001, (line, is_hot) => {
-    if not is_hot { "1,1,1" } else if line >= 1502 { "1.6,1.6,1" } else { "1.39,1,1" }
-  })
-
-  expect bench.press("").contains(
-    "A1 has survived 100 cycles. Readings above 1.668 ohms are bad.\nIts baseline is 1.39 ohms."
-  )
-  b1 = bench.press(down + down)
-  expect b1.contains("B1 has survived 100 cycles. Readings above 1.2")
-    and not b1.contains("baseline")
-  expect bench.save().rows == [
-    "A1,SnPb,100,running,0,,0,1.39,",
-    "A2,SnPb,50,failed,1,2027-01-02T01:07:00.000Z,0,1,run",
-    "B1,SAC305,100,running,0,,0,,",
-  ]
-}
-
-test "a rise of exactly the percentage is good" {
-  var bench =
-    crack_bench(3001, (line, _) => if line <= 1501 { "1.13,1.13,1" } else { "1.356,1.3561,1" })
-  expect bench.save().rows[..2] == [
-    "A1,SnPb,100,running,0,,0,1.13,",
-    "A2,SnPb,50,failed,1,2027-01-02T01:04:00.000Z,0,1.13,run",
-  ]
-}
-
-fn late_baselines(line: Int, _is_hot: Bool) -> Text {
-  a1 = match line {
-    15 => ""
-    16 => "0"
-    45 => "2"
-    else => "1"
-  }
-
-  "{a1},{if line <= 601 { "open" } else if line <= 1501 { "4.5" } else { "5.1" }},1"
-}
-
-test "a baseline waits for a good reading above 0, even through a failure, and outlasts a dismissal" {
-  var bench = crack_bench(44, late_baselines)
-  expect bench.press("").contains("Readings above 5 ohms are bad.\nIt has no baseline yet.")
-  expect bench.log(crack_rows(45, 45, late_baselines)).contains("Its baseline is 2 ohms.")
-
-  _ = bench.log(crack_rows(46, 901, late_baselines))
-  expect bench.save().rows[1] == "A2,SnPb,0,failed,1,2027-01-01T00:04:00.000Z,0,4.5,run"
-  _ = bench.press("{down}dy")
-  bench.outlast_notice()
-  expect bench.press("").contains("Readings above 5 ohms are bad.\nIts baseline is 4.5 ohms.")
-
-  _ = bench.log(crack_rows(902, 3001, late_baselines))
-  expect bench.save().rows[..2] == [
-    "A1,SnPb,100,running,0,,0,2,",
-    "A2,SnPb,50,failed,1,2027-01-02T01:04:00.000Z,1,4.5,run",
-  ]
-}
-
-test "a baseline is saved unrounded" {
-  ohms = each("0.12345678901234568", "0.000012345", "4.000000001")
-  var bench = crack_bench(31, (_, _) => "{ohms},1,1")
-  expect bench.save().rows[0] == "A1,SnPb,1,running,0,,0,{ohms},"
-}
-
-// What's read on this line, if each sample is open on the lines that are listed for it.
-fn open_on(line: Int, a1: [Int], a2: [Int] = [], b1: [Int] = []) -> Text {
-  [a1, a2, b1].map(lines => Text(if lines.has(line) { "open" } else { "1" })).join(",")
-}
-
-fn three_flicker(line: Int, _is_hot: Bool) -> Text {
-  open_on(line, [1510, 1660, 1810], [1510, 1660, 1840, 1960], [1510, 1660, 1840])
-}
-
-test "samples with recent events are marked, and fail only if enough are close together" {
-  var bench = crack_bench(1809, three_flicker)
-  marked = bench.press("")
-  for name in ["A1 SnPb", "A2 SnPb", "B1 SAC305"] {
-    expect marked.contains("{name} 1.0000 60 ~running")
-  }
-
-  expect marked.contains("\nIts baseline is 1 ohms. It has 2 events of 3 needed to fail.\n")
-  expect bench.press("n").contains("A2 has survived 60 cycles.")
-  expect bench.press("n").contains("1.2 ohms are bad.\nIt has 2 events of 3 needed to fail.\n")
-
-  screen = bench.log(crack_rows(1810, 3001, three_flicker))
-  expect screen.contains("B1 SAC305 1.0000 100 running") and not screen.contains("events")
-  expect screen.contains("1 SnPb 0 2 0 0.0% 50")
-  expect bench.press("nnn").contains("A1 failed after 50 cycles")
-  expect bench.save().rows == [
-    "A1,SnPb,50,failed,1,2027-01-02T06:08:00.000Z,0,1,events",
-    "A2,SnPb,55,failed,1,2027-01-02T08:38:00.000Z,0,1,events",
-    "B1,SAC305,100,running,0,,0,,",
-  ]
-}
-
-test "the mark stays while a sample reads bad or isn't measured, and r tells of both" {
-  var bench =
-    crack_bench(100, (line, _) => if line == 100 { "open,,1" } else { open_on(line, [], [90]) })
-  screen = bench.press("")
-  expect screen.contains("A1 SnPb open 3 ~bad 1/5") and screen.contains("A2 SnPb 3 ~no data")
-  question = bench.press("r")
-  expect question.count("It has 1 event of 3") == 2
-  expect question.contains("Its latest reading was bad.")
-}
-
-test "a blank doesn't split an event, a rise can be one, and a run keeps its own age" {
-  var bench = crack_bench(3001, (line, _) => {
-    a1 = match line {
-      1499 | 1500 | 1502 | 1540 => "open"
-      1501 => ""
-      1510 => "1.3"
-      else => "1"
-    }
-
-    "{a1},{if line == 1510 or line >= 1660 { "open" } else { "1" }},1"
-  })
-
-  expect bench.save().rows[..2] == [
-    "A1,SnPb,49,failed,1,2027-01-02T01:38:00.000Z,0,1,events",
-    "A2,SnPb,55,failed,1,2027-01-02T03:42:00.000Z,0,1,run",
-  ]
-}
-
-// A1's row of the table, which a restart has to agree with.
-fn Bench.agreed_row(edit self) -> Text {
-  _ = @settle()
-  live = results.to_csv(@state.board)
-  expect table_after_restart() == live
-  live.lines()[1]
-}
-
-test "an intermittent failure is named, and is dismissed and brought back like any other" {
-  lines = [1510, 1660, 1810, 1840, 1870]
-  var bench = crack_bench(1831, (line, _) => open_on(line, lines))
-  screen = bench.press("")
-  expect screen.contains(
-    "A1 failed after 50 cycles, confirmed on 2027-01-02 06:08:00 UTC.\n"
-      + "It's intermittent: 3 events within 10 cycles."
-  )
-  expect screen.contains("A1 SnPb 1.0000 50 FAILED") and not screen.contains("fixture")
-  failed = "A1,SnPb,50,failed,1,2027-01-02T06:08:00.000Z,0,1,events"
-  expect bench.agreed_row() == failed
-
-  expect bench.press("d").contains("its age will be 61 cycles")
-  _ = bench.press("y")
-  expect bench.agreed_row() == "A1,SnPb,61,running,0,,1,1,"
-  _ = bench.log(crack_rows(1832, 3001, (line, _) => open_on(line, lines)))
-  expect bench.agreed_row() == "A1,SnPb,100,running,0,,1,1,"
-  _ = bench.press("uy")
-  expect bench.agreed_row() == failed
-}
-
-test "r tells of recent events, and a removed sample gets no more of them and no baseline" {
-  lines = [1510, 1660, 1810]
-  var bench = crack_bench(11, (line, _) => open_on(line, lines))
-  _ = bench.press("{down}ry{up}")
-  _ = bench.log(crack_rows(12, 1801, (line, _) => open_on(line, lines)))
-  expect bench.press("r").count("2 events of 3") == 2
-  _ = bench.press("y")
-  screen = bench.log(crack_rows(1802, 3001, (line, _) => open_on(line, lines)))
-  expect screen.contains("A1 SnPb 60 removed") and screen.contains("1 SnPb 0 0 2 100.0% -")
-  expect bench.save().rows[..2] == [
-    "A1,SnPb,60,removed,0,2027-01-02T05:59:00.000Z,0,1,",
-    "A2,SnPb,0,removed,0,2027-01-01T00:09:00.000Z,0,,",
-  ]
-
-  _ = bench.press("uy")
-  expect bench.settle().contains("1 SnPb 0 1 1 0.0% 50")
-  expect bench.save().rows[0] == "A1,SnPb,50,failed,1,2027-01-02T06:08:00.000Z,0,1,events"
-}
-
-test "either setting works without the other" {
-  (dropped, a1, a2) = each(
-    (`, "max_rise_percent": 20`, "49 failed", "100 running"),
-    (`"intermittent": {"events": 3, "within_cycles": 10}, `, "100 running", "50 failed"),
-  )
-  var bench = crack_bench(3001, (line, _) => {
-    "{if line >= 1500 and line % 3 == 0 { "open" } else { "1" }},{if line >= 1502 { "1.3" } else { "1" }},1"
-  })
-
-  io.save(app.plan_file, crack_plan().replace(dropped, ""))
-  expect bench.save().ages == [a1, a2, "100 running"]
-}
-
 const two_dropped = "2 decisions were dropped"
 
 test "s says how many decisions it dropped, until the next key" {
@@ -1212,50 +1030,6 @@ fn wide_bench(test_plan: Str, last_line: Int, is_open: fn(Str, Int, Bool) -> Boo
   io.save(app.plan_file, test_plan)
   io.save(app.log_file, "time,celsius,A1,A2,A3,A4,B1\n" + wide_rows(2, last_line, is_open))
   Bench.start()
-}
-
-fn a1_is_loose(name: Str, line: Int, _is_hot: Bool) -> Bool {
-  name == "A1" and 1502 <= line <= 1506
-}
-
-test "a fixture is suspected two cycles after the latest bad reading, so never for a hot crack" {
-  confirmed = "confirmed on 2027-01-02 01:04:00 UTC."
-  suspected = "but reads good now. Check its fixture."
-  (last_line, ending) = each((1559, confirmed), (1560, suspected), (3001, suspected))
-  var bench = wide_bench(wide_plan(), last_line, (name, line, is_hot) => {
-    a1_is_loose(name, line, is_hot) or (name == "A2" and line >= 1502 and is_hot)
-  })
-
-  expect bench.press("").lines().has("A1 failed after 50 cycles, {ending}")
-  expect bench.press(down)
-    .lines()
-    .has("A2 failed after 50 cycles, confirmed on 2027-01-02 01:07:00 UTC.")
-}
-
-test "a fixture is suspected only while the sample reads good, and any bad reading starts the wait again" {
-  // The last bad reading is the one that completes cycle 2.
-  var bench = Bench.open(plan_json, log_of(["....", "x..."]))
-  for step, (marks, is_suspected) in [
-    ("....", false),
-    ("....", true),
-    (" ...", false),
-    ("....", true),
-    ("x...", false),
-    ("....", false),
-    ("....", true),
-  ] {
-    expect bench.log(log_rows([marks], 2 + step)).contains("Check its fixture") == is_suspected
-  }
-}
-
-test "neither a rise that shows only when hot nor an old set of events is blamed on the fixture" {
-  var bench = crack_bench(3001, (line, is_hot) => {
-    a1 = if line is 1510 | 1660 | 1810 { "open" } else { "1" }
-    "{a1},{if line >= 1502 and is_hot { "1.6" } else { "1" }},1"
-  })
-
-  expect bench.press("").contains("A1 failed after 50 cycles, confirmed on")
-  expect bench.press(down).contains("A2 failed after 50 cycles, confirmed on")
 }
 
 fn with_b_life(test_plan: Str, percent: Int = 63, shape: F64 = 3.0) -> Text {

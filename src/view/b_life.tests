@@ -3,7 +3,7 @@ import io
 import system { FakeDisk }
 import ../app
 import ../fixtures { log_of, long_log_of, plan_json }
-import ../lot { Lot, cracked_lot, large_lot, sensitive_lot }
+import ../lot { Lot, cracked_lot, flickering_lot, large_lot }
 import ../view { Bench, down }
 
 with Fs, Disk, FileInfo, FileControl = FakeDisk.new()
@@ -140,10 +140,7 @@ test "a forecast is called one at any width, however long its design's name is" 
 }
 
 test "the B-life and the curves both fit at 80 by 24 with every warning, and no question hides it" {
-  lot = sensitive_lot
-    .with_cells_on("A1", "open", [1510, 1660, 1810])
-    .with_cells_on("A2", "open", [1510, 1660, 1840, 1960])
-    .with_cells_on("B1", "open", [1510, 1660, 1840])
+  lot = flickering_lot
   var bench = Bench.open(lot.plan(), lot.log())
   io.save(app.plan_file, Lot { ..lot, b_life: (63, 3.0) }.plan())
   _ = bench.press("s{down}d")
