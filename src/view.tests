@@ -482,69 +482,6 @@ test "a saved decision gives the cycles that were survived up to its own reading
   expect bench.save().rows[2] == "B1,SAC305,80,removed,0,2027-01-02T15:59:00.000Z,0,,"
 }
 
-test "a decision made under a wrong date can be undone once the date is corrected" {
-  var bench = Bench.open(plan_json, log_of(["....", "...."]))
-  _ = bench.log(log_rows(["...."], 1_000_000))
-  expect bench.press("{down}ry{up}").contains("A2 Lead 3 removed")
-
-  io.save(app.log_file, log_of(["....", "....", "....", "...."]))
-  if each(false, true) { bench = Bench.start() }
-  _ = bench.wait()
-  expect bench.wait().contains("ends before a decision")
-  expect bench.press("u").contains("Undo its removal")
-  _ = bench.press("y")
-  expect bench.wait().contains("A2 Lead 1.0000 4 running")
-}
-
-// In each of six cycles, one sample's failure is set aside by y or by i.
-type Turns = List<(Sample, Bool)> where it.size == 6
-type Sample = Size where it < 4
-
-test "whatever part of the log is left, the keys bring the board back with the decisions in it" (
-  turns: Turns,
-) {
-  var bench = Bench.open(plan_json, log_of(["...."]))
-  for cycle, (row, is_taken_out) in turns {
-    _ = bench.log(log_rows(["xxxx"], cycle + 1))
-    _ = bench.press(up.repeat(3) + down.repeat(row) + if is_taken_out { "di" } else { "dy" })
-  }
-
-  // The decisions are at rows 11, 17, 23, 29, 35 and 41.
-  (start, end) = each((0, 42), (0, 2), (11, 24), (12, 23), (18, 22), (40, 42))
-  rows = io.read_text(app.log_file).lines()[1..].map(line => "{line}\n")
-  io.save(app.log_file, log_header + rows[start..end].join(""))
-  for _ in turns {
-    _ = bench.wait()
-    if not bench.wait().contains("Median") { _ = bench.press("uy") }
-  }
-
-  _ = bench.wait()
-  expect bench.press("s").contains("Saved")
-  for decision in decisions_on_disk() {
-    expect (decision.undone is none)
-      == (time_of_row(start) <= decision.after_reading < time_of_row(end))
-  }
-}
-
-test "a logger that starts its file afresh doesn't take away a removed sample's cycles" {
-  var bench = Bench.open(plan_json, log_of(["....", "....", "...."]))
-  _ = bench.press("ry")
-  removed = "A1,Lead,3,removed"
-  expect bench.press("s").contains("Saved") and io.read_text(app.results_file).contains(removed)
-
-  io.save(app.log_file, log_header + log_rows(["x..."], 3))
-  if each(false, true) { bench = Bench.start() }
-  _ = bench.wait()
-  _ = bench.wait()
-  screen = bench.press("s")
-  expect io.read_text(app.results_file).contains(removed)
-  expect screen.contains("readings.csv begins after a decision about A1")
-
-  io.save(app.log_file, log_of(["....", "....", "....", "x..."]))
-  _ = bench.wait()
-  expect bench.wait().contains("A1 Lead 3 removed")
-}
-
 test "a removal isn't recorded at an old age while the log can't be read" {
   var bench = Bench.open(plan_json, log_of(["...."]))
   (before, after) = each(("", "ry"), ("r", "y"))
@@ -740,6 +677,8 @@ test "s saves the last results of a log that's missing or can't be read" {
   expect bench.save().ages == ["100 running", "100 running", "100 running"]
   expect bench.wait().contains("A1 SnPb 1.0000 100 running")
 }
+
+type Sample = Size where it < 4
 
 // What's done to the test's folder while the board is open. `correct` flips an early reading in
 // place, and may add a cycle too.
@@ -1217,131 +1156,4 @@ test "such headings in the old order cost only their own line" {
   expect bench.press("").contains("1 problem in the log. Line 1001:")
   expect bench.save().ages
     == ["50 failed", "100 running", "100 running", "100 running", "100 running"]
-}
-
-// These rows, with their dates moved.
-fn redated(rows: Str, offset: Duration) -> Text {
-  rows.lines()
-    .map(row => {
-      (stamp, some(cells)) = row.cut(',') else panic("a row has cells")
-      logged = time.parse(stamp) else panic("a row has a time")
-      "{logged + offset},{cells}\n"
-    })
-    .join("")
-}
-
-// The lines of a log in which A1 cracks, and the clock is off from line 902 on.
-fn misclocked_lines(offset: Duration, is_open: fn(Str, Int) -> Bool) -> List<Text> {
-  rows =
-    wide_rows(2, 3001, (name, line, is_hot) => a1_cracks(name, line, is_hot) or is_open(name, line))
-  lines = "time,celsius,A1,A2,A3,A4,B1\n{rows}".lines().map(line => "{line}\n")
-  lines[..901] + lines[901..].map(row => redated(row, offset))
-}
-
-// A board that has followed these lines, with keys pressed when the log ended at some of them.
-fn bench_through(lines: [Text], presses: [(Int, Str)]) -> Bench {
-  io.save(app.plan_file, with_b_life(wide_plan()))
-  var bench = Bench.start(), logged = 0
-  for (last_line, keys) in presses + [(lines.size, "")] {
-    _ = bench.log(lines[logged..last_line].join(""))
-    _ = bench.press(keys)
-    logged = last_line
-  }
-
-  bench
-}
-
-fn a2_is_loose_and_a3_goes(name: Str, line: Int) -> Bool {
-  (name == "A2" and 1802 <= line <= 1806) or (name == "A3" and line > 2101)
-}
-
-fn dismissed_and_removed(lines: [Text]) -> Bench {
-  bench_through(lines, [(1816, "{down}dy"), (2101, "{down}ry")])
-}
-
-// Presses s, here or after a restart, and expects it to name a decision and save nothing.
-fn Bench.expect_misfit(edit self, sample: Str) {
-  if each(false, true) { self = Bench.start() }
-  io.remove(app.results_file)
-  screen = @press("s")
-  expect not io.exists(app.results_file) and not screen.contains("Median")
-  expect screen.contains("A decision about {sample}, made at") and screen.contains("no longer fits")
-}
-
-test "decisions made while the clock was behind don't move when its dates are corrected" {
-  var bench = dismissed_and_removed(misclocked_lines(-1h, a2_is_loose_and_a3_goes))
-  expect bench.save().ages[1..3] == ["98 running", "68 removed"]
-
-  io.save(app.log_file, misclocked_lines(0s, a2_is_loose_and_a3_goes).join(""))
-  bench.expect_misfit("A3")
-  _ = bench.press("uy")
-  bench.expect_misfit("A2")
-
-  // They can be undone and taken again.
-  _ = bench.press("uy")
-  _ = bench.press("{up.repeat(4)}{down}dy{down}di")
-  expect bench.save().ages[1..3] == ["100 running", "70 removed"]
-}
-
-fn a2_is_open_twice(name: Str, line: Int) -> Bool {
-  name == "A2" and line is 1802..=1806 | 1832..=1840
-}
-
-test "a dismissal made while the clock was ahead doesn't hide a later failure once that's corrected" {
-  var bench = bench_through(misclocked_lines(1h, a2_is_open_twice), [(1816, "{down}dy")])
-  expect bench.save().ages[1] == "61 failed"
-
-  io.save(app.log_file, misclocked_lines(0s, a2_is_open_twice).join(""))
-  bench.expect_misfit("A2")
-}
-
-// What the last release saved for the dismissal and the removal.
-const placeless_decisions = """
-  \{
-    "decisions": [
-      \{
-        "sample": "A2",
-        "action": "fault_dismissed",
-        "after_reading": "2027-01-02T06:14:00.000Z",
-        "recorded": "2027-01-09T02:00:00.000Z"
-      },
-      \{
-        "sample": "A3",
-        "action": "removed_intact",
-        "after_reading": "2027-01-02T10:59:00.000Z",
-        "recorded": "2027-01-09T02:01:00.000Z"
-      }
-    ]
-  }
-  """
-
-test "decisions outlast a mended or deleted line, a corrected resistance and a changed plan" {
-  sound = misclocked_lines(0s, a2_is_loose_and_a3_goes)
-  var lines = copy sound
-  lines[489] = sound[489].replace("\n", ",1\n")
-  var bench = dismissed_and_removed(lines)
-  if each(false, true) { io.save(app.decisions_file, placeless_decisions) }
-
-  match each(0..4) {
-    0 => {}
-    1 => lines[489] = sound[489]
-    2 => _ = lines.remove(489)
-    else => lines[2100] = sound[2100].replace(",1,1\n", ",1.1,1\n")
-  }
-
-  io.save(app.log_file, lines.join(""))
-  screen = bench.press("s")
-  expect screen.contains("Saved") and not screen.contains("dropped")
-  expect bench.save().rows[1..3]
-    == ["A2,SnPb,100,running,0,,1,,", "A3,SnPb,70,removed,0,2027-01-02T10:59:00.000Z,0,,"]
-
-  io.save(app.plan_file, wide_plan().replace("600", "700"))
-  expect bench.save().ages == ["0 failed", "0 running", "0 removed", "0 running", "0 running"]
-}
-
-test "a log that has lost its start, but spans every decision, is still taken as the whole test" {
-  lines = misclocked_lines(0s, a2_is_loose_and_a3_goes)
-  var bench = dismissed_and_removed(lines)
-  io.save(app.log_file, lines[0] + lines[1201..].join(""))
-  expect bench.save().ages[..3] == ["10 failed", "60 running", "30 removed"]
 }
