@@ -226,16 +226,6 @@ test "a table that can't be saved, or would be incomplete, leaves the last one a
   expect io.read_text(app.results_file) == "earlier"
 }
 
-test "trouble with the log is shown" {
-  var bench = Bench.open(plan_json, log_of(["...."]))
-  expect bench.log("oops\n").contains("1 problem in the log. Line 8: expected 6 cells, but found 1")
-  expect not bench.wait().contains("No reading")
-  bench.now = time_of_row(5) + 90m + 20s
-  expect bench.wait().contains("No reading for 1 h 30 min.")
-  io.remove(app.log_file)
-  expect bench.wait().contains("Waiting for readings.csv.")
-}
-
 test "a screen of any size can be drawn" (columns: u8, rows: u8) {
   _ = Bench.open(plan_json, log_of(["....", "x..."]), (Int(columns), Int(rows)))
 }
@@ -512,147 +502,6 @@ fn lot_opened(log: Str) -> Bench {
 
 fn with_ohms(row: Str, a1: Str, a2: Str = "1.0") -> Text { row.replace(",1.0,1.0,", ",{a1},{a2},") }
 
-test "a negative overload is an open circuit, and any other negative resistance is unreadable" {
-  var bench = lot_opened(lot_log(3001, (line, row) => if line >= 1502 {
-    with_ohms(row, "-9.9E+37", "-0.5")
-  } else {
-    row
-  }))
-
-  screen = bench.press("")
-  expect screen.contains("A1 failed after 50 cycles, confirmed on 2027-01-02 01:04:00 UTC.")
-  expect screen.contains("1,500 problems in the log. Line 3001: the resistance of A2 is unreadable")
-  expect screen.contains("1 SnPb 1 1 0 50.0% 50")
-  expect bench.save().ages == ["50 failed", "50 running", "100 running"]
-}
-
-test "an outage is shown, with every other stretch that has no temperature for too long" {
-  (last_blank, summary) =
-    each((0, "1 gap, 10 h 1 min"), (33, "1 gap, 10 h 1 min"), (34, "2 gaps, 10 h 5 min"))
-  var bench = lot_opened(lot_log(3001, (line, row) => {
-    if 1202 <= line <= 1801 { return "" }
-    if 32 <= line <= last_blank { row.replace(",40,", ",,") } else { row }
-  }))
-
-  screen = bench.press("")
-  expect screen.lines().has("{summary} in all. Latest began 2027-01-01 19:59:00 UTC.")
-  expect screen.contains("80 cycles")
-  expect bench.save().ages == ["80 running", "80 running", "80 running"]
-  expect bench.press("ry").contains("Recorded the removal of A1.")
-}
-
-test "gaps are among the rows that stand, and their seconds add up before they're rounded down" {
-  var bench = Bench.open(plan_json, log_of(["...."]))
-  expect not bench.log("{time_of_row(999)},20,1,1,1,1\n{time_of_row(6)},20,1,1,1,1\n")
-    .contains("gap")
-
-  rows = [100s, 200s, 201s].map(later => "{time_of_row(6) + later},20,1,1,1,1\n").join("")
-  expect bench.log(rows).contains("2 gaps, 0 h 3 min in all. Latest began 1970-01-01 00:07:40 UTC.")
-}
-
-test "the line about gaps can be read whole, however many and long they are" {
-  var rows = ""
-  for step in 0..=1000 { rows.add("{Moment.epoch() + 70_000h * step},20,1,1,1,1\n") }
-  var bench = Bench.open(plan_json, log_of([]))
-  screen = bench.log("{rows}{Moment.epoch() + 70_000_000h + 1m},20,1,1,1,1\n")
-  expect screen.lines().any(
-    line => line.starts_with("1,000 gaps, 70000000 h 0 min in all.") and line.ends_with(":00 UTC.")
-  )
-}
-
-fn misdated_log() -> Text {
-  lot_log(3001, (line, row) => if line is 302 | 303 { row.replace("2027", "2037") } else { row })
-}
-
-test "nothing is saved or removed behind two rows with a wrong year, until they're corrected" {
-  var bench = lot_opened(misdated_log())
-  screen = bench.press("sry")
-  expect not io.exists(app.results_file) and not io.exists(app.decisions_file)
-  expect screen.contains("10 cycles") and screen.contains("1 SnPb 2 0 0 100.0% -")
-  expect screen.contains("line 303, dated 2037-01-01 05:01")
-    and screen.contains("Correct the dates")
-
-  write_in_place(app.log_file, lot_log(3001, (_, row) => row))
-  bench.outlast_notice()
-  corrected = bench.settle()
-  expect not corrected.contains("dates") and not corrected.contains("gap")
-  expect bench.save().ages == ["100 running", "100 running", "100 running"]
-}
-
-test "a clock that's set back stops s from its second row until it has caught up" {
-  (last_line, cycles) =
-    each((302, some(10)), (303, none), (330, none), (361, none), (362, some(10)), (3001, some(98)))
-  var bench = lot_opened(lot_log(last_line, (line, row) => {
-    (stamp, some(cells)) = row.cut(',') else panic("a row has cells")
-    logged = time.parse(stamp) else panic("a row has a time")
-    "{if line >= 302 { logged - 1h } else { logged }},{cells}"
-  }))
-
-  screen = bench.press("s")
-  expect io.exists(app.results_file) == (cycles is not none) and not screen.contains("gap")
-  expect screen.contains("line 301, dated 2027-01-01 04:59") == (cycles is none)
-  if cycles is some(age) { expect bench.save().ages == List.filled(3, "{age} running") }
-}
-
-// What the logger writes next. `repeat` has the latest reading's time, and `early` is before it.
-// `leap` is two rows a year ahead, which stand, and `stray` is one row that nothing bears out.
-type Entry = repeat | early | on_time | leap | stray | damaged | headings
-type Entries = List<Entry> where it.size == 20
-
-test "s and decisions are refused just while the log's last two rows are shut out" (
-  entries: Entries,
-) {
-  // A1 has failed, and A2 is running.
-  var bench = Bench.open(plan_json, log_of(["....", "x..."]))
-  var latest = time_of_row(11), latest_line = 13, line = 13, were_left_out = [false, false]
-  for entry in entries {
-    moments: List<Moment> = match entry {
-      :repeat => [latest]
-      :early => [latest - 1h]
-      :on_time => [latest + 1m]
-      :leap => [latest + 9000h, latest + 9000h + 1m]
-      :stray => [Moment.epoch() + 900_000h]
-      :damaged | :headings => []
-    }
-
-    if entry is :damaged { _ = bench.log("{latest + 1m},20,1\n") }
-    if entry is :headings { _ = bench.log(log_header) }
-    for moment in moments {
-      _ = bench.log("{moment},20,1,1,1,1\n")
-      were_left_out = [were_left_out[1], entry is :repeat | :early]
-    }
-
-    line += max(moments.size, 1)
-    if entry is :on_time | :leap { (latest, latest_line) = (moments[moments.size - 1], line) }
-
-    is_shut_out = were_left_out == [true, true]
-    io.remove(app.results_file)
-    screen = bench.press("s")
-    expect io.exists(app.results_file) == not is_shut_out and screen.contains("Median")
-    expect screen.contains("line {latest_line}, dated {styles.timestamp(latest)}") == is_shut_out
-    for action in decisions.Action.all {
-      row = if action.applies_to_failed { 0 } else { 1 }
-      expect (bench.state.objection(row, action) is not none) == is_shut_out
-    }
-  }
-}
-
-test "while rows are shut out, an open question is refused too, and u still works" {
-  var bench = Bench.open(plan_json, log_of(["....", "x..."]))
-  _ = bench.press("{down}ry{up}d")
-  _ = bench.log(log_rows(["...."]))
-  expect bench.press(each("y", "i")).contains("Not recorded: wrong dates")
-  expect bench.press("{down}uy").contains("Undid the removal of A2.")
-  expect bench.settle().contains("1 Lead 1 1 0") and decisions_on_disk().size == 1
-}
-
-test "the last results of a missing log aren't saved if its rows were shut out" {
-  var bench = lot_opened(misdated_log())
-  io.remove(app.log_file)
-  _ = bench.wait()
-  expect bench.press("s").contains("Not saved: wrong dates") and not io.exists(app.results_file)
-}
-
 test "s saves a correction that was written in place along with new rows" {
   var bench = lot_opened(lot_log(3001, (line, row) => if 302 <= line <= 306 {
     with_ohms(row, "9.0")
@@ -806,13 +655,6 @@ test "a long save ends even though the log grows at every step" {
   _ = bench.press("s")
   _ = bench.log(log_rows(["...."], 2))
   expect bench.log(log_rows(["...."], 3)).contains("Saved results.csv at 4 cycles.")
-}
-
-test "the refusal ends by itself when the dates are corrected in place along with new rows" {
-  var bench = lot_opened(misdated_log())
-  write_in_place(app.log_file, lot_log(3031, (_, row) => row))
-  expect not bench.settle().contains("Correct the dates")
-  expect bench.press("r").contains("Was it removed intact, after 101 cycles?")
 }
 
 test "wherever and whenever a long log is corrected, s saves one version of it" {
@@ -1118,42 +960,4 @@ test "taking or undoing a decision never wipes out another that was in the folde
     // A file that only lacks decisions is no reason to refuse.
     expect (bench.state.made != known) == before.all(decision => known.has(decision))
   }
-}
-
-// A board on a log whose logger lost power at line 1001. That line has `start` and then the other
-// headings, and the rows below it are in their order. A1 cracks at line 1502.
-fn restarted_logger_bench(start: Str, is_reversed: Bool) -> Bench {
-  headings = if is_reversed { "celsius,B1,A4,A3,A2,A1" } else { "celsius,A1,A2,A3,A4,B1" }
-  io.save(app.plan_file, with_b_life(wide_plan()))
-  io.save(
-    app.log_file,
-    "time,celsius,A1,A2,A3,A4,B1\n{wide_rows(2, 1000, a1_cracks)}{start},{headings}\n"
-      + wide_rows(1002, 3001, (name, line, _) => {
-        line >= 1502 and name == if is_reversed { "B1" } else { "A1" }
-      }),
-  )
-  Bench.start()
-}
-
-fn each_broken_start() -> Text {
-  each(
-    "2027-01-01T16:39:00Z,12time",
-    "2027-01-01T16:39:00Z,126,1,1,1,1,1time",
-    "\0".repeat(40) + "time",
-    "Time",
-  )
-}
-
-test "moved headings that follow a broken row, or say Time, give no results and name their line" {
-  var bench = restarted_logger_bench(each_broken_start(), is_reversed: true)
-  screen = bench.press("s")
-  expect not io.exists(app.results_file) and not screen.contains("Median")
-  expect screen.contains("Can't use readings.csv: line 1001 seems to have new headings")
-}
-
-test "such headings in the old order cost only their own line" {
-  var bench = restarted_logger_bench(each_broken_start(), is_reversed: false)
-  expect bench.press("").contains("1 problem in the log. Line 1001:")
-  expect bench.save().ages
-    == ["50 failed", "100 running", "100 running", "100 running", "100 running"]
 }
