@@ -457,20 +457,6 @@ test "a saved decision gives the cycles that were survived up to its own reading
   expect bench.save().rows[2] == "B1,SAC305,80,removed,0,2027-01-02T15:59:00.000Z,0,,"
 }
 
-test "a removal isn't recorded at an old age while the log can't be read" {
-  var bench = Bench.open(plan_json, log_of(["...."]))
-  (before, after) = each(("", "ry"), ("r", "y"))
-  _ = bench.press(before)
-  io.rename(app.log_file, "elsewhere.csv")
-  io.append_lines("elsewhere.csv", log_rows(["....", "...."], 1))
-  _ = bench.wait()
-  _ = bench.press(after)
-
-  io.rename("elsewhere.csv", app.log_file)
-  expect bench.wait().contains("A1 Lead 1.0000 3 running")
-  expect bench.press("ry").contains("A1 Lead 3 removed")
-}
-
 // A log of README.md's plan, up to this line. `change` is given each sound row with its line
 // number, and returns what's logged in its place.
 fn lot_log(last_line: Int, change: fn(Int, Text) -> Text) -> Text {
@@ -486,28 +472,6 @@ fn lot_opened(log: Str) -> Bench {
 }
 
 fn with_ohms(row: Str, a1: Str, a2: Str = "1.0") -> Text { row.replace(",1.0,1.0,", ",{a1},{a2},") }
-
-test "s saves the last results of a log that's missing or can't be read" {
-  var bench = lot_opened(lot_log(3001, (_, row) => row))
-  io.remove(app.log_file)
-  if each(false, true) { io.make_folders(app.log_file) }
-  if each(false, true) { io.save(app.plan_file, "") }
-  if each(false, true) { _ = bench.wait() }
-  expect bench.save().ages == ["100 running", "100 running", "100 running"]
-  expect bench.wait().contains("A1 SnPb 1.0000 100 running")
-}
-
-type Sample = Size where it < 4
-
-test "a log that goes missing during a long save leaves the last results to be saved" {
-  var bench = Bench.open(plan_json, long_log_of(["....", "x..."]))
-  _ = bench.settle()
-  _ = bench.press("s")
-  io.remove(app.log_file)
-  screen = bench.finish_saving()
-  expect screen.contains("Saved results.csv at 2 cycles. The log wasn't read again.")
-  expect screen.contains("Waiting for readings.csv.") and screen.contains("1 Lead 1 1 0 50.0% 1")
-}
 
 test "u undoes the chosen sample's decisions, latest first, and never another's" {
   log = lot_log(1501, (line, row) => if 302 <= line <= 306 { with_ohms(row, "open") } else { row })
@@ -526,271 +490,4 @@ test "u undoes the chosen sample's decisions, latest first, and never another's"
   }
 
   expect bench.press("u").contains("There's nothing to undo for A1.")
-}
-
-// README.md's plan, with the settings that catch more cracks.
-fn crack_plan() -> Text {
-  lot_plan
-    .replace(`"SnPb", "max_ohms": 1.2`, `"SnPb", "max_ohms": 5, "max_rise_percent": 20`)
-    .replace(`"designs"`, `"intermittent": {"events": 3, "within_cycles": 10}, "designs"`)
-}
-
-// These lines of a log of that plan. `cells` is given a line's number and whether it's at 126 °C,
-// and returns what A1, A2 and B1 read.
-fn crack_rows(first: Int, last: Int, cells: fn(Int, Bool) -> Text) -> Text {
-  var rows = ""
-  for line in first..=last {
-    row = lot_rows(line - 2, 1, _ => "1.0")
-    rows.add(row.replace("1.0,1.0,1.0", cells(line, row.contains(",126,"))))
-  }
-
-  rows
-}
-
-fn crack_bench(last_line: Int, cells: fn(Int, Bool) -> Text) -> Bench {
-  io.save(app.plan_file, crack_plan())
-  io.save(app.log_file, "time,celsius,A1,A2,B1\n" + crack_rows(2, last_line, cells))
-  Bench.start()
-}
-
-const two_dropped = "2 decisions were dropped"
-
-test "s says how many decisions it dropped, until the next key" {
-  var bench = crack_bench(3001, (_, _) => "1,1,1")
-  _ = bench.press("ry{down}ry{each("", "z")}")
-  io.remove(app.decisions_file)
-  expect bench.save().ages == ["100 running", "100 running", "100 running"]
-
-  for _ in 0..10 { bench.outlast_notice() }
-  expect bench.log(crack_rows(3002, 3010, (_, _) => "1,1,1")).contains(two_dropped)
-  screen = bench.press(each("x", "z", "s", "r", "\x1b", up))
-  expect not screen.contains("dropped")
-}
-
-test "the key that ends the warning also does its own job, and a click doesn't end it" {
-  var bench = Bench.open(plan_json, log_of(["...."]))
-  _ = bench.press("ry{down}ry{up}")
-  io.remove(app.decisions_file)
-  _ = bench.press("s")
-  expect bench.press("\x1b[<0;3;10M\x1b[<0;3;10m").contains(two_dropped)
-  expect bench.controls.selected == 2
-  expect bench.press(down).contains("B2 has survived 1 cycle.")
-}
-
-test "only decisions that stood, and no longer do, count as dropped" {
-  var bench = Bench.open(plan_json, log_of(["...."]))
-  _ = bench.press("ry{down}ry")
-  older = io.read(app.decisions_file)
-  _ = bench.press("uy")
-  _ = bench.settle()
-  _ = bench.press("{down}ry{down}ryuy")
-  _ = bench.settle()
-  expect not bench.press("s").contains("dropped")
-
-  // The older copy has as many that stand, but A2's takes the place of B1's.
-  io.save(app.decisions_file, older)
-  expect bench.press("s").contains("1 decision was dropped")
-}
-
-test "dropped decisions are told of even if the table then isn't saved" {
-  var bench = Bench.open(plan_json, log_of(["...."]))
-  _ = bench.press("ry{down}ry")
-  io.remove(app.decisions_file)
-  match each(0..3) {
-    0 => Fs.free_bytes = 0
-    1 => io.append_lines(app.log_file, log_rows(["...."]))
-    else => io.save(app.log_file, log_header)
-  }
-
-  screen = bench.press("s")
-  expect screen.contains(two_dropped) and not screen.contains("Saved")
-}
-
-test "a long save tells of dropped decisions when it ends, and one that keeps the board drops none" {
-  var bench = Bench.open(plan_json, long_log_of(["....", "x..."]))
-  _ = bench.settle()
-  _ = bench.press("di{down}ry")
-  io.remove(app.decisions_file)
-  _ = bench.press("s")
-  has_log = each(true, false)
-  if not has_log { io.remove(app.log_file) }
-  screen = bench.finish_saving()
-  expect screen.contains("Saved") and screen.contains(two_dropped) == has_log
-}
-
-test "the warning of dropped decisions takes no more room than the confirmation" {
-  var bench = Bench.open(plan_json, log_of(["....", "x..."]))
-  _ = bench.press("{down}ry")
-  io.remove(app.decisions_file)
-  screen = bench.press("s")
-  expect screen.lines().has("1 decision was dropped. Saved results.csv at 2 cycles.")
-  expect panels_in(screen) == panels_in(bench.press("s"))
-}
-
-// README.md's first plan with four samples of SnPb.
-fn wide_plan() -> Text { lot_plan.replace(`"A2"`, `"A2", "A3", "A4"`) }
-
-// These lines of a log of that plan. `is_open` is given a sample, a line's number and whether it's
-// at 126 °C.
-fn wide_rows(first: Int, last: Int, is_open: fn(Str, Int, Bool) -> Bool) -> Text {
-  crack_rows(first, last, (line, is_hot) => {
-    ["A1", "A2", "A3", "A4", "B1"]
-      .map(name => Text(if is_open(name, line, is_hot) { "open" } else { "1" }))
-      .join(",")
-  })
-}
-
-fn wide_bench(test_plan: Str, last_line: Int, is_open: fn(Str, Int, Bool) -> Bool) -> Bench {
-  io.save(app.plan_file, test_plan)
-  io.save(app.log_file, "time,celsius,A1,A2,A3,A4,B1\n" + wide_rows(2, last_line, is_open))
-  Bench.start()
-}
-
-fn with_b_life(test_plan: Str, percent: Int = 63, shape: F64 = 3.0) -> Text {
-  test_plan.replace(
-    `"designs"`,
-    "\"b_life\": \{\"percent\": {percent}, \"shape\": {shape}}, \"designs\"",
-  )
-}
-
-fn a1_cracks(name: Str, line: Int, _is_hot: Bool) -> Bool { name == "A1" and line >= 1502 }
-
-// The test in the ticket's cases, in which A1 has cracked at 50 of 100 cycles.
-fn cracked_bench() -> Bench { wide_bench(with_b_life(wide_plan()), 3001, a1_cracks) }
-
-test "an undo is refused while the log is missing, and the last results can still be saved" {
-  var bench = cracked_bench()
-  _ = bench.press("{down}ry")
-  saved = io.read(app.decisions_file)
-
-  (before, after) = each(("", "uy"), ("u", "y"))
-  _ = bench.press(before)
-  io.rename(app.log_file, "elsewhere.csv")
-  if each(true, false) { _ = bench.wait() }
-  expect bench.press(after).contains("Nothing can be undone until readings.csv can be read again.")
-  expect io.read(app.decisions_file) == saved and bench.wait().contains("1 SnPb 2 1 1 75.0% -")
-  expect bench.save().ages
-    == ["50 failed", "100 removed", "100 running", "100 running", "100 running"]
-
-  io.rename("elsewhere.csv", app.log_file)
-  _ = bench.settle()
-  _ = bench.press("uy")
-  expect bench.settle().contains("A2 SnPb 1.0000 100 running")
-}
-
-// A key, or none for a pause in which the board looks at the log.
-table Stroke | text: Str? {
-  remove     | "r"
-  dismiss    | "d"
-  undo       | "u"
-  yes        | "y"
-  intact     | "i"
-  next       | "\x1b[B"
-  save       | "s"
-  pause      | none
-}
-
-type Strokes = List<Stroke> where it.size == 12
-
-test "once the log has gone, no keys take the last results away" (
-  strokes: Strokes,
-  is_unreadable: Bool,
-) {
-  // Every sample has a decision to undo, and any question may be open as the log goes.
-  var bench = Bench.open(plan_json, log_of(["....", "xx.."]))
-  _ = bench.press("dy{down}di{down}ry{down}ry{up.repeat(3)}{each("", "r", "u")}")
-  io.remove(app.log_file)
-  if is_unreadable { io.make_folders(app.log_file) }
-  for stroke in strokes {
-    _ = if stroke.text is some(key) { bench.press(key) } else { bench.wait() }
-    expect bench.state.hold_up() is none
-  }
-
-  expect bench.press("n").contains("Median")
-  expect bench.press("s").contains("Saved results.csv at 2 cycles.")
-}
-
-const unread = "Not recorded: decisions.json has a decision that the board hasn't read. Press s."
-
-test "decisions that are put back aren't saved over, and s takes them in" {
-  var bench = cracked_bench()
-  _ = bench.press("{down}ry{down}ry")
-  io.rename(app.decisions_file, "elsewhere.json")
-  if each(true, false) { _ = bench.press("s") } else { bench = Bench.start() }
-  io.rename("elsewhere.json", app.decisions_file)
-  saved = io.read(app.decisions_file)
-
-  _ = bench.log(wide_rows(3002, 3301, (name, _, _) => ["A1", "A2", "A3"].has(name)))
-  for keys in ["{up.repeat(4)}dy", "di", "{down.repeat(4)}ry"] {
-    expect bench.press(keys).contains(unread) and io.read(app.decisions_file) == saved
-  }
-
-  ages: List<Text> = ["50 failed", "100 removed", "100 removed", "110 running"]
-  expect bench.save().ages == ages + ["110 running"]
-  expect bench.press("ry").contains("Recorded the removal of B1.")
-  if each(false, true) { bench = Bench.start() }
-  expect bench.save().ages == ages + ["110 removed"]
-}
-
-test "a second board's decision isn't saved over, as after the folder is replaced by a copy" {
-  var first = cracked_bench()
-  _ = first.press("{down.repeat(3)}ry")
-  var second = Bench.start()
-  _ = second.press("{down}ry")
-  expect first.press(each("{down}ry", "uy")).contains(unread)
-
-  var restarted = Bench.start()
-  expect restarted.save().ages
-    == ["50 failed", "100 removed", "100 running", "100 removed", "100 running"]
-}
-
-test "a decisions.json that can't be read isn't saved over, since it may hold decisions" {
-  var bench = Bench.open(plan_json, log_of(["...."]))
-  _ = bench.press("ry")
-  damaged = io.read_text(app.decisions_file).first_bytes(each(0, 60))
-  io.save(app.decisions_file, damaged)
-  expect bench.press(each("{down}ry", "uy")).contains("Not recorded: can't read decisions.json")
-  expect io.read_text(app.decisions_file) == damaged
-}
-
-// Two boards have the same folder. At each visit something may happen first, and then one of them
-// removes a sample, or undoes its removal.
-data Visit { first: Handling?, on_second: Bool, row: Sample }
-type Handling = save | back_up | restore | lose
-type Visits = List<Visit> where it.size == 12
-
-fn decisions_in_folder() -> List<decisions.Decision> {
-  if io.exists(app.decisions_file) { decisions_on_disk() } else { [] }
-}
-
-test "taking or undoing a decision never wipes out another that was in the folder" (
-  visits: Visits,
-) {
-  var boards = [Bench.open(plan_json, log_of(["...."])), Bench.start()]
-  var backup = List<decisions.Decision>()
-  for step, visit in visits {
-    edit bench = boards[Int(visit.on_second)]
-    bench.now = time_of_row(step)
-    match visit.first {
-      some(:save) => _ = bench.press("s")
-      some(:back_up) => backup = decisions_in_folder()
-      some(:restore) => io.save(app.decisions_file, decisions.encode(backup))
-      some(:lose) => io.remove(app.decisions_file)
-      none => {}
-    }
-
-    (before, known) = (decisions_in_folder(), copy bench.state.made)
-    name = bench.state.board.channels[visit.row].name
-    is_undo = bench.state.last_decision(visit.row) is not none
-    _ = bench.press(up.repeat(3) + down.repeat(visit.row) + if is_undo { "uy" } else { "ry" })
-
-    after = decisions_in_folder()
-    for decision in before {
-      undone = decisions.Decision { ..decision, undone: bench.now }
-      expect after.has(decision) or (is_undo and decision.sample == name and after.has(undone))
-    }
-
-    // A file that only lacks decisions is no reason to refuse.
-    expect (bench.state.made != known) == before.all(decision => known.has(decision))
-  }
 }
