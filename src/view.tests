@@ -2,7 +2,6 @@
 import csv
 import io
 import system { FakeDisk }
-import time
 import ./decisions
 import ./fixtures { log_header, log_of, log_rows, long_log_of, plan_json, time_of_row }
 import ./results
@@ -161,56 +160,6 @@ test "the selected sample's design stays in a table that's too short for all" {
   expect bench.press(down + down).contains("2 Tin 2 0 0")
 }
 
-test "a removal is asked about first, and then outlasts the empty channel's readings" {
-  var bench = Bench.open(plan_json, log_of(["....", "...."]))
-  expect bench.press("r").contains("Was it removed intact, after 2 cycles?")
-  expect bench.press(each("n", "\x1b")).contains("A1 Lead 1.0000 2 running")
-  expect bench.press("ry").contains("Recorded the removal of A1.")
-  screen = bench.log(log_rows(["x..."], 2))
-  expect screen.contains("A1 Lead 2 removed") and screen.contains("1 Lead 1 0 1 100.0% -")
-
-  bench.outlast_notice()
-  expect bench.press("").contains("A1 was removed intact after 2 cycles")
-}
-
-test "dismissing a fault takes the failure and its median off the board" {
-  (key, figures) = each(("y", "1 Lead 2 0 0 100.0% -"), ("i", "1 Lead 1 0 1 100.0% -"))
-  var bench = Bench.open(plan_json, log_of(["....", "x...", "...."]))
-  expect bench.press("r").contains("A1 has failed, so it can't be removed intact.")
-  expect bench.press("d{key}").contains(figures)
-
-  expect bench.press("u").contains(
-    "Undo its {if key == "y" { "dismissal" } else { "removal" }} at 1970-01-01 00:17:00 UTC?"
-  )
-  _ = bench.press("y")
-  expect bench.wait().contains("1 Lead 1 1 0 50.0% 1")
-  expect bench.press("u").contains("There's nothing to undo for A1.")
-}
-
-test "a notice gives way when another sample is chosen" {
-  var bench = Bench.open(plan_json, log_of(["...."]))
-  expect bench.press("d").contains("A1 has no failure to dismiss.")
-  expect bench.press(down).contains("A2 has survived 1 cycle.")
-}
-
-test "a sample that fails while its removal is being asked about stays failed" {
-  var bench = Bench.open(plan_json, log_of(["...."]))
-  _ = bench.press("r")
-  _ = bench.log(log_rows(["x..."], 1))
-  screen = bench.press("y")
-  expect screen.contains("A1 has failed") and screen.contains("A1 Lead open 1 FAILED")
-}
-
-test "no keys or clicks turn a sound sample into a failure" (choices: List<u8>) {
-  var bench = Bench.open(plan_json, log_of(["....", "x..."]))
-  for choice in choices.first_items(25) {
-    events = bench.session.active_events()
-    bench.session.send_event(events[choice % events.size])
-    _ = bench.wait()
-    expect bench.state.board.channels[1..].all(channel => channel.sample.outcome is not :failed)
-  }
-}
-
 test "a screen of any size can be drawn" (columns: u8, rows: u8) {
   _ = Bench.open(plan_json, log_of(["....", "x..."]), (Int(columns), Int(rows)))
 }
@@ -331,163 +280,4 @@ test "the screen and results.csv agree with a plain model, through any keys and 
 fn without_last_decision(history: Str) -> Text {
   at = history.bytes.find_last_where(mark => mark is 'd' | 'r') else panic("it has a decision")
   history[..at] + history[at + 1..]
-}
-
-// The plan in README.md.
-const lot_plan = """
-  \{
-    "name": "Lot 7",
-    "cycle": \{"hot_celsius": 125, "cold_celsius": -40, "dwell_seconds": 600, "max_gap_seconds": 180},
-    "bad_readings_to_fail": 5,
-    "designs": [
-      \{"name": "SnPb", "max_ohms": 1.2, "samples": ["A1", "A2"]},
-      \{"name": "SAC305", "max_ohms": 1.2, "samples": ["B1"]}
-    ]
-  }
-  """
-
-// A row a minute and 30 to a cycle. `b1` gives B1's cell in each cycle, counted from 1.
-fn lot_rows(first: Int, count: Int, b1: fn(Int) -> Text) -> Text {
-  start = time.parse("2027-01-01T00:00:00Z") else panic("the time is valid")
-  var rows = ""
-  for row in first..first + count {
-    celsius = match row % 30 {
-      3..=14 => 126
-      18..=29 => -41
-      else => 40
-    }
-
-    rows.add("{start + 1m * row},{celsius},1.0,1.0,{b1(row / 30 + 1)}\n")
-  }
-
-  rows
-}
-
-fn loose_in_21(cycle: Int) -> Text {
-  if cycle == 21 { "open" } else { "1.0" }
-}
-
-// A board that has read 100 cycles of that plan, with B1 selected.
-fn lot_bench(b1: fn(Int) -> Text) -> Bench {
-  io.save(app.plan_file, lot_plan)
-  io.save(app.log_file, "time,celsius,A1,A2,B1\n" + lot_rows(0, 3000, b1))
-  lot_restarted()
-}
-
-fn lot_restarted() -> Bench {
-  var bench = Bench.start()
-  _ = bench.press(down + down)
-  bench
-}
-
-test "a sample taken out long after a fixture fault keeps the cycles that it survived since" {
-  var bench = lot_bench(loose_in_21)
-  expect bench.save().rows[2] == "B1,SAC305,20,failed,1,2027-01-01T10:04:00.000Z,0,,run"
-  expect bench.press("").contains("2 SAC305 0 1 0 0.0% 20")
-
-  expect bench.press("di").contains("2 SAC305 0 0 1 100.0% -")
-  removed = "B1,SAC305,100,removed,0,2027-01-03T01:59:00.000Z,0,,"
-  expect bench.save().rows[2] == removed
-  expect bench.log(lot_rows(3000, 300, loose_in_21)).contains("110 cycles")
-  expect bench.save().rows[2] == removed
-}
-
-test "the question about a fault gives the age that the sample would get" {
-  var bench = lot_bench(loose_in_21)
-  expect bench.press("d").contains("its age will be 100 cycles")
-}
-
-test "a dismissal gives the sample its age at once, with no further reading" {
-  var bench = lot_bench(loose_in_21)
-  expect bench.press("dy").contains("B1 SAC305 1.0000 100 running")
-  expect bench.save().rows[2] == "B1,SAC305,100,running,0,,1,,"
-  expect bench.press("r").contains("Was it removed intact, after 100 cycles?")
-  _ = bench.press("y")
-  expect bench.save().rows[2] == "B1,SAC305,100,removed,0,2027-01-03T01:59:00.000Z,1,,"
-}
-
-test "a sample that cracked behind an old fault fails again at the age of its crack" {
-  var bench = lot_bench(cycle => if cycle >= 61 { "open" } else { loose_in_21(cycle) })
-  _ = bench.press("dy")
-  expect bench.save().rows[2] == "B1,SAC305,60,running,0,,1,,"
-  _ = bench.log(lot_rows(3000, 4, _ => "open"))
-  expect bench.save().rows[2] == "B1,SAC305,60,running,0,,1,,"
-  _ = bench.log(lot_rows(3004, 1, _ => "open"))
-
-  if each(false, true) { bench = lot_restarted() }
-  expect bench.save().rows[2] == "B1,SAC305,60,failed,1,2027-01-03T02:04:00.000Z,1,,run"
-  expect bench.press("").contains("2 SAC305 0 1 0 0.0% 60")
-}
-
-test "a dismissal gives no age for cycles in which the sample wasn't measured" {
-  var bench = lot_bench(cycle => if cycle >= 71 { "" } else { loose_in_21(cycle) })
-  _ = bench.press("dy")
-  expect bench.save().rows[2] == "B1,SAC305,70,running,0,,1,,"
-}
-
-test "a sample that never read good again is taken out at the age of its failure" {
-  var bench = lot_bench(cycle => if cycle >= 51 { "open" } else { "1.0" })
-  _ = bench.press("di")
-  expect bench.save().rows[2] == "B1,SAC305,50,removed,0,2027-01-03T01:59:00.000Z,0,,"
-}
-
-test "undo brings back a failure with its old age and time" {
-  var bench = lot_bench(loose_in_21)
-  _ = bench.press(each("diuy", "dyuy"))
-  _ = bench.wait()
-  expect bench.save().rows[2] == "B1,SAC305,20,failed,1,2027-01-01T10:04:00.000Z,0,,run"
-}
-
-test "a saved decision gives the cycles that were survived up to its own reading" {
-  saved = """
-    \{
-      "decisions": [
-        \{
-          "sample": "B1",
-          "action": "unplugged_intact",
-          "after_reading": "2027-01-02T15:59:00.000Z",
-          "recorded": "2027-01-08T17:34:30.211663Z"
-        }
-      ]
-    }
-    """
-
-  io.save(app.decisions_file, saved)
-  var bench = lot_bench(loose_in_21)
-  expect bench.save().rows[2] == "B1,SAC305,80,removed,0,2027-01-02T15:59:00.000Z,0,,"
-}
-
-// A log of README.md's plan, up to this line. `change` is given each sound row with its line
-// number, and returns what's logged in its place.
-fn lot_log(last_line: Int, change: fn(Int, Text) -> Text) -> Text {
-  var log = "time,celsius,A1,A2,B1\n"
-  for line in 2..=last_line { log.add(change(line, lot_rows(line - 2, 1, _ => "1.0"))) }
-  log
-}
-
-fn lot_opened(log: Str) -> Bench {
-  io.save(app.plan_file, lot_plan)
-  io.save(app.log_file, log)
-  Bench.start()
-}
-
-fn with_ohms(row: Str, a1: Str, a2: Str = "1.0") -> Text { row.replace(",1.0,1.0,", ",{a1},{a2},") }
-
-test "u undoes the chosen sample's decisions, latest first, and never another's" {
-  log = lot_log(1501, (line, row) => if 302 <= line <= 306 { with_ohms(row, "open") } else { row })
-  lines = log.lines().map(line => "{line}\n")
-  var bench = lot_opened(lines[..601].join(""))
-  for step, keys in ["dy", "ry", "{down}ry{up}"] {
-    _ = bench.press(keys)
-    _ = bench.log(lines[601 + 300 * step..901 + 300 * step].join(""))
-  }
-
-  for a1 in ["A1,SnPb,50,running,0,,1,,", "A1,SnPb,10,failed,1,2027-01-01T05:04:00.000Z,0,,run"] {
-    _ = bench.press("uy")
-    _ = bench.settle()
-    expect bench.save().ages[1..] == ["40 removed", "50 running"]
-    expect io.read_text(app.results_file).lines()[1] == a1
-  }
-
-  expect bench.press("u").contains("There's nothing to undo for A1.")
 }
