@@ -3,7 +3,7 @@ import io
 import system { FakeDisk }
 import ../app
 import ../fixtures { log_of, log_rows, plan_json }
-import ../lot { plain_lot }
+import ../lot { cracked_lot, plain_lot }
 import ../view { Bench, down, up }
 
 with Fs, Disk, FileInfo, FileControl = FakeDisk.new()
@@ -37,6 +37,18 @@ test "a notice gives way when another sample is chosen" {
   var bench = Bench.open(plan_json, log_of(["...."]))
   expect bench.press("d").contains("A1 has no failure to dismiss.")
   expect bench.press(down).contains("A2 has survived 1 cycle.")
+}
+
+test "under z no decision is asked about or taken, and s still works" {
+  var bench = Bench.open(cracked_lot.plan(), cracked_lot.log())
+  _ = bench.press("{down}ryz")
+  saved = io.read(app.decisions_file)
+  for key in ["u", "y", "d", "y", "r", "y"] {
+    expect not bench.press(key).contains("?") and io.read(app.decisions_file) == saved
+  }
+
+  expect bench.save().ages
+    == ["50 failed", "100 removed", "100 running", "100 running", "100 running"]
 }
 
 test "no keys or clicks turn a sound sample into a failure" (choices: List<u8>) {

@@ -34,6 +34,18 @@ test "the key that ends the warning also does its own job, and a click doesn't e
   expect bench.press(down).contains("B2 has survived 1 cycle.")
 }
 
+test "a failure of the demo's logger waits behind the warning" {
+  var bench = Bench.open(plan_json, log_of(["...."]))
+  _ = bench.press("ry{down}ry")
+  io.remove(app.decisions_file)
+  _ = bench.press("s")
+  bench.controls.exchange.refuse("The demo can't log")
+  bench.outlast_notice()
+  screen = bench.press("")
+  expect screen.contains(two_dropped) and not screen.contains("demo")
+  expect bench.press("x").contains("The demo can't log")
+}
+
 test "only decisions that stood, and no longer do, count as dropped" {
   var bench = Bench.open(plan_json, log_of(["...."]))
   _ = bench.press("ry{down}ry")
@@ -103,6 +115,21 @@ test "decisions that are put back aren't saved over, and s takes them in" {
   expect bench.press("ry").contains("Recorded the removal of B1.")
   if each(false, true) { bench = Bench.start() }
   expect bench.save().ages == ages + ["110 removed"]
+}
+
+test "a decision that's undone by hand counts as unread, until s drops it" {
+  var bench = Bench.open(cracked_lot.plan(), cracked_lot.log())
+  _ = bench.press("{down}ry")
+  edited = io.read_text(app.decisions_file)
+    .replace(`"recorded"`, `"undone": "2027-01-09T00:00:00Z", "recorded"`)
+  io.save(app.decisions_file, edited)
+  expect bench.press("{down}ry").contains(unread)
+
+  expect bench.press("s").contains("1 decision was dropped. Saved results.csv at 100 cycles.")
+  expect bench.save().ages[1] == "100 running"
+  expect bench.press("ry").contains("Recorded the removal of A3.")
+  expect decisions_on_disk().map(decision => "{decision.sample} {decision.undone is none}")
+    == ["A2 false", "A3 true"]
 }
 
 test "a second board's decision isn't saved over, as after the folder is replaced by a copy" {

@@ -4,7 +4,7 @@ import system { FakeDisk }
 import ../app
 import ../fixtures { log_of, plan_json, time_of_row }
 import ../lot { cracked_lot, large_lot, plain_lot }
-import ../view { Bench }
+import ../view { Bench, down }
 
 with Fs, Disk, FileInfo, FileControl = FakeDisk.new()
 
@@ -85,4 +85,22 @@ test "such headings in the old order cost only their own line" {
   expect bench.press("").contains("1 problem in the log. Line 1001:")
   expect bench.save().ages
     == ["50 failed", "100 running", "100 running", "100 running", "100 running"]
+}
+
+test "a note in the log is just a problem if it names one sample, and stops the results if two" {
+  var bench = Bench.open(cracked_lot.plan(), cracked_lot.log())
+  _ = bench.press("{down}ry")
+  (above, below) = (cracked_lot.log(to: 1000), cracked_lot.lines(from: 1001))
+
+  io.save(app.log_file, "{above}checked,A2\n{below}")
+  expect bench.settle().contains("1 problem in the log. Line 1001: expected 7 cells, but found 2")
+  expect bench.save().ages[1] == "100 removed"
+
+  io.remove(app.results_file)
+  io.save(app.log_file, "{above}checked,A2,A3\n{below}")
+  expect bench.settle().contains("line 1001 seems to have new headings")
+  expect not bench.press("s").contains("Saved") and not io.exists(app.results_file)
+
+  io.save(app.log_file, above + below)
+  expect bench.save().ages[1] == "100 removed"
 }

@@ -22,6 +22,14 @@ fn dismissed_and_removed(lot: Lot) -> Bench {
   bench
 }
 
+// Follows the log in which only A1 cracks, removing A2 at line 2101.
+fn removed_at_70() -> Bench {
+  var bench = Bench.open(cracked_lot.plan(), cracked_lot.log(to: 2101))
+  _ = bench.press("{down}ry")
+  _ = bench.log(cracked_lot.lines(from: 2102))
+  bench
+}
+
 // Presses s, here or after a restart, and expects it to name a decision and save nothing.
 fn Bench.expect_misfit(edit self, sample: Str) {
   if each(false, true) { self = Bench.start() }
@@ -98,6 +106,37 @@ test "a log that has lost its start, but spans every decision, is still taken as
   var bench = dismissed_and_removed(handled_lot)
   io.save(app.log_file, handled_lot.without_lines(2, 1201).log())
   expect bench.save().ages[..3] == ["10 failed", "60 running", "30 removed"]
+}
+
+test "deleting a sound row above a decision stops the results until it's put back, but not one below" {
+  var bench = removed_at_70()
+  io.save(app.log_file, cracked_lot.without_lines(2500, 2500).log())
+  expect bench.save().ages[1] == "70 removed"
+
+  io.save(app.log_file, cracked_lot.without_lines(1000, 1000).log())
+  expect bench.settle().contains("A decision about A2")
+  bench.expect_misfit("A2")
+
+  io.save(app.log_file, cracked_lot.log())
+  expect bench.settle().contains("A2 SnPb 70 removed")
+  expect bench.save().ages[1] == "70 removed"
+}
+
+test "a decision that doesn't fit can't be undone while the log is missing" {
+  var bench = removed_at_70()
+  io.save(app.log_file, cracked_lot.without_lines(1000, 1000).log())
+  expect bench.settle().contains("A decision about A2")
+  saved = io.read(app.decisions_file)
+
+  io.rename(app.log_file, "elsewhere.csv")
+  _ = bench.wait()
+  expect bench.press("u").contains("Nothing can be undone until readings.csv can be read again.")
+  expect io.read(app.decisions_file) == saved
+
+  io.rename("elsewhere.csv", app.log_file)
+  _ = bench.settle()
+  expect bench.press("uy").contains("Undid the removal of A2.")
+  expect bench.save().ages[1] == "100 running"
 }
 
 test "decisions made while the clock was behind don't move when its dates are corrected" {

@@ -1,6 +1,7 @@
 // The panels of the chamber, the samples and the curves, and the keys that move about in them.
 import system { FakeDisk }
 import ../fixtures { log_of, log_rows, plan_json, time_of_row }
+import ../lot { Lot, cracked_lot }
 import ../view { Bench, down }
 
 with Fs, Disk, FileInfo, FileControl = FakeDisk.new()
@@ -12,6 +13,31 @@ test "each sample shows its reading, age and state" {
   expect screen.contains("A1 Lead open 1 FAILED") and screen.contains("A2 Lead 0.0123 2 running")
   expect screen.contains("B1 Tin 7.5000 2 bad 1/3") and screen.contains("B2 Tin 2 no data")
   expect screen.contains("A1 failed after 1 cycle, confirmed on 1970-01-01 00:08:00 UTC.")
+}
+
+test "a resistance of any size fits its column, and the title names the latest failure" {
+  lot = cracked_lot.with_cells("A2", "open", from: 1802)
+    .with_cells_on("A1", "1000000", [3001])
+    .with_cells_on("A2", "9.5", [3001])
+    .with_cells_on("A3", "12.345678", [3001])
+    .with_cells_on("A4", "1234.6", [3001])
+    .with_cells_on("B1", "", [3001])
+  var bench = Bench.open(lot.plan(), lot.log())
+  screen = bench.press("")
+  expect screen.contains("Samples: 2 failed, latest A2")
+  expect screen.contains("A1 SnPb >999k 50 FAILED") and screen.contains("A2 SnPb 9.5000 60 FAILED")
+  expect screen.contains("A3 SnPb 12.35 100 bad 1/5")
+    and screen.contains("A4 SnPb 1235 100 bad 1/5")
+  expect screen.contains("B1 SAC305 100 no data")
+}
+
+test "a cycle that starts cold leaves out the log's first hot hold" {
+  lot = Lot { ..cracked_lot, starts_cold: true }
+  var bench = Bench.open(lot.plan(), lot.log())
+  screen = bench.press("s")
+  expect screen.contains("Saved results.csv at 99 cycles.")
+  expect screen.lines().has("SnPb B63: about 144 cycles (forecast)")
+  expect bench.save().ages == ["49 failed", "99 running", "99 running", "99 running", "99 running"]
 }
 
 test "the chamber shows its count, its hold and what didn't count" {

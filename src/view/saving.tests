@@ -3,7 +3,7 @@ import io
 import system { FakeDisk }
 import ../app
 import ../fixtures { log_header, log_of, log_rows, long_log_of, plan_json }
-import ../lot { plain_lot }
+import ../lot { cracked_lot, plain_lot }
 import ../view { Bench, down, panels_in, table_after_restart, up, write_in_place }
 
 with Fs, Disk, FileInfo, FileControl = FakeDisk.new()
@@ -34,6 +34,17 @@ test "a table that can't be saved, or would be incomplete, leaves the last one a
   }
 
   expect io.read_text(app.results_file) == "earlier"
+}
+
+test "names that a spreadsheet would change are marked in the table, but not on the screen" {
+  var bench = Bench.open(
+    cracked_lot.plan().replace("B1", "001").replace("SAC305", "63/37"),
+    cracked_lot.log().replace("B1", "001"),
+  )
+  screen = bench.press("")
+  expect screen.contains("001 63/37 1.0000 100 running") and not screen.contains("'")
+  expect bench.save().rows[3..]
+    == ["A4,SnPb,100,running,0,,0,,", `"'001","'63/37","100","running","0","","0","",""`]
 }
 
 test "s saves a correction that was written in place along with new rows" {
