@@ -103,7 +103,7 @@ pub fn App.poll(edit self, is_strict: Bool = false) {
 
   // **Every reading reaches the board,** once and in order.
   claim every Parser.add(_, _) returned parsed {
-    identical(@board.readings, old @board.readings + parsed)
+    identical(@board.readings, old @board.readings + parsed.map(row => row.reading))
   }
 
   // While rows are shut out, a correction is what the board is waiting for.
@@ -116,11 +116,14 @@ pub fn App.poll(edit self, is_strict: Bool = false) {
   match update {
     :piece(bytes) => {
       parsed = @parser.add(bytes)
-      for at, reading in parsed {
-        invariant identical(@board.readings, old @board.readings + parsed[..at])
-        invariant @board.time == if at > 0 { parsed[at - 1].time } else { old @board.time }
+      for at, row in parsed {
+        invariant identical(
+          @board.readings,
+          old @board.readings + parsed[..at].map(earlier => earlier.reading),
+        )
+        invariant @board.time == if at > 0 { parsed[at - 1].reading.time } else { old @board.time }
 
-        @board.add(reading)
+        @board.add(row.reading, row.place)
       }
     }
     :rewritten => self = App.new(@folder, @board.plan, @made)

@@ -35,13 +35,14 @@ pub type Board {
   // The times of the first reading and of the latest.
   pub readonly began: Moment? = none,
   pub readonly time: Moment? = none,
-  // Where the latest reading is in the log, and where each of the earlier runs' decisions has taken
-  // effect, by its date.
+  // Where the latest reading is in the log.
   pub readonly place: Place? = none,
+  // Where each decision that was pending has taken effect, by its date.
   pub readonly places_reached: Map<Moment, Place> = Map(),
   pub readonly temperatures: Deque<Celsius> = Deque(),
   pub readonly gaps: Gaps = Gaps {},
-  // Earlier runs' decisions that the log hasn't reached yet, in order.
+  // The standing decisions that the log hasn't reached yet, in order. They all begin here whenever
+  // the log is read from its start: at a restart, at s, after an undo or once it has been edited.
   pub readonly pending: List<Decision>,
   // For the proof: every reading so far, and the decisions that have taken effect.
   pub readonly readings: ProofOnly<List<Reading>> = proof_only([]),
@@ -146,7 +147,7 @@ pub fn Board.new(take test_plan: Plan, made: [Decision]) -> Board {
   Board { counter, soak, channels, plan: test_plan, pending }
 }
 
-pub fn Board.add(edit self, reading: Reading) {
+pub fn Board.add(edit self, reading: Reading, place: Place) {
   proved require reading.resistances.size == @channels.size
   proved require if @time is some(latest) { latest < reading.time }
   proved require @is_up_to_date()
@@ -177,6 +178,7 @@ pub fn Board.add(edit self, reading: Reading) {
   }
 
   @measure(reading)
+  @place = place
   while @pending.first() is some(next) and next.after_reading == reading.time {
     invariant @applied + @pending == old @applied + old @pending
 
@@ -278,7 +280,7 @@ fn Board.measure(edit self, reading: Reading) {
   }
 
   if @began is none { @began = reading.time }
-  (@time, @place) = (reading.time, reading.place)
+  @time = reading.time
   @readings = proof_only(@readings + [reading])
   var is_soaked = false
   if reading.celsius is some(celsius) {

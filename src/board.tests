@@ -1,4 +1,11 @@
-import ./fixtures { readings_of, small_plan, time_of_row }
+import ./fixtures { rows_of, small_plan, time_of_row }
+
+// The board only hands a place on, so one will do for every reading that's written out here.
+const any_place = Place {
+  first: places.FirstRow { time: Moment.epoch(), millicelsius: none },
+  row: 1,
+  damage: 0,
+}
 
 fn decided(name: Str, action: decisions.Action, row: Int) -> Decision {
   Decision { sample: name, action, after_reading: time_of_row(row), recorded: Moment.epoch() }
@@ -6,7 +13,7 @@ fn decided(name: Str, action: decisions.Action, row: Int) -> Decision {
 
 fn after(cycle_marks: [Str], made: [Decision] = []) -> Board {
   var board = Board.new(small_plan(), made)
-  for reading in readings_of(cycle_marks) { board.add(reading) }
+  for row in rows_of(cycle_marks) { board.add(row.reading, row.place) }
   board
 }
 
@@ -21,13 +28,16 @@ test "each design gets the lives of its own samples" {
 test "a reading is bad only above the limit of its own design" {
   var board = Board.new(small_plan(), [])
   resistances: List<Resistance?> = [:ohms(1.2), :ohms(1.21), :ohms(2.4), :ohms(2.41)]
-  board.add(Reading { time: time_of_row(0), celsius: none, resistances })
+  board.add(Reading { time: time_of_row(0), celsius: none, resistances }, any_place)
   expect board.channels.map(channel => channel.sample.bad_run) == [0, 1, 0, 1]
 }
 
 test "without temperatures, failures are still found but no cycle counts" {
   var board = Board.new(small_plan(), [])
-  for reading in readings_of(["....", "x..."]) { board.add(Reading { ..reading, celsius: none }) }
+  for row in rows_of(["....", "x..."]) {
+    board.add(Reading { ..row.reading, celsius: none }, row.place)
+  }
+
   expect board.lives(0) == [Life { age: 0, has_failed: true }, Life { age: 0, has_failed: false }]
 }
 
@@ -68,11 +78,8 @@ fn after_rise(rows: [(Celsius?, Resistance?)], made: [Decision] = []) -> (F64?, 
   rising.designs[0].max_rise_percent = 10
   var board = Board.new(rising, made)
   for row, (celsius, resistance) in rows {
-    board.add(Reading {
-      time: time_of_row(row),
-      celsius,
-      resistances: [resistance, none, none, none],
-    })
+    resistances: List<Resistance?> = [resistance, none, none, none]
+    board.add(Reading { time: time_of_row(row), celsius, resistances }, any_place)
   }
 
   (board.channels[0].limit.baseline, board.channels[0].sample.bad_run)

@@ -1,6 +1,6 @@
 // The Trial: a small test, with its plan and its log, that the other tests share.
 import ./plan { Plan }
-import ./readings { Parser, Reading }
+import ./readings { Parser, Row }
 import ./survival { Life }
 
 pub const plan_json = """
@@ -47,7 +47,7 @@ pub fn log_of(cycles: [Str]) -> Text { log_header + log_rows(cycles) }
 // The same, with enough blank lines after it that it takes three steps to read.
 pub fn long_log_of(cycles: [Str]) -> Text { log_of(cycles) + "{" ".repeat(9999)}\n".repeat(250) }
 
-pub fn readings_of(cycles: [Str]) -> List<Reading> {
+pub fn rows_of(cycles: [Str]) -> List<Row> {
   var parser = Parser.new(small_plan().sample_names(), 90s)
   parser.add(log_of(cycles))
 }

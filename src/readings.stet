@@ -11,22 +11,17 @@ pub type Ohms = F64 where it >= 0.0
 
 pub type Resistance = ohms(Ohms) | open
 
-// One row of the log. A none is a cell that's blank or unreadable.
-pub data Reading {
-  time: Moment,
-  celsius: Celsius?,
-  resistances: List<Resistance?>,
-  // The parser fills this in once the row's cells have been read.
-  place: Place? = none,
-}
+// What the cells of one row say. A none is a cell that's blank or unreadable.
+pub data Reading { time: Moment, celsius: Celsius?, resistances: List<Resistance?> }
+
+// A reading, and where it is in the log.
+pub data Row { reading: Reading, line: Size, place: Place }
 
 // Something in the log that had to be left out.
 pub data Problem { line: Size, reason: Text }
 
 // Where each value is in a row.
 data Columns { headings: List<Text>, time: Size, celsius: Size, samples: List<Size> }
-
-data Row { line: Size, reading: Reading }
 
 type Header = awaited | found(Columns) | unusable(Text)
 
@@ -66,15 +61,15 @@ spec fn is_only_column(headings: [Text], column: Int, name: Str) -> Bool {
     and every other, heading in headings { (heading.trim() == name) == (other == column) }
 }
 
-// Whether these readings have a place for each sample, and rise in time from after `from` to `to`.
-pub spec fn are_in_order(readings: [Reading], samples: Int, from: Moment?, to: Moment?) -> Bool {
-  to == (if readings.last() is some(last) { last.time } else { from })
-    and every i, reading in readings {
-      reading.resistances.size == samples
+// Whether these rows have a cell for each sample, and rise in time from after `from` to `to`.
+pub spec fn are_in_order(rows: [Row], samples: Int, from: Moment?, to: Moment?) -> Bool {
+  to == (if rows.last() is some(last) { last.reading.time } else { from })
+    and every i, row in rows {
+      row.reading.resistances.size == samples
         and if i > 0 {
-          readings[i - 1].time < reading.time
+          rows[i - 1].reading.time < row.reading.time
         } else {
-          if from is some(time) { time < reading.time }
+          if from is some(time) { time < row.reading.time }
         }
     }
 }
@@ -85,25 +80,25 @@ pub fn Parser.new(take sample_names: List<Text>, max_gap: Duration) -> Parser {
   Parser { sample_names, max_gap }
 }
 
-// Returns the readings that these bytes complete, each later than all before it. A line isn't read
+// Returns the rows that these bytes complete, each later than all before it. A line isn't read
 // until its line break arrives, since half of a number looks like a whole one.
-pub fn Parser.add(edit self, bytes: [u8]) -> List<Reading> {
+pub fn Parser.add(edit self, bytes: [u8]) -> List<Row> {
   claim @sample_names == old @sample_names
   claim are_in_order(result, @sample_names.size, old @latest_time, @latest_time)
 
-  var readings = List<Reading>()
+  var rows = List<Row>()
   (finished, some(rest)) = bytes.cut_last('\n') else {
     @unfinished_line.extend(bytes)
-    return readings
+    return rows
   }
 
   lines = concat([@unfinished_line, finished])
   @unfinished_line = copy rest
   for line in lines.split('\n') {
-    invariant are_in_order(readings, @sample_names.size, old @latest_time, @latest_time)
+    invariant are_in_order(rows, @sample_names.size, old @latest_time, @latest_time)
 
     @line_number += 1
-    @add_line(line.utf8_lossy().trim(), edit readings) catch unusable {
+    @add_line(line.utf8_lossy().trim(), edit rows) catch unusable {
       if @header is :awaited {
         @header = :unusable(unusable.reason)
       } else {
@@ -112,7 +107,7 @@ pub fn Parser.add(edit self, bytes: [u8]) -> List<Reading> {
     }
   }
 
-  readings
+  rows
 }
 
 // Why none of this log can be read.
@@ -123,17 +118,17 @@ pub fn Parser.header_problem(self) -> Text? {
 // Whether wrong dates keep the newest rows out. One such row alone may just have been repeated.
 pub fn Parser.is_shut_out(self) -> Bool { @rows_behind >= 2 }
 
-fn Parser.add_line(edit self, line: Str, edit readings: List<Reading>) {
+fn Parser.add_line(edit self, line: Str, edit rows: List<Row>) {
   if line.is_empty() { return }
-  row = @read_line(line) catch damage {
+  found = @read_line(line) catch damage {
     @note_damage(line)
     fail damage
   }
 
-  var reading = take row else return
-  reading.place = @tally.add_row(reading.time, reading.celsius, is_copy: line == @last_row)
+  reading = take found else return
+  place = @tally.add_row(reading.time, reading.celsius, is_copy: line == @last_row)
   @last_row = line
-  @put_in_order(reading, edit readings)
+  @put_in_order(Row { reading, line: @line_number, place }, edit rows)
 }
 
 // Returns the line's reading if it's a row, and fails if it's damaged.
@@ -324,47 +319,47 @@ fn read_resistance(cell: Str) -> Resistance? {
 
 // A row that's repeated mustn't count as a second bad reading. A row that comes after a gap waits
 // for the next one to bear it out, since one time far in the future would shut out all the rest.
-fn Parser.put_in_order(edit self, take reading: Reading, edit readings: List<Reading>) {
-  proved require reading.resistances.size == @sample_names.size
+fn Parser.put_in_order(edit self, take row: Row, edit rows: List<Row>) {
+  proved require row.reading.resistances.size == @sample_names.size
 
   // A row that's later than all before it is passed on or kept, and so is the one that was waiting.
-  claim fails == (old @latest_time is some(latest) and (old reading).time <= latest)
+  claim fails == (old @latest_time is some(latest) and (old row).reading.time <= latest)
   claim if succeeds {
     identical(
-      readings + held_back(@after_gap),
-      old readings
-        + held_back(old @after_gap).filter(waiting => waiting.time < (old reading).time)
-        + [old reading],
+      rows + held_back(@after_gap),
+      old rows
+        + held_back(old @after_gap).filter(waiting => waiting.reading.time < (old row).reading.time)
+        + [old row],
     )
   }
 
   claim @rows_behind == if fails { old @rows_behind + 1 } else { 0 }
 
-  if @latest_time is some(latest) and reading.time <= latest {
+  if @latest_time is some(latest) and row.reading.time <= latest {
     @rows_behind += 1
     fail Unusable { reason: "its time isn't after {latest}" }
   }
 
   @rows_behind = 0
   if @after_gap.take() is some(waiting) {
-    if waiting.reading.time < reading.time {
+    if waiting.reading.time < row.reading.time {
       (@latest_time, @latest_line) = (waiting.reading.time, waiting.line)
-      readings.push(waiting.reading)
+      rows.push(waiting)
     } else {
       @note_problem(waiting.line, "its time isn't before the next row's")
     }
   }
 
-  if @latest_time is some(latest) and reading.time - latest <= @max_gap {
-    (@latest_time, @latest_line) = (reading.time, @line_number)
-    readings.push(reading)
+  if @latest_time is some(latest) and row.reading.time - latest <= @max_gap {
+    (@latest_time, @latest_line) = (row.reading.time, row.line)
+    rows.push(row)
   } else {
-    @after_gap = Row { line: @line_number, reading }
+    @after_gap = row
   }
 }
 
-spec fn held_back(row: Row?) -> [Reading] {
-  if row is some(waiting) { [waiting.reading] } else { [] }
+spec fn held_back(row: Row?) -> [Row] {
+  if row is some(waiting) { [waiting] } else { [] }
 }
 
 fn Parser.note_problem(edit self, line: Size, reason: Str) {

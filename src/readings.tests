@@ -4,10 +4,9 @@ fn new_parser() -> Parser { Parser.new(["A1", "A2"], 90s) }
 
 fn at(minute: Int) -> Moment { Moment.epoch() + 1m * minute }
 
-// The readings have just what their cells gave them, and no places.
 fn read_all(log: [u8]) -> (List<Reading>, Parser) {
   var parser = new_parser()
-  readings = parser.add(log).map(reading => Reading { ..reading, place: none })
+  readings = parser.add(log).map(row => row.reading)
   (readings, parser)
 }
 
@@ -186,7 +185,7 @@ test "whatever headings follow a broken row, the rows below are read rightly or 
   log.add(order.map(column => cells[column]).join(",") + "\n")
 
   var parser = Parser.new([first, second], 90s)
-  readings = parser.add(log)
+  readings = parser.add(log).map(parsed => parsed.reading)
   expect readings.all(reading => {
     reading.celsius == 20.0 and reading.resistances == [:ohms(1.0), :open]
   })
