@@ -7,8 +7,8 @@ import ./sample_panel
 import ./styles
 
 // An undo holds the position of its decision, since the log may change while the question is open.
-// `undo` is about the chosen sample, and `undo_stray` about a decision that doesn't fit the log.
-pub type Question = remove | dismiss | undo(Size) | undo_stray(Size)
+// `undo` is about the chosen sample, and `undo_misfit` about a decision that doesn't fit the log.
+pub type Question = remove | dismiss | undo(Size) | undo_misfit(Size)
 
 // The answer to the last key, which is shown for a few seconds.
 pub data Notice { text: Text, is_refusal: Bool = false }
@@ -58,10 +58,10 @@ pub fn listen(state: App, row: Size, edit exchange: Exchange) {
 pub fn listen_while_held_up(state: App, edit exchange: Exchange) {
   claim exchange.question == old exchange.question
     or (exchange.question is none and state.log_error is not none)
-    or (exchange.question is some(:undo_stray(at)) and state.stray_decision() == at)
+    or (exchange.question is some(:undo_misfit(at)) and state.misfit()?.at == at)
 
-  if state.stray_decision() is some(at) and ui.is_pressed(:char('u'), help: "undo") {
-    exchange.ask_unless(state.undo_objection(), :undo_stray(at))
+  if state.misfit() is some(misfit) and ui.is_pressed(:char('u'), help: "undo") {
+    exchange.ask_unless(state.undo_objection(), :undo_misfit(misfit.at))
   }
 }
 
@@ -101,14 +101,14 @@ pub fn ask(edit state: App, row: Size, edit exchange: Exchange, now: Moment) {
 
   // **An undo takes back the decision that was asked about,** which is still the sample's latest.
   claim before App.undo(test, at, _) {
-    old exchange.question == :undo_stray(at)
+    old exchange.question == :undo_misfit(at)
       or (old exchange.question == :undo(at) and test.is_last_decision(row, at))
   }
 
   claim exchange.suits(state, row)
 
   question = exchange.question else return
-  name = if question is :undo(at) | :undo_stray(at) {
+  name = if question is :undo(at) | :undo_misfit(at) {
     state.made[at].sample
   } else {
     state.board.channels[row].name
@@ -142,7 +142,7 @@ fn wording(question: Question, channel: Channel, made: [Decision]) -> Text {
         + "still on test or was unplugged and taken out intact. If it's still on test, repair the "
         + "fixture first, or it will fail again."
     }
-    :undo(at) | :undo_stray(at) => {
+    :undo(at) | :undo_misfit(at) => {
       "Undo its {made[at].action.noun} at {styles.timestamp(made[at].after_reading)}?"
     }
   }
@@ -162,7 +162,7 @@ fn answer(edit state: App, row: Size, question: Question, edit exchange: Exchang
       state.decide(row, :unplugged_intact, now)
       exchange.confirm("Dismissed the fault, and recorded the removal of {name}.")
     }
-    :undo(at) | :undo_stray(at) => if ui.is_pressed(:char('y'), help: "undo") {
+    :undo(at) | :undo_misfit(at) => if ui.is_pressed(:char('y'), help: "undo") {
       state.undo(at, now)
       exchange.confirm("Undid the {state.made[at].action.noun} of {state.made[at].sample}.")
     }

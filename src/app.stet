@@ -3,6 +3,7 @@ import file_changes { Snapshot }
 import io
 import ./board { Board, is_carried_out }
 import ./decisions { Action, Decision, standing }
+import ./fit { Misfit }
 import ./follower { Follower }
 import ./plan { Plan }
 import ./readings { Parser }
@@ -145,26 +146,14 @@ pub fn App.hold_up(self) -> Text? {
       and @log.is_at_end()
       and @board.time is not none
       and @board.applied == standing(@made)
-      and @spans_decisions()
-      and every decision in @made { decision.undone is not none or not @has_moved(decision) })
+      and fit.all_fit(@made, @board, @parser.tally.rows))
 
   if @parser.header_problem() is some(reason) { return "Can't use {log_file}: {reason}." }
   percent = @log.percent_read()
   if percent < 100 { return @log_error else "Reading {log_file}: {percent}%" }
-  if @stray_decision() is some(at) {
-    stray = @made[at]
-    if @board.spans(stray.after_reading) {
-      return "A decision about {stray.sample}, made at {stray.after_reading}, no longer fits: "
-        + "another row of {log_file} now has that date. Restore the log, or if the log is right, "
-        + "press u to undo the decision, and take it again."
-    }
+  if @misfit() is some(misfit) { return misfit_wording(@made[misfit.at], misfit.reason) }
 
-    misfit = if @board.begins_after(stray.after_reading) { "begins after" } else { "ends before" }
-    return "{log_file} {misfit} a decision about {stray.sample}, made at {stray.after_reading}. "
-      + "Restore the whole log, or if the log is right, press u to undo the decision."
-  }
-
-  // A decision that was still pending would be a stray one.
+  // A decision that was still pending would be a misfit.
   prove @board.pending.is_empty() by {
     if @board.pending.first() is some(next) { prove standing(@made).count_of(next) > 0 }
   }
@@ -173,22 +162,17 @@ pub fn App.hold_up(self) -> Text? {
   none
 }
 
-// Whether the log still has the stretch of the test in which each standing decision was made.
-spec fn App.spans_decisions(self) -> Bool {
-  every decision in @made {
-    if decision.undone is none {
-      @board.readings.first() is some(first)
-        and @board.readings.last() is some(last)
-        and first.time <= decision.after_reading <= last.time
+fn misfit_wording(decision: Decision, reason: fit.Reason) -> Text {
+  about = "decision about {decision.sample}, made at {decision.after_reading}"
+  advice = "or if the log is right, press u to undo the decision"
+  match reason {
+    :log_begins_after => "{log_file} begins after a {about}. Restore the whole log, {advice}."
+    :log_ends_before => "{log_file} ends before a {about}. Restore the whole log, {advice}."
+    :date_on_other_row => {
+      "A {about}, no longer fits: another row of {log_file} now has that date. "
+        + "Restore the log, {advice}, and take it again."
     }
   }
-}
-
-// Whether the decision's date now belongs to another row than the one where it was taken.
-fn App.has_moved(self, decision: Decision) -> Bool {
-  decision.place is some(before)
-    and @board.places_reached.get(decision.after_reading) is some(now)
-    and @parser.tally.shows_other_row(before, now)
 }
 
 // Why this can't be done to the sample in this row right now.
@@ -286,13 +270,10 @@ pub spec fn App.has_decision(self, row: Size) -> Bool {
   any decision in @made { stands_for(decision, @board.channels[row].name) }
 }
 
-// The position in `made` of a standing decision that doesn't fit the log, once that's read.
-pub fn App.stray_decision(self) -> Size? {
+// A standing decision that doesn't fit the log, once that's read.
+pub fn App.misfit(self) -> Misfit? {
   if not @has_read_log() { return none }
-  @made.find_last_where(
-    decision => decision.undone is none
-      and (not @board.spans(decision.after_reading) or @has_moved(decision))
-  )
+  fit.last_misfit(@made, @board, @parser.tally.rows)
 }
 
 // Why nothing can be undone right now.

@@ -448,7 +448,7 @@ test "a decision stays at its own row or stops the results, and only a new date 
       own_time = fixtures.time_of_row(41) + left
       expect opened.board.channels[0].ended is some(ended) and own_time <= ended < own_time + 1m
     } else {
-      expect left != offset and opened.stray_decision() == 0
+      expect left != offset and opened.misfit()?.at == 0
     }
   }
 }

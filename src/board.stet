@@ -300,12 +300,6 @@ fn Board.measure(edit self, reading: Reading) {
   }
 }
 
-pub fn Board.begins_after(self, moment: Moment) -> Bool { @began is some(began) and began > moment }
-
-pub fn Board.spans(self, moment: Moment) -> Bool {
-  @time is some(time) and moment <= time and not @begins_after(moment)
-}
-
 // What the samples of one design contribute to its curve.
 pub fn Board.lives(self, design: Size) -> List<Life> {
   // Each sample is there once, at its age, and only a failed one counts as a failure.

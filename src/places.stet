@@ -1,5 +1,5 @@
-// Where a row is in the log, whatever its date. A decision keeps its row's place, so that it's
-// noticed if corrected dates would move the decision to another row.
+// Where a row is in the log, whatever its date. A decision keeps its row's place, and fit.stet
+// compares that with the place where its date is now.
 import ./cycles { Celsius }
 
 // What the first row is known by. It has no resistances, since those may be corrected.
@@ -10,7 +10,7 @@ pub data FirstRow { time: Moment, millicelsius: Int? }
 pub data Place { first: FirstRow, row: Size, damage: Size }
 
 // Gives each row of a log its place.
-pub type Tally { first: FirstRow? = none, rows: Size = 0, damage: Size = 0 }
+pub type Tally { first: FirstRow? = none, pub readonly rows: Size = 0, damage: Size = 0 }
 
 pub fn Tally.new() -> Tally { Tally {} }
 
@@ -29,19 +29,6 @@ pub fn Tally.add_damaged(edit self, line: Str, columns: Size) {
   require columns >= 2
 
   @damage += 1 + line.count(",") / (columns - 1)
-}
-
-// Whether the row that had the place `before` can't be the one that's `now` at its date, in the log
-// that has been tallied.
-pub fn Tally.shows_other_row(self, before: Place, now: Place) -> Bool {
-  // Rows can't be compared once the log has lost or regained its start. A first row with a new date
-  // is taken for the old one if it has the old temperature, and the log is no shorter.
-  has_same_start = now.first.time == before.first.time
-    or (now.first.millicelsius == before.first.millicelsius and @rows >= before.row)
-
-  // Rows may only have come out of the damage, or gone into it.
-  mended = before.damage - now.damage
-  has_same_start and not (min(mended, 0) <= now.row - before.row <= max(mended, 0))
 }
 
 fn in_thousandths(celsius: Celsius) -> Int {
