@@ -3,8 +3,8 @@
 import io
 import random
 import ./app
+import ./headings
 import ./plan
-import ./readings
 
 const plan_json: [u8] = embed "demo_plan.json"
 
@@ -53,7 +53,7 @@ pub fn Rig.set_up(folder: Path, start: Moment) -> Rig {
   names = demo_plan.sample_names().join(",")
   log: Path = "{folder}/{app.log_file}"
   io.save_new("{folder}/{app.plan_file}", plan_json)
-  io.save_new(log, "{readings.time_column},{readings.temperature_column},{names}\n")
+  io.save_new(log, "{headings.time_column},{headings.temperature_column},{names}\n")
   Rig { log, start, joints, rng }
 }
 

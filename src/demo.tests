@@ -26,7 +26,7 @@ test "the demo ends with weak cycles, a fault to dismiss and a design that has n
 
   board = state.board
   expect (board.counter.completed, board.counter.rejected) == (116, 4)
-  expect state.parser.problem_count == 0
+  expect state.parser.problems.count == 0
 
   // It shows both of the settings that catch more cracks.
   expect was_marked and board.channels.any(channel => channel.sample.failed_by == :events)

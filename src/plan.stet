@@ -2,8 +2,9 @@
 import json { Json }
 import ./b_life { Target }
 import ./cycles { Profile }
+import ./headings { temperature_column, time_column }
 import ./limit { RisePercent }
-import ./readings { Ohms, temperature_column, time_column }
+import ./readings { Ohms }
 import ./sample { Intermittent, RunLength }
 
 pub type Name = Text

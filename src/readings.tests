@@ -1,3 +1,5 @@
+import ./problems { Problem }
+
 const header = "time,celsius,A1,A2\n"
 
 fn new_parser() -> Parser { Parser.new(["A1", "A2"], 90s) }
@@ -17,7 +19,7 @@ test "columns are found by name, as a spreadsheet or a logger writes them" {
     Reading { time: at(1), celsius: -40.5, resistances: [:ohms(0.25), :ohms(1.5)] },
     Reading { time: at(2), celsius: none, resistances: [none, none] },
   ]
-  expect parser.problem_count == 0
+  expect parser.problems.count == 0
 }
 
 test "a header has to name each column once" {
@@ -40,14 +42,14 @@ test "a blank cell is just missing, and an unreadable one is reported" {
     Reading { time: at(1), celsius: none, resistances: [none, :ohms(1.0)] },
     Reading { time: at(2), celsius: 20.0, resistances: [:ohms(1.0), none] },
   ]
-  expect parser.problem_count == 1
-  expect parser.latest_problem == Problem { line: 3, reason: "the resistance of A2 is unreadable" }
+  expect parser.problems.count == 1
+  expect parser.problems.latest == Problem { line: 3, reason: "the resistance of A2 is unreadable" }
 }
 
 test "a thermocouple's error code is reported, and the row's resistances still count" {
   (readings, parser) = read_all("{header}{at(1)},20,1,1\n{at(2)},9.9E+37,1,open\n")
   expect readings[1] == Reading { time: at(2), celsius: none, resistances: [:ohms(1.0), :open] }
-  expect parser.latest_problem == Problem { line: 3, reason: "its temperature is unreadable" }
+  expect parser.problems.latest == Problem { line: 3, reason: "its temperature is unreadable" }
 }
 
 test "a damaged, repeated or backward row is left out and reported" {
@@ -56,7 +58,7 @@ test "a damaged, repeated or backward row is left out and reported" {
   (readings, parser) =
     read_all("{header}{at(0)},20,1,1\n{at(1)},20,1,1\n{damaged}\n{at(2)},20,1,1\n")
   expect readings.map(reading => reading.time) == [at(0), at(1), at(2)]
-  expect parser.problem_count == 1 and parser.latest_problem?.line == 4
+  expect parser.problems.count == 1 and parser.problems.latest?.line == 4
 }
 
 fn log_at(minutes: [Int]) -> Text {
@@ -70,7 +72,7 @@ fn times_read(minutes: [Int]) -> List<Moment> {
 test "a lone time in the future is left out, and not the rows after it" {
   minutes = each([999_999, 0, 1, 2], [0, 999_999, 1, 2], [0, 1, 999_999, 2])
   expect times_read(minutes) == [at(0), at(1), at(2)]
-  expect read_all(log_at(minutes)).1.problem_count == 1
+  expect read_all(log_at(minutes)).1.problems.count == 1
 }
 
 test "a real gap delays one row, and loses none" {
@@ -99,7 +101,7 @@ test "no bytes but new headings stop it from reading the rows after them" (noise
   has_headings = ["time", "celsius", "a1", "a2"].count(name => text.contains(name)) >= 2
     or ["time", "celsius"].any(name => cells.count(cell => cell.trim().ends_with(name)) >= 2)
   is_reported =
-    parser.header_problem() is not none or parser.latest_problem?.line == parser.line_number
+    parser.header_problem() is not none or parser.problems.latest?.line == parser.line_number
   expect readings.last()?.time == at(2) or (has_headings and is_reported)
 }
 
@@ -118,7 +120,7 @@ test "later headings that are cut short are refused, by their line" {
 test "a logger that restarts with its columns in another order doesn't swap two samples" {
   (readings, parser) =
     read_all("{header}{at(0)},20,1,1\n{at(1)},20,1,1\ntime,celsius,A2,A1\n{at(2)},20,open,1\n")
-  expect readings[2].resistances == [:ohms(1.0), :open] and parser.problem_count == 0
+  expect readings[2].resistances == [:ohms(1.0), :open] and parser.problems.count == 0
 }
 
 test "a column that's given to something else is no longer read as the sample's" {
@@ -150,7 +152,7 @@ test "each value is read by the headings above it, however often they change" (r
   }
 
   (readings, parser) = read_all(log)
-  expect readings == logged and parser.problem_count == 0
+  expect readings == logged and parser.problems.count == 0
 }
 
 // How a logger restarts: what's left of the row that it was writing, and how it writes its
@@ -193,7 +195,7 @@ test "whatever headings follow a broken row, the rows below are read rightly or 
   if parser.header_problem() is some(reason) {
     expect reason.contains("line 4") and not order.is_sorted()
   } else {
-    expect readings.size == 3 and parser.problem_count <= 1
+    expect readings.size == 3 and parser.problems.count <= 1
   }
 }
 
@@ -204,7 +206,7 @@ test "a damaged row isn't taken for headings by its numbers, one name, or the wo
   readings = parser.add(
     "time,A1,celsius,1,2,trigger,unit\n{at(0)},1,{sound}\n{at(1)},1,{damaged}\n{at(1)},1,{sound}\n"
   )
-  expect readings.size == 2 and parser.problem_count == 1
+  expect readings.size == 2 and parser.problems.count == 1
 }
 
 test "moved headings are noticed by their samples' names alone" {

@@ -147,8 +147,8 @@ fn heading(state: App) {
 
 fn warnings(state: App, now: Moment) -> List<Text> {
   var lines = List<Text>()
-  if state.parser.latest_problem is some(problem) {
-    count = state.parser.problem_count.with_noun("problem", "problems")
+  if state.parser.problems.latest is some(problem) {
+    count = state.parser.problems.count.with_noun("problem", "problems")
     lines.push("{count} in the log. Line {problem.line}: {problem.reason}")
   }
 
