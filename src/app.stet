@@ -5,8 +5,8 @@ import ./board { Board, is_carried_out }
 import ./decisions { Action, Decision, standing }
 import ./fit { Misfit }
 import ./follower { Follower }
+import ./parser { Parser }
 import ./plan { Plan }
-import ./readings { Parser }
 import ./results
 
 pub const plan_file = "plan.json"
@@ -30,7 +30,8 @@ pub type App {
   // **The board has every decision that stands,** and no other.
   claim @board.applied + @board.pending == standing(@made) and @board.is_up_to_date()
   // The parser's samples are the board's, in the same order.
-  claim @parser.sample_names == @board.plan.listed_samples() and @parser.latest_time == @board.time
+  claim @parser.sample_names == @board.plan.listed_samples()
+    and @parser.order.latest_time == @board.time
 
 // A second start on the test's folder, which a save is waiting for. Only `App.save` makes one.
 pub type Restart { test: App }
@@ -108,7 +109,7 @@ pub fn App.poll(edit self, is_strict: Bool = false) {
   }
 
   // While rows are shut out, a correction is what the board is waiting for.
-  update = @log.next("{@folder}/{log_file}", is_strict or @parser.is_shut_out()) catch e {
+  update = @log.next("{@folder}/{log_file}", is_strict or @parser.order.is_shut_out()) catch e {
     @log_error = if e.reason is :missing { "Waiting for {log_file}." } else { "Can't read {e}." }
     return
   }
@@ -181,7 +182,7 @@ pub fn App.objection(self, row: Size, action: Action) -> Text? {
   claim (result is none)
     == (@hold_up() is none
       and @log_error is none
-      and @parser.rows_behind < 2
+      and @parser.order.rows_behind < 2
       and @board.channels[row].sample.outcome
         == if action is :removed_intact { :running } else { :failed })
 
@@ -190,7 +191,7 @@ pub fn App.objection(self, row: Size, action: Action) -> Text? {
     return "Nothing can be recorded until {log_file} can be read again."
   }
 
-  if @parser.is_shut_out() { return "Not recorded: {shut_out}" }
+  if @parser.order.is_shut_out() { return "Not recorded: {shut_out}" }
 
   channel = @board.channels[row]
   match channel.sample.outcome {
@@ -211,7 +212,7 @@ pub fn App.decide(edit self, row: Size, action: Action, now: Moment) {
   // **No decision is dated by a stale reading.** The latest attempt to read the log got to its end,
   // and its newest rows aren't shut out.
   claim if succeeds { old @log_error is none and (old @log).is_at_end() }
-  claim before save_decisions(_, _, _) { (old @parser).rows_behind < 2 }
+  claim before save_decisions(_, _, _) { (old @parser).order.rows_behind < 2 }
 
   // It's refused only for an objection or a failed save.
   claim succeeds == ((old self).objection(row, action) is none and save_decisions never failed)
@@ -369,16 +370,16 @@ fn App.save_results(self) {
   // Only a board that stands for the whole test is saved.
   claim before io.save(_, saved) {
     @hold_up() is none
-      and @parser.rows_behind < 2
+      and @parser.order.rows_behind < 2
       and last results.to_csv(shown) returned text
       and identical(shown, @board)
       and saved == text.bytes
   }
 
-  claim succeeds == (@hold_up() is none and @parser.rows_behind < 2 and io.save returned _)
+  claim succeeds == (@hold_up() is none and @parser.order.rows_behind < 2 and io.save returned _)
 
   if @hold_up() is some(reason) { fail Refusal { reason } }
-  if @parser.is_shut_out() { fail Refusal { reason: "Not saved: {shut_out}" } }
+  if @parser.order.is_shut_out() { fail Refusal { reason: "Not saved: {shut_out}" } }
 
   io.save(results_path(@folder), results.to_csv(@board)) catch e {
     fail Refusal { reason: "Not saved: {e}" }

@@ -1,6 +1,7 @@
 // The Trial: a small test, with its plan and its log, that the other tests share.
+import ./parser { Parser }
 import ./plan { Plan }
-import ./readings { Parser, Row }
+import ./row_order { Row }
 import ./survival { Life }
 
 pub const plan_json = """

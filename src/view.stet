@@ -161,8 +161,8 @@ fn warnings(state: App, now: Moment) -> List<Text> {
     )
   }
 
-  if state.parser.is_shut_out() and state.board.time is some(latest) {
-    line = state.parser.latest_line
+  if state.parser.order.is_shut_out() and state.board.time is some(latest) {
+    line = state.parser.order.latest_line
     lines.push("The last rows aren't after line {line}, dated {styles.timestamp(latest)}.")
     lines.push("Correct the dates in {app.log_file}. Until then, s, r and d are refused.")
   }
