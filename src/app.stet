@@ -2,6 +2,7 @@
 import file_changes { Snapshot }
 import io
 import ./board { Board, is_carried_out }
+import ./decision_store { NotSaved, decisions_file }
 import ./decisions { Action, Decision, standing }
 import ./fit { Misfit }
 import ./follower { Follower }
@@ -11,7 +12,6 @@ import ./results
 
 pub const plan_file = "plan.json"
 pub const log_file = "readings.csv"
-pub const decisions_file = "decisions.json"
 pub const results_file = "results.csv"
 
 const shut_out = "wrong dates shut out the last rows."
@@ -42,13 +42,16 @@ pub data Unreadable { message: LogLine }
 pub data Refusal { reason: Text }
 
 pub fn App.open(take folder: Path) -> App {
-  claim if succeeds { last read_decisions returned saved and result.made == saved }
+  claim if succeeds {
+    last decision_store.read returned saved and result.made == saved
+  }
+
   claim if succeeds {
     last plan.parse returned parsed and identical(result.board.plan, parsed)
   }
 
   // With both files read, only a standing decision about an unknown sample stops the start.
-  claim if last plan.parse returned parsed and last read_decisions returned saved {
+  claim if last plan.parse returned parsed and last decision_store.read returned saved {
     succeeds == every decision in saved {
       decision.undone is not none or any name in parsed.listed_samples() { name == decision.sample }
     }
@@ -58,7 +61,7 @@ pub fn App.open(take folder: Path) -> App {
     fail Unreadable { message: "can't read {plan_file}: {e}" }
   }
 
-  made = read_decisions(folder) catch e {
+  made = decision_store.read(folder) catch e {
     fail Unreadable { message: "can't read {decisions_file}: {e}" }
   }
 
@@ -72,17 +75,6 @@ pub fn App.open(take folder: Path) -> App {
   }
 
   App.new(folder, test_plan, made)
-}
-
-fn read_decisions(folder: Path) -> List<Decision> {
-  // Only a missing file counts as having none, since the next decision would save over it.
-  claim if succeeds {
-    (io.read failed io.Error { reason: :missing, .. } and result.is_empty())
-      or (last io.read returned bytes and decisions.decode(bytes) == result)
-  }
-
-  bytes = io.read(decisions_path(folder)) catch io.Error { reason: :missing, .. } { return [] }
-  decisions.decode(bytes)
 }
 
 fn App.new(take folder: Path, take test_plan: Plan, take made: List<Decision>) -> App {
@@ -204,6 +196,16 @@ pub fn App.objection(self, row: Size, action: Action) -> Text? {
   }
 }
 
+fn not_recorded(error: NotSaved) -> Refusal {
+  reason = match error {
+    :disk_failed(detail) => detail
+    :unreadable(detail) => "can't read {decisions_file}: {detail}. Mend it, and press s."
+    :has_unread_decision => "{decisions_file} has a decision that the board hasn't read. Press s."
+  }
+
+  Refusal { reason: "Not recorded: {reason}" }
+}
+
 pub fn App.decide(edit self, row: Size, action: Action, now: Moment) {
   // **Saved first.** The board changes only once the decision is on the disk.
   claim before Board.apply(_, _) { Snapshot.replace_if_unchanged returned _ }
@@ -212,10 +214,10 @@ pub fn App.decide(edit self, row: Size, action: Action, now: Moment) {
   // **No decision is dated by a stale reading.** The latest attempt to read the log got to its end,
   // and its newest rows aren't shut out.
   claim if succeeds { old @log_error is none and (old @log).is_at_end() }
-  claim before save_decisions(_, _, _) { (old @parser).order.rows_behind < 2 }
+  claim before decision_store.save(_, _, _) { (old @parser).order.rows_behind < 2 }
 
   // It's refused only for an objection or a failed save.
-  claim succeeds == ((old self).objection(row, action) is none and save_decisions never failed)
+  claim succeeds == ((old self).objection(row, action) is none and decision_store.save never failed)
 
   // **It does what was asked** to the sample in this row, and keeps every earlier decision.
   claim if succeeds {
@@ -233,8 +235,8 @@ pub fn App.decide(edit self, row: Size, action: Action, now: Moment) {
     }
   }
 
-  claim before save_decisions(_, known, _) { known == old @made }
-  claim if succeeds { is_saved(@made) }
+  claim before decision_store.save(_, known, _) { known == old @made }
+  claim if succeeds { decision_store.is_saved(@made) }
 
   if @objection(row, action) is some(reason) { fail Refusal { reason } }
   after_reading = @board.time else panic("a board with no hold-up has a reading")
@@ -247,7 +249,7 @@ pub fn App.decide(edit self, row: Size, action: Action, now: Moment) {
   }
 
   made = @made + [decision]
-  save_decisions(@folder, @made, made)
+  decision_store.save(@folder, @made, made) catch e { fail not_recorded(e) }
   @made = made
   @board.apply(decision)
 }
@@ -290,8 +292,8 @@ pub fn App.undo(edit self, at: Size, now: Moment) {
   claim if fails { identical(self, old self) }
 
   // **The last results are given up only for a log that can be read.**
-  claim before save_decisions(_, _, _) { Follower.next returned _ }
-  claim succeeds == (Follower.next never failed and save_decisions never failed)
+  claim before decision_store.save(_, _, _) { Follower.next returned _ }
+  claim succeeds == (Follower.next never failed and decision_store.save never failed)
 
   // **Undo takes back one decision,** as if it were never made.
   claim if succeeds {
@@ -299,8 +301,8 @@ pub fn App.undo(edit self, at: Size, now: Moment) {
       and standing(@made) == standing((old @made).without(at))
   }
 
-  claim before save_decisions(_, known, _) { known == old @made }
-  claim if succeeds { is_saved(@made) }
+  claim before decision_store.save(_, known, _) { known == old @made }
+  claim if succeeds { decision_store.is_saved(@made) }
 
   var made = @made
   made[at].undone = now
@@ -310,7 +312,7 @@ pub fn App.undo(edit self, at: Size, now: Moment) {
   var fresh = App.new(@folder, @board.plan, made)
   fresh.poll()
   if fresh.undo_objection() is some(reason) { fail Refusal { reason } }
-  save_decisions(@folder, @made, made)
+  decision_store.save(@folder, @made, made) catch e { fail not_recorded(e) }
   self = fresh
 }
 
@@ -386,54 +388,11 @@ fn App.save_results(self) {
   }
 }
 
-// Saves `made` in place of `known`, which are the decisions that the board has read or saved.
-fn save_decisions(folder: Path, known: [Decision], made: [Decision]) {
-  claim never uses files except [file_changes.snapshot, Snapshot.replace_if_unchanged]
-
-  // **No decision is wiped out.** The file is replaced only if the board knows all that it holds.
-  claim before Snapshot.replace_if_unchanged(replaced, path, _, _) {
-    path == decisions_path(folder)
-      and if replaced.bytes is some(bytes) {
-        decisions.decode(bytes) returns held and every decision in held { known.has(decision) }
-      }
-  }
-
-  path = decisions_path(folder)
-  seen = file_changes.snapshot(path) catch e { fail Refusal { reason: "Not recorded: {e}" } }
-  if seen.bytes is some(bytes) {
-    held = decisions.decode(bytes) catch e {
-      fail Refusal {
-        reason: "Not recorded: can't read {decisions_file}: {e}. Mend it, and press s.",
-      }
-    }
-
-    if not held.all(decision => known.has(decision)) {
-      fail Refusal {
-        reason: "Not recorded: {decisions_file} has a decision that the board hasn't read. Press s.",
-      }
-    }
-  }
-
-  seen.replace_if_unchanged(path, decisions.encode(made)) catch e {
-    fail Refusal { reason: "Not recorded: {e}" }
-  }
-}
-
 spec fn stands_for(decision: Decision, name: Text) -> Bool {
   decision.sample == name and decision.undone is none
 }
 
-fn decisions_path(folder: Path) -> Path { "{folder}/{decisions_file}" }
-
 fn results_path(folder: Path) -> Path { "{folder}/{results_file}" }
-
-// Whether the last thing saved was these decisions.
-spec fn is_saved(made: [Decision]) -> Bool {
-  last decisions.encode(encoded) returned text
-    and encoded == made
-    and last Snapshot.replace_if_unchanged(_, _, saved, _) returned _
-    and saved == text.bytes
-}
 
 // **A restart shows the same results.** They depend only on the plan, the readings and the
 // decisions that stand, and not on when those were made or whether others were undone.

@@ -80,7 +80,7 @@ test "undoing a removal brings back what happened to the sample since" {
   state.undo(0, noon)
   catch_up(edit state)
   expect state.board.ages(0, :failed) == [2] and state.last_decision(0) is none
-  expect read_decisions(".").map(decision => decision.undone) == [noon]
+  expect decision_store.read(".").map(decision => decision.undone) == [noon]
 }
 
 test "a dismissal covers its bad readings even if a changed plan no longer fails them" {
@@ -121,7 +121,7 @@ test "a sample can leave the plan once its decisions are undone, and they stay o
   state = reopened()
   state.decide(0, :removed_intact, noon)
   expect state.board.ages(0, :removed) == [1]
-  expect read_decisions(".").map(decision => decision.sample) == ["A1", "A2"]
+  expect decision_store.read(".").map(decision => decision.sample) == ["A1", "A2"]
 }
 
 fn summary(state: App) -> List<(Text, Int, Int, Moment?)> {
@@ -385,8 +385,8 @@ test "of boards that decide at the same time in one folder, none loses another's
     state.made
   }))
 
-  expect confirmed.flat_map(made => made) == read_decisions(".")
-  expect read_decisions(".").size == 1
+  expect confirmed.flat_map(made => made) == decision_store.read(".")
+  expect decision_store.read(".").size == 1
 }
 
 type Damage = extra_cell | cut_short | stray_quote | no_line_break | repeated

@@ -8,6 +8,7 @@ import terminal
 import extra/term_ui as ui
 import ./actions
 import ./app { App }
+import ./decision_store
 import ./demo { Rig }
 import ./view
 
@@ -24,14 +25,14 @@ Options is cli.Cli { folder as "FOLDER" }
 claim never uses files except [
   files.read,
   io.lock,
-  app.save_decisions,
+  decision_store.save,
   App.save_results,
   set_up_demo,
   Rig.advance,
 ]
 
 // **No decision is saved over,** since only these two save them.
-claim never uses app.save_decisions except [App.decide, App.undo]
+claim never uses decision_store.save except [App.decide, App.undo]
 
 // **Nothing is undone without a question.**
 claim never uses App.undo except [actions.ask]

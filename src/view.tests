@@ -12,6 +12,7 @@
 import csv
 import io
 import system { FakeDisk }
+import ./decision_store { decisions_file }
 import ./decisions
 import ./results
 
@@ -102,9 +103,7 @@ pub fn table_after_restart() -> Text? {
   results.to_csv(restarted.board)
 }
 
-pub fn decisions_on_disk() -> List<decisions.Decision> {
-  decisions.decode(io.read(app.decisions_file))
-}
+pub fn decisions_on_disk() -> List<decisions.Decision> { decisions.decode(io.read(decisions_file)) }
 
 // Writes over the file from its first byte, without cutting it first.
 pub fn write_in_place(path: Path, text: Str) {

@@ -2,6 +2,7 @@
 import io
 import system { FakeDisk }
 import ../app
+import ../decision_store { decisions_file }
 import ../fixtures { log_of, log_rows, plan_json }
 import ../lot { cracked_lot, plain_lot }
 import ../view { Bench, down, up }
@@ -42,9 +43,9 @@ test "a notice gives way when another sample is chosen" {
 test "under z no decision is asked about or taken, and s still works" {
   var bench = Bench.open(cracked_lot.plan(), cracked_lot.log())
   _ = bench.press("{down}ryz")
-  saved = io.read(app.decisions_file)
+  saved = io.read(decisions_file)
   for key in ["u", "y", "d", "y", "r", "y"] {
-    expect not bench.press(key).contains("?") and io.read(app.decisions_file) == saved
+    expect not bench.press(key).contains("?") and io.read(decisions_file) == saved
   }
 
   expect bench.save().ages
@@ -143,7 +144,7 @@ test "a saved decision gives the cycles that were survived up to its own reading
     }
     """
 
-  io.save(app.decisions_file, saved)
+  io.save(decisions_file, saved)
   var bench = Bench.open(loose_lot.plan(), loose_lot.log())
   expect bench.save().rows[2] == "B1,SAC305,80,removed,0,2027-01-02T15:59:00.000Z,0,,"
 }

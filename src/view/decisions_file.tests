@@ -2,6 +2,7 @@
 import io
 import system { FakeDisk }
 import ../app
+import ../decision_store { decisions_file }
 import ../decisions
 import ../fixtures { log_header, log_of, log_rows, long_log_of, plan_json, time_of_row }
 import ../lot { cracked_lot, sensitive_lot }
@@ -15,7 +16,7 @@ const unread = "Not recorded: decisions.json has a decision that the board hasn'
 test "s says how many decisions it dropped, until the next key" {
   var bench = Bench.open(sensitive_lot.plan(), sensitive_lot.log())
   _ = bench.press("ry{down}ry{each("", "z")}")
-  io.remove(app.decisions_file)
+  io.remove(decisions_file)
   expect bench.save().ages == ["100 running", "100 running", "100 running"]
 
   for _ in 0..10 { bench.outlast_notice() }
@@ -27,7 +28,7 @@ test "s says how many decisions it dropped, until the next key" {
 test "the key that ends the warning also does its own job, and a click doesn't end it" {
   var bench = Bench.open(plan_json, log_of(["...."]))
   _ = bench.press("ry{down}ry{up}")
-  io.remove(app.decisions_file)
+  io.remove(decisions_file)
   _ = bench.press("s")
   expect bench.press("\x1b[<0;3;10M\x1b[<0;3;10m").contains(two_dropped)
   expect bench.controls.selected == 2
@@ -37,7 +38,7 @@ test "the key that ends the warning also does its own job, and a click doesn't e
 test "a failure of the demo's logger waits behind the warning" {
   var bench = Bench.open(plan_json, log_of(["...."]))
   _ = bench.press("ry{down}ry")
-  io.remove(app.decisions_file)
+  io.remove(decisions_file)
   _ = bench.press("s")
   bench.controls.exchange.refuse("The demo can't log")
   bench.outlast_notice()
@@ -49,7 +50,7 @@ test "a failure of the demo's logger waits behind the warning" {
 test "only decisions that stood, and no longer do, count as dropped" {
   var bench = Bench.open(plan_json, log_of(["...."]))
   _ = bench.press("ry{down}ry")
-  older = io.read(app.decisions_file)
+  older = io.read(decisions_file)
   _ = bench.press("uy")
   _ = bench.settle()
   _ = bench.press("{down}ry{down}ryuy")
@@ -57,14 +58,14 @@ test "only decisions that stood, and no longer do, count as dropped" {
   expect not bench.press("s").contains("dropped")
 
   // The older copy has as many that stand, but A2's takes the place of B1's.
-  io.save(app.decisions_file, older)
+  io.save(decisions_file, older)
   expect bench.press("s").contains("1 decision was dropped")
 }
 
 test "dropped decisions are told of even if the table then isn't saved" {
   var bench = Bench.open(plan_json, log_of(["...."]))
   _ = bench.press("ry{down}ry")
-  io.remove(app.decisions_file)
+  io.remove(decisions_file)
   match each(0..3) {
     0 => Fs.free_bytes = 0
     1 => io.append_lines(app.log_file, log_rows(["...."]))
@@ -79,7 +80,7 @@ test "a long save tells of dropped decisions when it ends, and one that keeps th
   var bench = Bench.open(plan_json, long_log_of(["....", "x..."]))
   _ = bench.settle()
   _ = bench.press("di{down}ry")
-  io.remove(app.decisions_file)
+  io.remove(decisions_file)
   _ = bench.press("s")
   has_log = each(true, false)
   if not has_log { io.remove(app.log_file) }
@@ -90,7 +91,7 @@ test "a long save tells of dropped decisions when it ends, and one that keeps th
 test "the warning of dropped decisions takes no more room than the confirmation" {
   var bench = Bench.open(plan_json, log_of(["....", "x..."]))
   _ = bench.press("{down}ry")
-  io.remove(app.decisions_file)
+  io.remove(decisions_file)
   screen = bench.press("s")
   expect screen.lines().has("1 decision was dropped. Saved results.csv at 2 cycles.")
   expect panels_in(screen) == panels_in(bench.press("s"))
@@ -99,15 +100,15 @@ test "the warning of dropped decisions takes no more room than the confirmation"
 test "decisions that are put back aren't saved over, and s takes them in" {
   var bench = Bench.open(cracked_lot.plan(), cracked_lot.log())
   _ = bench.press("{down}ry{down}ry")
-  io.rename(app.decisions_file, "elsewhere.json")
+  io.rename(decisions_file, "elsewhere.json")
   if each(true, false) { _ = bench.press("s") } else { bench = Bench.start() }
-  io.rename("elsewhere.json", app.decisions_file)
-  saved = io.read(app.decisions_file)
+  io.rename("elsewhere.json", decisions_file)
+  saved = io.read(decisions_file)
 
   unplugged = cracked_lot.with_cells("A2", "open").with_cells("A3", "open")
   _ = bench.log(unplugged.lines(3002, 3301))
   for keys in ["{up.repeat(4)}dy", "di", "{down.repeat(4)}ry"] {
-    expect bench.press(keys).contains(unread) and io.read(app.decisions_file) == saved
+    expect bench.press(keys).contains(unread) and io.read(decisions_file) == saved
   }
 
   ages: List<Text> = ["50 failed", "100 removed", "100 removed", "110 running"]
@@ -120,9 +121,9 @@ test "decisions that are put back aren't saved over, and s takes them in" {
 test "a decision that's undone by hand counts as unread, until s drops it" {
   var bench = Bench.open(cracked_lot.plan(), cracked_lot.log())
   _ = bench.press("{down}ry")
-  edited = io.read_text(app.decisions_file)
+  edited = io.read_text(decisions_file)
     .replace(`"recorded"`, `"undone": "2027-01-09T00:00:00Z", "recorded"`)
-  io.save(app.decisions_file, edited)
+  io.save(decisions_file, edited)
   expect bench.press("{down}ry").contains(unread)
 
   expect bench.press("s").contains("1 decision was dropped. Saved results.csv at 100 cycles.")
@@ -147,10 +148,10 @@ test "a second board's decision isn't saved over, as after the folder is replace
 test "a decisions.json that can't be read isn't saved over, since it may hold decisions" {
   var bench = Bench.open(plan_json, log_of(["...."]))
   _ = bench.press("ry")
-  damaged = io.read_text(app.decisions_file).first_bytes(each(0, 60))
-  io.save(app.decisions_file, damaged)
+  damaged = io.read_text(decisions_file).first_bytes(each(0, 60))
+  io.save(decisions_file, damaged)
   expect bench.press(each("{down}ry", "uy")).contains("Not recorded: can't read decisions.json")
-  expect io.read_text(app.decisions_file) == damaged
+  expect io.read_text(decisions_file) == damaged
 }
 
 // Two boards have the same folder. At each visit something may happen first, and then one of them
@@ -161,7 +162,7 @@ type Visits = List<Visit> where it.size == 12
 type Row = Size where it < 4
 
 fn decisions_in_folder() -> List<decisions.Decision> {
-  if io.exists(app.decisions_file) { decisions_on_disk() } else { [] }
+  if io.exists(decisions_file) { decisions_on_disk() } else { [] }
 }
 
 test "taking or undoing a decision never wipes out another that was in the folder" (
@@ -175,8 +176,8 @@ test "taking or undoing a decision never wipes out another that was in the folde
     match visit.first {
       some(:save) => _ = bench.press("s")
       some(:back_up) => backup = decisions_in_folder()
-      some(:restore) => io.save(app.decisions_file, decisions.encode(backup))
-      some(:lose) => io.remove(app.decisions_file)
+      some(:restore) => io.save(decisions_file, decisions.encode(backup))
+      some(:lose) => io.remove(decisions_file)
       none => {}
     }
 

@@ -2,6 +2,7 @@
 import io
 import system { FakeDisk }
 import ../app
+import ../decision_store { decisions_file }
 import ../fixtures { log_header, log_of, log_rows, plan_json, time_of_row }
 import ../lot { Lot, cracked_lot }
 import ../view { Bench, decisions_on_disk, down, up }
@@ -126,12 +127,12 @@ test "a decision that doesn't fit can't be undone while the log is missing" {
   var bench = removed_at_70()
   io.save(app.log_file, cracked_lot.without_lines(1000, 1000).log())
   expect bench.settle().contains("A decision about A2")
-  saved = io.read(app.decisions_file)
+  saved = io.read(decisions_file)
 
   io.rename(app.log_file, "elsewhere.csv")
   _ = bench.wait()
   expect bench.press("u").contains("Nothing can be undone until readings.csv can be read again.")
-  expect io.read(app.decisions_file) == saved
+  expect io.read(decisions_file) == saved
 
   io.rename("elsewhere.csv", app.log_file)
   _ = bench.settle()
@@ -192,7 +193,7 @@ test "decisions outlast a mended or deleted line, a corrected resistance and a c
   // Line 490 has an extra cell.
   damaged = handled_lot.with_cells_on("B1", "1,1", [490])
   var bench = dismissed_and_removed(damaged)
-  if each(false, true) { io.save(app.decisions_file, placeless_decisions) }
+  if each(false, true) { io.save(decisions_file, placeless_decisions) }
 
   repaired = each(
     damaged,

@@ -2,6 +2,7 @@
 import io
 import system { FakeDisk }
 import ../app
+import ../decision_store { decisions_file }
 import ../fixtures { log_of, log_rows, long_log_of, plan_json }
 import ../lot { cracked_lot, plain_lot }
 import ../view { Bench, down, up }
@@ -45,14 +46,14 @@ test "a removal isn't recorded at an old age while the log can't be read" {
 test "an undo is refused while the log is missing, and the last results can still be saved" {
   var bench = Bench.open(cracked_lot.plan(), cracked_lot.log())
   _ = bench.press("{down}ry")
-  saved = io.read(app.decisions_file)
+  saved = io.read(decisions_file)
 
   (before, after) = each(("", "uy"), ("u", "y"))
   _ = bench.press(before)
   io.rename(app.log_file, "elsewhere.csv")
   if each(true, false) { _ = bench.wait() }
   expect bench.press(after).contains("Nothing can be undone until readings.csv can be read again.")
-  expect io.read(app.decisions_file) == saved and bench.wait().contains("1 SnPb 2 1 1 75.0% -")
+  expect io.read(decisions_file) == saved and bench.wait().contains("1 SnPb 2 1 1 75.0% -")
   expect bench.save().ages
     == ["50 failed", "100 removed", "100 running", "100 running", "100 running"]
 

@@ -2,6 +2,7 @@
 import io
 import system { FakeDisk }
 import ../app
+import ../decision_store { decisions_file }
 import ../fixtures { log_header, log_of, log_rows, long_log_of, plan_json }
 import ../lot { cracked_lot, plain_lot }
 import ../view { Bench, down, panels_in, table_after_restart, up, write_in_place }
@@ -97,8 +98,8 @@ test "however the files are changed, s saves what a restart would, or nothing" (
         write_in_place(app.log_file, log_of(["...."]) + second + later)
       }
       :plan(version) => io.save(app.plan_file, edited_plan(version))
-      :lose_decisions => io.remove(app.decisions_file)
-      :damage_decisions => io.save(app.decisions_file, "")
+      :lose_decisions => io.remove(decisions_file)
+      :damage_decisions => io.save(decisions_file, "")
       :remove(row) => _ = bench.press(up.repeat(3) + down.repeat(row) + "ry")
     }
 
@@ -125,7 +126,7 @@ test "a long save shows that it's working, takes no decision, and can be quit" {
     expect bench.session.has_quit() and not io.exists(app.results_file)
   } else {
     expect bench.finish_saving().contains("Saved results.csv at 2 cycles.")
-    expect not io.exists(app.decisions_file)
+    expect not io.exists(decisions_file)
     expect bench.press("ry").contains("Recorded the removal of A2.")
   }
 }
@@ -135,7 +136,7 @@ test "a long save takes in a plan or decisions that change meanwhile" {
   _ = bench.settle()
   _ = bench.press("dis")
   if each(true, false) {
-    io.remove(app.decisions_file)
+    io.remove(decisions_file)
   } else {
     io.save(app.plan_file, edited_plan(each(PlanEdit.tighter, PlanEdit.damaged)))
   }

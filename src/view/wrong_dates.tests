@@ -2,6 +2,7 @@
 import io
 import system { FakeDisk }
 import ../app
+import ../decision_store { decisions_file }
 import ../decisions
 import ../fixtures { log_header, log_of, log_rows, plan_json, time_of_row }
 import ../lot { plain_lot }
@@ -16,7 +17,7 @@ const misdated_lot = plain_lot.with_clock_off(24h * 3653, from: 302, to: 303)
 test "nothing is saved or removed behind two rows with a wrong year, until they're corrected" {
   var bench = Bench.open(misdated_lot.plan(), misdated_lot.log())
   screen = bench.press("sry")
-  expect not io.exists(app.results_file) and not io.exists(app.decisions_file)
+  expect not io.exists(app.results_file) and not io.exists(decisions_file)
   expect screen.contains("10 cycles") and screen.contains("1 SnPb 2 0 0 100.0% -")
   expect screen.contains("line 303, dated 2037-01-01 05:01")
     and screen.contains("Correct the dates")
