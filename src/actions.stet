@@ -1,6 +1,6 @@
 // The keys that a technician acts with, and the questions that come before each decision.
 import extra/term_ui as ui
-import ./app { App, Restart }
+import ./app { App, SaveUnderWay }
 import ./board { Channel }
 import ./decisions { Decision }
 import ./sample_panel
@@ -67,12 +67,12 @@ pub fn listen_while_held_up(state: App, edit exchange: Exchange) {
 
 // Begins a save, or goes on with the one that's under way. A short log takes just one call. If that
 // drops decisions, it returns an alert, which takes the place of the usual notice.
-pub fn save(edit state: App, edit restart: Restart?, edit exchange: Exchange) -> Text? {
+pub fn save(edit state: App, edit under_way: SaveUnderWay?, edit exchange: Exchange) -> Text? {
   // No question outlasts the decisions that it was about.
   claim exchange.question is none
 
   before = copy state.made
-  exchange = Exchange { notice: save_step(edit state, edit restart) }
+  exchange = Exchange { notice: save_step(edit state, edit under_way) }
 
   // The board takes the saved decisions even if the table is then refused.
   dropped = decisions.count_dropped(before, state.made)
@@ -83,12 +83,12 @@ pub fn save(edit state: App, edit restart: Restart?, edit exchange: Exchange) ->
 }
 
 // Returns how the save ended, or none if it's still under way.
-fn save_step(edit state: App, edit restart: Restart?) -> Notice? {
-  restart = state.save(restart.take()) catch refusal {
+fn save_step(edit state: App, edit under_way: SaveUnderWay?) -> Notice? {
+  under_way = state.save(under_way.take()) catch refusal {
     return Notice { text: refusal.reason, is_refusal: true }
   }
 
-  if restart is not none { return none }
+  if under_way is not none { return none }
   saved = "Saved {app.results_file} at {styles.cycles(state.board.counter.completed)}."
   Notice {
     text: if state.log_error is none { saved } else { "{saved} The log wasn't read again." },

@@ -1,4 +1,5 @@
-// The state of the program, and its dealings with the test's folder.
+// The state of the program: an open test, and the decisions that are taken or undone in it. Its
+// parts in app/ follow the log, word the refusals and run a save.
 import file_changes { Snapshot }
 import io
 import ./board { Board, is_carried_out }
@@ -10,12 +11,11 @@ import ./parser { Parser }
 import ./plan { Plan }
 import ./results
 
+part app/following, app/refusals, app/saving
+
 pub const plan_file = "plan.json"
 pub const log_file = "readings.csv"
 pub const results_file = "results.csv"
-
-const shut_out = "wrong dates shut out the last rows."
-const undo_needs_log = "Nothing can be undone until {log_file} can be read again."
 
 pub type App {
   folder: Path,
@@ -33,13 +33,7 @@ pub type App {
   claim @parser.sample_names == @board.plan.listed_samples()
     and @parser.order.latest_time == @board.time
 
-// A second start on the test's folder, which a save is waiting for. Only `App.save` makes one.
-pub type Restart { test: App }
-
 pub data Unreadable { message: LogLine }
-
-// Why something that a technician asked for wasn't done.
-pub data Refusal { reason: Text }
 
 pub fn App.open(take folder: Path) -> App {
   claim if succeeds {
@@ -87,123 +81,6 @@ fn App.new(take folder: Path, take test_plan: Plan, take made: List<Decision>) -
     board: Board.new(test_plan, made),
     made,
   }
-}
-
-// Takes in the next piece of the log. A strict poll misses no edit, but may have to go over it all.
-pub fn App.poll(edit self, is_strict: Bool = false) {
-  claim @made == old @made and identical(@board.plan, old @board.plan)
-  claim (@log_error is none) == Follower.next returned _
-  claim (@log_error is not none) == Follower.next failed _
-
-  // **Every reading reaches the board,** once and in order.
-  claim every Parser.add(_, _) returned parsed {
-    identical(@board.readings, old @board.readings + parsed.map(row => row.reading))
-  }
-
-  // While rows are shut out, a correction is what the board is waiting for.
-  update = @log.next("{@folder}/{log_file}", is_strict or @parser.order.is_shut_out()) catch e {
-    @log_error = if e.reason is :missing { "Waiting for {log_file}." } else { "Can't read {e}." }
-    return
-  }
-
-  @log_error = none
-  match update {
-    :piece(bytes) => {
-      parsed = @parser.add(bytes)
-      for at, row in parsed {
-        invariant identical(
-          @board.readings,
-          old @board.readings + parsed[..at].map(earlier => earlier.reading),
-        )
-        invariant @board.time == if at > 0 { parsed[at - 1].reading.time } else { old @board.time }
-
-        @board.add(row.reading, row.place)
-      }
-    }
-    :rewritten => self = App.new(@folder, @board.plan, @made)
-  }
-}
-
-// Whether there's more of the log to read right now.
-pub fn App.is_catching_up(self) -> Bool { @log_error is none and @log.percent_read() < 100 }
-
-// Whether every row of the log has been read, so that what it lacks can be told.
-pub fn App.has_read_log(self) -> Bool {
-  @parser.header_problem() is none and @log.percent_read() == 100
-}
-
-// Why the board doesn't yet stand for the whole test, and so has no results to show.
-pub fn App.hold_up(self) -> Text? {
-  claim (result is none)
-    == (@parser.header_problem() is none
-      and @log.is_at_end()
-      and @board.time is not none
-      and @board.applied == standing(@made)
-      and fit.all_fit(@made, @board, @parser.tally.rows))
-
-  if @parser.header_problem() is some(reason) { return "Can't use {log_file}: {reason}." }
-  percent = @log.percent_read()
-  if percent < 100 { return @log_error else "Reading {log_file}: {percent}%" }
-  if @misfit() is some(misfit) { return misfit_wording(@made[misfit.at], misfit.reason) }
-
-  // A decision that was still pending would be a misfit.
-  prove @board.pending.is_empty() by {
-    if @board.pending.first() is some(next) { prove standing(@made).count_of(next) > 0 }
-  }
-
-  if @board.time is none { return "Waiting for the first readings." }
-  none
-}
-
-fn misfit_wording(decision: Decision, reason: fit.Reason) -> Text {
-  about = "decision about {decision.sample}, made at {decision.after_reading}"
-  advice = "or if the log is right, press u to undo the decision"
-  match reason {
-    :log_begins_after => "{log_file} begins after a {about}. Restore the whole log, {advice}."
-    :log_ends_before => "{log_file} ends before a {about}. Restore the whole log, {advice}."
-    :date_on_other_row => {
-      "A {about}, no longer fits: another row of {log_file} now has that date. "
-        + "Restore the log, {advice}, and take it again."
-    }
-  }
-}
-
-// Why this can't be done to the sample in this row right now.
-pub fn App.objection(self, row: Size, action: Action) -> Text? {
-  // Only a running sample can be removed with r, and only a failure can be set aside.
-  claim (result is none)
-    == (@hold_up() is none
-      and @log_error is none
-      and @parser.order.rows_behind < 2
-      and @board.channels[row].sample.outcome
-        == if action is :removed_intact { :running } else { :failed })
-
-  if @hold_up() is some(reason) { return reason }
-  if @log_error is not none {
-    return "Nothing can be recorded until {log_file} can be read again."
-  }
-
-  if @parser.order.is_shut_out() { return "Not recorded: {shut_out}" }
-
-  channel = @board.channels[row]
-  match channel.sample.outcome {
-    :removed => "{channel.name} has been removed."
-    :failed if not action.applies_to_failed => {
-      "{channel.name} has failed, so it can't be removed intact. For a false alarm, press d."
-    }
-    :running if action.applies_to_failed => "{channel.name} has no failure to dismiss."
-    :failed | :running => none
-  }
-}
-
-fn not_recorded(error: NotSaved) -> Refusal {
-  reason = match error {
-    :disk_failed(detail) => detail
-    :unreadable(detail) => "can't read {decisions_file}: {detail}. Mend it, and press s."
-    :has_unread_decision => "{decisions_file} has a decision that the board hasn't read. Press s."
-  }
-
-  Refusal { reason: "Not recorded: {reason}" }
 }
 
 pub fn App.decide(edit self, row: Size, action: Action, now: Moment) {
@@ -273,15 +150,8 @@ pub spec fn App.has_decision(self, row: Size) -> Bool {
   any decision in @made { stands_for(decision, @board.channels[row].name) }
 }
 
-// A standing decision that doesn't fit the log, once that's read.
-pub fn App.misfit(self) -> Misfit? {
-  if not @has_read_log() { return none }
-  fit.last_misfit(@made, @board, @parser.tally.rows)
-}
-
-// Why nothing can be undone right now.
-pub fn App.undo_objection(self) -> Text? {
-  if @log_error is none { none } else { undo_needs_log }
+spec fn stands_for(decision: Decision, name: Text) -> Bool {
+  decision.sample == name and decision.undone is none
 }
 
 // Takes back the decision at this position in `made`. The log is then read again, so that its
@@ -315,84 +185,6 @@ pub fn App.undo(edit self, at: Size, now: Moment) {
   decision_store.save(@folder, @made, made) catch e { fail not_recorded(e) }
   self = fresh
 }
-
-// Takes one step of a save, and returns what the next step needs, or none once the table is saved.
-// The files may have changed in any way, so the test is opened again, and that takes this board's
-// place. Until then this board is kept as it is, in case the log turns out to be unreadable.
-pub fn App.save(edit self, take restart: Restart?) -> Restart? {
-  // **No stale table is saved.** Unless the log can't be read, it's that of the second start, which
-  // has the plan and the decisions that the folder has now.
-  claim before App.save_results(saved) {
-    Follower.next failed _
-      or (last App.open returned opened
-        and saved.board.plan == opened.board.plan
-        and saved.made == opened.made
-        and any App.poll(fresh) returned _ { identical(saved, fresh) })
-  }
-
-  // The second start begins from nothing, and is only ever carried on from one step to the next.
-  claim before App.poll(polled) {
-    App.open failed _
-      or (last App.open returned opened and identical(polled, opened))
-      or (old restart is some(earlier) and identical(polled, earlier.test))
-  }
-
-  claim if succeeds and result is some(next) {
-    App.open returned _ and any App.poll(polled) returned _ { identical(next.test, polled) }
-  }
-
-  claim (succeeds and result is none) == App.save_results returned _
-
-  opened = App.open(@folder) catch unreadable {
-    @poll()
-    if @log_error is none { fail Refusal { reason: "Not saved: {unreadable.message}" } }
-    @save_results()
-    return none
-  }
-
-  var fresh = match take restart {
-    some(Restart { test }) if test.board.plan == opened.board.plan and test.made == opened.made =>
-      test
-    else => opened
-  }
-
-  fresh.poll(is_strict: true)
-  if fresh.is_catching_up() { return Restart { test: fresh } }
-  if fresh.log_error is none { self = fresh } else { @log_error = fresh.log_error }
-  @save_results()
-  none
-}
-
-pub fn Restart.percent_read(self) -> Int { @test.log.percent_read() }
-
-fn App.save_results(self) {
-  claim never uses files except [io.save]
-  claim before io.save(path, _) { path == results_path(@folder) }
-
-  // Only a board that stands for the whole test is saved.
-  claim before io.save(_, saved) {
-    @hold_up() is none
-      and @parser.order.rows_behind < 2
-      and last results.to_csv(shown) returned text
-      and identical(shown, @board)
-      and saved == text.bytes
-  }
-
-  claim succeeds == (@hold_up() is none and @parser.order.rows_behind < 2 and io.save returned _)
-
-  if @hold_up() is some(reason) { fail Refusal { reason } }
-  if @parser.order.is_shut_out() { fail Refusal { reason: "Not saved: {shut_out}" } }
-
-  io.save(results_path(@folder), results.to_csv(@board)) catch e {
-    fail Refusal { reason: "Not saved: {e}" }
-  }
-}
-
-spec fn stands_for(decision: Decision, name: Text) -> Bool {
-  decision.sample == name and decision.undone is none
-}
-
-fn results_path(folder: Path) -> Path { "{folder}/{results_file}" }
 
 // **A restart shows the same results.** They depend only on the plan, the readings and the
 // decisions that stand, and not on when those were made or whether others were undone.

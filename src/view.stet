@@ -2,7 +2,7 @@
 import extra/term_ui as ui
 import extra/tui { Style }
 import ./actions { Exchange }
-import ./app { App, Restart }
+import ./app { App, SaveUnderWay }
 import ./chamber_panel
 import ./sample_panel
 import ./styles
@@ -16,8 +16,7 @@ pub data Controls {
   selected: Size = 0,
   is_zoomed: Bool = false,
   exchange: Exchange = Exchange {},
-  // The save that's under way.
-  saving: Restart? = none,
+  saving: SaveUnderWay? = none,
   // What a save had to warn of. Unlike a notice, it stays until the next key.
   alert: Text? = none,
 }
@@ -45,10 +44,10 @@ pub fn show(edit state: App, edit controls: Controls, now: Moment) {
   }
 
   heading(state)
-  if controls.saving is some(restart) {
+  if controls.saving is some(under_way) {
     // No decision is taken meanwhile, since the board is about to be replaced.
     message(
-      "Reading {app.log_file} again: {restart.percent_read()}%\n"
+      "Reading {app.log_file} again: {under_way.percent_read()}%\n"
         + "{app.results_file} will be saved when that's done, unless you quit."
     )
   } else {
