@@ -10,10 +10,16 @@ import ./styles
 // `undo` is about the chosen sample, and `undo_misfit` about a decision that doesn't fit the log.
 pub type Question = remove | dismiss | undo(Size) | undo_misfit(Size)
 
-// The answer to the last key, which is shown for a few seconds.
-pub data Notice { text: Text, is_refusal: Bool = false }
+// The answer to a key. An alert stays until the next key, and the others for a few seconds.
+pub data Notice { kind: NoticeKind, text: Text }
 
-pub data Exchange { question: Question? = none, notice: Notice? = none }
+pub type NoticeKind = confirmation | refusal | alert
+
+pub data Exchange {
+  question: Question? = none,
+  // The first is shown. There's a second only if the demo's logger has failed behind an alert.
+  notices: List<Notice> = [],
+}
 
 // Whether an open `undo` is about the latest standing decision of the sample in this row.
 pub spec fn Exchange.suits(self, state: App, row: Size) -> Bool {
@@ -65,34 +71,37 @@ pub fn listen_while_held_up(state: App, edit exchange: Exchange) {
   }
 }
 
-// Begins a save, or goes on with the one that's under way. A short log takes just one call. If that
-// drops decisions, it returns an alert, which takes the place of the usual notice.
-pub fn save(edit state: App, edit under_way: SaveUnderWay?, edit exchange: Exchange) -> Text? {
+// Begins a save, or goes on with the one that's under way. A short log takes just one call.
+pub fn save(edit state: App, edit under_way: SaveUnderWay?, edit exchange: Exchange) {
   // No question outlasts the decisions that it was about.
   claim exchange.question is none
 
+  exchange = Exchange {}
   before = copy state.made
-  exchange = Exchange { notice: save_step(edit state, edit under_way) }
+  ending = save_step(edit state, edit under_way) else return
 
   // The board takes the saved decisions even if the table is then refused.
-  dropped = decisions.count_dropped(before, state.made)
-  if dropped == 0 { return none }
-  notice = exchange.notice.take() else panic("the board is replaced only by a save's last step")
-  count = dropped.with_noun("decision was", "decisions were")
-  "{count} dropped. {notice.text}"
+  exchange.tell(with_dropped(ending, decisions.count_dropped(before, state.made)))
 }
 
 // Returns how the save ended, or none if it's still under way.
 fn save_step(edit state: App, edit under_way: SaveUnderWay?) -> Notice? {
   under_way = state.save(under_way.take()) catch refusal {
-    return Notice { text: refusal.reason, is_refusal: true }
+    return Notice { kind: :refusal, text: refusal.reason }
   }
 
   if under_way is not none { return none }
   saved = "Saved {app.results_file} at {styles.cycles(state.board.counter.completed)}."
   Notice {
+    kind: :confirmation,
     text: if state.log_error is none { saved } else { "{saved} The log wasn't read again." },
   }
+}
+
+fn with_dropped(take ending: Notice, dropped: Size) -> Notice {
+  if dropped == 0 { return ending }
+  count = dropped.with_noun("decision was", "decisions were")
+  Notice { kind: :alert, text: "{count} dropped. {ending.text}" }
 }
 
 // The log is still followed behind a question, so the answer is checked again when it comes.
@@ -173,8 +182,19 @@ fn Exchange.ask_unless(edit self, objection: Text?, question: Question) {
   if objection is some(reason) { @refuse(reason) } else { @question = question }
 }
 
-fn Exchange.confirm(edit self, text: Str) { self = Exchange { notice: Notice { text } } }
+fn Exchange.confirm(edit self, text: Str) { @tell(Notice { kind: :confirmation, text }) }
 
-pub fn Exchange.refuse(edit self, text: Str) {
-  self = Exchange { notice: Notice { text, is_refusal: true } }
+pub fn Exchange.refuse(edit self, text: Str) { @tell(Notice { kind: :refusal, text }) }
+
+fn Exchange.tell(edit self, take notice: Notice) {
+  @clear()
+  @notices.push(notice)
 }
+
+// Takes away the question and any notice but an alert, which only a key ends.
+pub fn Exchange.clear(edit self) {
+  @question = none
+  @notices.retain(notice => notice.kind is :alert)
+}
+
+pub fn Exchange.end_alert(edit self) { @notices.retain(notice => notice.kind is not :alert) }

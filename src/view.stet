@@ -17,8 +17,6 @@ pub data Controls {
   is_zoomed: Bool = false,
   exchange: Exchange = Exchange {},
   saving: SaveUnderWay? = none,
-  // What a save had to warn of. Unlike a notice, it stays until the next key.
-  alert: Text? = none,
 }
 
 // Whether an open question about undoing is about the chosen sample's latest standing decision.
@@ -33,7 +31,7 @@ pub fn show(edit state: App, edit controls: Controls, now: Moment) {
   claim before panels(shown, _) { shown.hold_up() is none }
 
   ui.intercept_keys(event => {
-    if event is :key(_, _) { controls.alert = none }
+    if event is :key(_, _) { controls.exchange.end_alert() }
     false
   })
 
@@ -65,7 +63,7 @@ fn save(edit state: App, edit controls: Controls) {
   claim controls.exchange.question is none
 
   chosen = state.board.channels[controls.selected].name
-  controls.alert = actions.save(edit state, edit controls.saving, edit controls.exchange)
+  actions.save(edit state, edit controls.saving, edit controls.exchange)
   controls.selected = state.board.channels.find_where(channel => channel.name == chosen) else 0
 }
 
@@ -95,13 +93,16 @@ fn message(text: Str) {
 }
 
 fn status_line(state: App, edit controls: Controls) {
-  if controls.alert is some(alert) {
-    ui.text(alert, style: styles.alarm)
-  } else if controls.exchange.notice is some(notice) {
-    ui.text(notice.text, style: if notice.is_refusal { styles.alarm } else { styles.success })
+  if controls.exchange.notices.first() is some(notice) {
+    ui.text(
+      notice.text,
+      style: if notice.kind is :confirmation { styles.success } else { styles.alarm },
+    )
 
     // The timer is named after the notice, so a new notice gets its full time.
-    if ui.after(notice.text, notice_time) { controls.exchange.notice = none }
+    if notice.kind is not :alert and ui.after(notice.text, notice_time) {
+      controls.exchange.notices.clear()
+    }
   } else if state.hold_up() is none and not controls.is_zoomed {
     for line in sample_panel.details(state.board, controls.selected) { ui.label(line) }
   }
@@ -125,7 +126,7 @@ fn panels(state: App, edit controls: Controls) {
   }))
 
   // What was said or asked was about the sample that had been chosen.
-  if controls.selected != before { controls.exchange = Exchange {} }
+  if controls.selected != before { controls.exchange.clear() }
   if not controls.is_zoomed {
     actions.listen(state, controls.selected, edit controls.exchange)
   }
