@@ -24,6 +24,14 @@ pub data Profile {
 
 pub data Point { time: Moment, celsius: Celsius }
 
+// Times an unbroken hold at one extreme.
+pub data HoldTimer {
+  // When the chamber reached the extreme, if it has been seen to stay there since.
+  since: Moment? = none,
+  // For the proof: which point that was.
+  from: ProofOnly<Position> = proof_only(Position { at: 0 }),
+}
+
 // Which of its two holds the current cycle is waiting for, if a cycle is under way.
 pub type Stage = between_cycles | first_hold | second_hold
 
@@ -32,8 +40,7 @@ data Swing {
   stage: Stage = :between_cycles,
   // Whether it has been near its second extreme, so that a return begins the next swing.
   has_crossed: Bool = false,
-  // When it reached the extreme that it has to hold, if it has stayed there since.
-  held_since: Moment? = none,
+  hold: HoldTimer = HoldTimer {},
 }
 
 pub type Counter {
@@ -43,12 +50,11 @@ pub type Counter {
   pub readonly rejected: Size = 0,
   pub readonly latest: Point? = none,
   swing: Swing = Swing {},
-  // For the proof: every point so far, the holds of the counted cycles, the first hold of this
-  // cycle, and where the hold in progress began.
+  // For the proof: every point so far, the holds of the counted cycles, and the first hold of this
+  // cycle.
   pub readonly seen: ProofOnly<List<Point>> = proof_only([]),
   counted: ProofOnly<List<Holds>> = proof_only([]),
   first: ProofOnly<Span> = proof_only(Span { from: 0, to: 0 }),
-  held_from: ProofOnly<Position> = proof_only(Position { at: 0 }),
 }
   // **Every full cycle counts,** from the point that completes it.
   claim @completed == cycles_in(@profile, @seen)
@@ -72,17 +78,17 @@ pub type Counter {
       crosses_after(@profile, @seen, at)
     }
   }
-  claim if @swing.held_since is some(since) {
+  claim if @swing.hold.since is some(since) {
     @swing.stage is not :between_cycles
       and stays_at(
         @profile,
         if @swing.stage is :first_hold { @profile.starts } else { @profile.starts.opposite },
         @seen,
-        Span { from: @held_from.at, to: @seen.size - 1 },
+        Span { from: @swing.hold.from.at, to: @seen.size - 1 },
       )
-      and since == @seen[@held_from.at].time
-      and (@swing.stage is :first_hold or @first.to < @held_from.at)
-      and every holds in @counted { holds.second.to < @held_from.at }
+      and since == @seen[@swing.hold.from.at].time
+      and (@swing.stage is :first_hold or @first.to < @swing.hold.from.at)
+      and every holds in @counted { holds.second.to < @swing.hold.from.at }
   }
   claim every from in 0..@seen.size {
     if stays_at(
@@ -91,7 +97,7 @@ pub type Counter {
       @seen,
       Span { from, to: @seen.size - 1 },
     ) {
-      @swing.held_since is not none and @held_from.at <= from
+      @swing.hold.since is not none and @swing.hold.from.at <= from
     }
   }
 
@@ -197,16 +203,15 @@ pub fn Counter.add(edit self, point: Point) {
 
   spec earlier = @seen
   if @swing.follow(@profile.starts, @profile.side(point)) { @rejected += 1 }
-  is_holding =
-    @swing.awaited(@profile.starts) is some(extreme) and @profile.is_at(extreme, point.celsius)
-  is_unbroken = @latest is some(previous) and point.time - previous.time <= @profile.max_gap_seconds
-  if not (is_holding and is_unbroken) { @swing.held_since = none }
-  if is_holding and @swing.held_since is none {
-    @swing.held_since = point.time
-    @held_from = proof_only(Position { at: @seen.size })
-  }
+  has_held = @swing.hold.add(
+    @profile,
+    @swing.awaited(@profile.starts),
+    @latest,
+    point,
+    proof_only(Position { at: @seen.size }),
+  )
 
-  spec hold = Span { from: @held_from.at, to: @seen.size }
+  spec hold = Span { from: @swing.hold.from.at, to: @seen.size }
   @latest = point
   @seen = proof_only(@seen + [point])
   proof one_more_point(@profile, earlier, point)
@@ -214,12 +219,12 @@ pub fn Counter.add(edit self, point: Point) {
     if @swing.stage is :second_hold
         and span.to == earlier.size
         and is_hold(@profile, @profile.starts.opposite, @seen, span) {
-      @swing.held_since is some(since) and point.time - since >= @profile.dwell_seconds
+      @swing.hold.since is some(since) and point.time - since >= @profile.dwell_seconds
     }
   }
 
-  if @swing.held_since is some(since) and point.time - since >= @profile.dwell_seconds {
-    @swing.held_since = none
+  if has_held {
+    @swing.hold.since = none
     if @swing.stage is :first_hold {
       @swing.stage = :second_hold
       @first = proof_only(hold)
@@ -238,7 +243,28 @@ pub fn Counter.add(edit self, point: Point) {
 pub fn Counter.awaited(self) -> Extreme? { @swing.awaited(@profile.starts) }
 
 // How long the awaited extreme has been held, or none if the chamber isn't there.
-pub fn Counter.held(self) -> Duration? { (try @latest).time - try @swing.held_since }
+pub fn Counter.held(self) -> Duration? { (try @latest).time - try @swing.hold.since }
+
+// Takes in the point after `previous`, and returns whether the chamber has by now held this extreme
+// for the dwell time. With no extreme, there's nothing to hold.
+pub fn HoldTimer.add(
+  edit self,
+  profile: Profile,
+  extreme: Extreme?,
+  previous: Point?,
+  point: Point,
+  position: ProofOnly<Position>,
+) -> Bool {
+  is_there = extreme is some(wanted) and profile.is_at(wanted, point.celsius)
+  is_unbroken =
+    previous is some(last) and not is_gap(last.time, point.time, profile.max_gap_seconds)
+  if not (is_there and is_unbroken) { @since = none }
+  if is_there and @since is none { self = HoldTimer { since: point.time, from: position } }
+  @since is some(since) and point.time - since >= profile.dwell_seconds
+}
+
+// Whether readings at these two times are too far apart to say anything of the time between them.
+pub fn is_gap(from: Moment, to: Moment, max_gap: Duration) -> Bool { to - from > max_gap }
 
 fn Swing.awaited(self, starts: Extreme) -> Extreme? {
   match @stage {

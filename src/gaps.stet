@@ -1,11 +1,11 @@
 // The stretches of the test in which no temperature was logged, and cycles may have gone uncounted.
-import ./cycles { Point }
+import ./cycles { Point, is_gap }
 
 pub data Gaps { count: Size = 0, total: Duration = 0s, latest_began: Moment? = none }
 
 // Takes in the stretch between one temperature and the next.
 pub fn Gaps.add(edit self, from: Moment, to: Moment, max_gap: Duration) {
-  if to - from <= max_gap { return }
+  if not is_gap(from, to, max_gap) { return }
   self = Gaps { count: @count + 1, total: @total + (to - from), latest_began: from }
 }
 

@@ -1,4 +1,5 @@
 // Passes the log's rows on in order of time, and leaves out those whose dates can't be right.
+import ./cycles { is_gap }
 import ./places { Place }
 import ./problems { Problems }
 import ./readings { Reading }
@@ -58,7 +59,7 @@ pub fn RowOrder.add(edit self, take row: Row, edit passed: List<Row>, edit probl
     }
   }
 
-  if @latest_time is some(latest) and row.reading.time - latest <= @max_gap {
+  if @latest_time is some(latest) and not is_gap(latest, row.reading.time, @max_gap) {
     (@latest_time, @latest_line) = (row.reading.time, row.line)
     passed.push(row)
   } else {

@@ -1,24 +1,22 @@
 // Tells when the samples are hot through, which is when a baseline can be taken. Unlike the cycle
 // counter, it times every hot hold to its end, whether or not a cycle is waiting for one.
-import ./cycles { Point, Position, Profile, Span, is_hold, is_in_order, stays_at }
+import ./cycles { HoldTimer, Point, Position, Profile, Span, is_hold, is_in_order, stays_at }
 
 pub type Soak {
   pub readonly profile: Profile,
   latest: Point? = none,
-  // When the chamber became hot, if it has been seen to stay hot since.
-  hot_since: Moment? = none,
-  // For the proof: every point so far, and where the hold in progress began.
+  hold: HoldTimer = HoldTimer {},
+  // For the proof: every point so far.
   pub readonly seen: ProofOnly<List<Point>> = proof_only([]),
-  hot_from: ProofOnly<Position> = proof_only(Position { at: 0 }),
 }
   claim @latest == @seen.last() and is_in_order(@seen)
-  claim if @hot_since is some(since) {
-    stays_at(@profile, :hot, @seen, Span { from: @hot_from.at, to: @seen.size - 1 })
-      and since == @seen[@hot_from.at].time
+  claim if @hold.since is some(since) {
+    stays_at(@profile, :hot, @seen, Span { from: @hold.from.at, to: @seen.size - 1 })
+      and since == @seen[@hold.from.at].time
   }
   claim every from in 0..@seen.size {
     if stays_at(@profile, :hot, @seen, Span { from, to: @seen.size - 1 }) {
-      @hot_since is not none and @hot_from.at <= from
+      @hold.since is not none and @hold.from.at <= from
     }
   }
 
@@ -38,15 +36,8 @@ pub fn Soak.add(edit self, point: Point) -> Bool {
   claim identical(@seen, old @seen + [point]) and identical(@profile, old @profile)
   claim result == ends_soaked(@profile, @seen)
 
-  is_hot = point.celsius >= @profile.hot_celsius
-  is_unbroken = @latest is some(previous) and point.time - previous.time <= @profile.max_gap_seconds
-  if not (is_hot and is_unbroken) { @hot_since = none }
-  if is_hot and @hot_since is none {
-    @hot_since = point.time
-    @hot_from = proof_only(Position { at: @seen.size })
-  }
-
+  is_soaked = @hold.add(@profile, :hot, @latest, point, proof_only(Position { at: @seen.size }))
   @latest = point
   @seen = proof_only(@seen + [point])
-  @hot_since is some(since) and point.time - since >= @profile.dwell_seconds
+  is_soaked
 }
