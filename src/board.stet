@@ -201,6 +201,13 @@ pub fn Board.apply(edit self, decision: Decision) {
   claim identical(self, Board { ..old self, channels: @channels, applied: @applied })
   claim @applied == old @applied + [decision]
 
+  @put_into_effect(decision)
+}
+
+fn Board.put_into_effect(edit self, decision: Decision) {
+  proved require is_in_order(@applied + [decision] + @pending)
+  proved require if @time is some(time) { time <= decision.after_reading }
+
   proof names_differ(@channels, @plan)
   carry_out(decision, edit @channels)
   @applied = proof_only(@applied + [decision])
@@ -254,9 +261,7 @@ fn Board.apply_next(edit self) {
 
   next = @pending.remove(0)
   if @place is some(place) { @places_reached[next.after_reading] = place }
-  proof names_differ(@channels, @plan)
-  carry_out(next, edit @channels)
-  @applied = proof_only(@applied + [next])
+  @put_into_effect(next)
 }
 
 fn Board.measure(edit self, reading: Reading) {

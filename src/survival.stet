@@ -71,7 +71,7 @@ pub fn estimate(lives: [Life]) -> Curve {
     failures = lives.count(life => life.has_failed and life.age == age)
     surviving = surviving.times(at_risk - failures, at_risk)
     steps.push(Step { age, surviving })
-    if median is none and surviving.is_at_most_half() { median = age }
+    if median is none and surviving.has_lost(50) { median = age }
     from = age + 1
   }
 
@@ -123,8 +123,6 @@ fn Share.whole() -> Share {
 fn Share.times(self, numerator: Int, denominator: Int) -> Share {
   Share { numerator: @numerator.mul_int(numerator), denominator: @denominator.mul_int(denominator) }
 }
-
-fn Share.is_at_most_half(self) -> Bool { @numerator.mul_int(2).compare(@denominator) <= 0 }
 
 fn Share.has_lost(self, percent: Percent) -> Bool {
   @numerator.mul_int(100).compare(@denominator.mul_int(100 - percent)) <= 0
