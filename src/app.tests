@@ -1,13 +1,27 @@
 import system { FakeDisk }
 import tasks
-import ./fixtures { log_header, log_rows, plan_json, small_plan }
+import ./fixtures { log_header, log_of, log_row, log_rows, plan_json, small_plan, time_of_row }
 import ./sample { Cause, Outcome, Verdict }
 
 with Fs, Disk, FileInfo, FileControl = FakeDisk.new()
 
+const noon = Moment.epoch() + 12h
+
 fn catch_up(edit state: App) {
   state.poll()
   while state.is_catching_up() { state.poll() }
+}
+
+fn reopened() -> App {
+  var state = App.open(".")
+  catch_up(edit state)
+  state
+}
+
+fn opened_after(cycles: [Str]) -> App {
+  io.save(plan_file, plan_json)
+  io.save(log_file, log_of(cycles))
+  reopened()
 }
 
 test "there are no results until the log has been read" {
@@ -31,25 +45,11 @@ test "there are no results until the log has been read" {
 
 test "a log that's corrected is counted again from the start" {
   var state = App.new(".", small_plan(), [])
-  io.save(log_file, log_header + log_rows(["....", "x..."]))
+  io.save(log_file, log_of(["....", "x..."]))
   catch_up(edit state)
-  io.save(log_file, log_header + log_rows(["....", "....", "...."]))
+  io.save(log_file, log_of(["....", "....", "...."]))
   catch_up(edit state)
   expect state.board.counter.completed == 3 and state.board.channels[0].sample.outcome is :running
-}
-
-const noon = Moment.epoch() + 12h
-
-fn reopened() -> App {
-  var state = App.open(".")
-  catch_up(edit state)
-  state
-}
-
-fn opened_after(cycles: [Str]) -> App {
-  io.save(plan_file, plan_json)
-  io.save(log_file, log_header + log_rows(cycles))
-  reopened()
 }
 
 test "a failure can't be passed off as a removal, nor a sound sample's fault dismissed" {
@@ -90,7 +90,7 @@ test "a dismissal covers its bad readings even if a changed plan no longer fails
   io.append_lines(log_file, log_rows(["x..."], 2))
   expect reopened().board.ages(0, :running) == [1, 3]
 
-  io.append_lines(log_file, "{fixtures.time_of_row(18)},125,open,1,1,1\n")
+  io.append_lines(log_file, log_row(18, "open,1,1,1"))
   expect reopened().board.ages(0, :failed) == [1]
 }
 
@@ -143,9 +143,7 @@ test "a restart always shows what the board showed" (steps: List<Step>) {
     match step {
       :log_row(bits) => {
         cells = ["1", "open", "open", ""]
-        celsius = if row % 6 < 3 { 125 } else { -40 }
-        line = "{fixtures.time_of_row(row)},{celsius},{cells[bits % 4]},{cells[bits / 4 % 4]},1,1\n"
-        io.append_lines(log_file, line)
+        io.append_lines(log_file, log_row(row, "{cells[bits % 4]},{cells[bits / 4 % 4]},1,1"))
         row += 1
       }
       :decide(is_second, action) => state.decide(Int(is_second), action, noon) catch Refusal(_) {}
@@ -160,25 +158,50 @@ test "a restart always shows what the board showed" (steps: List<Step>) {
   expect summary(reopened()) == summary(state)
 }
 
-// What a sample's channel read, with the cycles that were complete, or a decision that stands.
-type Event = measured(Verdict, Int) | decided(Action)
+// One item in the history of A1 that a model looks back over: what its channel read, or a decision
+// that stands.
+type Entry<Read> = read(Read) | decided(Action)
 
-fn cycles_at_last_good(history: [Event]) -> Int {
-  for event in reverse history {
-    if event is :measured(:good, cycles) { return cycles }
+// A reading that has been judged, with the cycles that were complete.
+type Judged = (Verdict, Int)
+
+type Response = decide(Action) | undo | restart
+
+// Has the board read the log and the technician respond about A1, and keeps the history in step.
+fn respond<Read>(edit state: App, edit history: List<Entry<Read>>, response: Response?) {
+  catch_up(edit state)
+  match response {
+    some(:decide(action)) => if state.objection(0, action) is none {
+      state.decide(0, action, noon)
+      history.push(:decided(action))
+    }
+    some(:undo) => if history.find_last_where(entry => entry is :decided(_)) is some(at) {
+      state.undo(state.last_decision(0) else panic("the model has a decision"), noon)
+      _ = history.remove(at)
+    }
+    some(:restart) => state = App.open(".")
+    none => {}
+  }
+
+  catch_up(edit state)
+}
+
+fn cycles_at_last_good(history: [Entry<Judged>]) -> Int {
+  for entry in reverse history {
+    if entry is :read((:good, cycles)) { return cycles }
   }
 
   0
 }
 
 // A plain model of a sample's outcome and age, which looks back over its whole history.
-fn fate(history: [Event]) -> (Outcome, Int) {
-  removal = history.find_where(event => event is :decided(:removed_intact | :unplugged_intact))
+fn fate(history: [Entry<Judged>]) -> (Outcome, Int) {
+  removal = history.find_where(entry => entry is :decided(:removed_intact | :unplugged_intact))
   if removal is some(at) { return (:removed, cycles_at_last_good(history[..at])) }
 
-  dismissal = history.find_last_where(event => event is :decided(:fault_dismissed))
+  dismissal = history.find_last_where(entry => entry is :decided(:fault_dismissed))
   for at in (dismissal else 0)..history.size - 2 {
-    if history[at..at + 3].all(event => event is :measured(:bad, _)) {
+    if history[at..at + 3].all(entry => entry is :read((:bad, _))) {
       return (:failed, cycles_at_last_good(history[..at]))
     }
   }
@@ -190,7 +213,6 @@ fn fate(history: [Event]) -> (Outcome, Int) {
 data Stretch { verdict: Verdict?, rows: Rows }
 type Rows = Int where 1 <= it <= 9
 type Stretches = List<Stretch> where it.size <= 4
-type Response = decide(Action) | undo | restart
 
 // A technician comes by after each few stretches.
 type Visits = List<(Stretches, Response)> where it.size <= 10
@@ -198,7 +220,8 @@ type Visits = List<(Stretches, Response)> where it.size <= 10
 test "a sample has every cycle that it was seen to survive, and no others" (visits: Visits) {
   // It begins as failed, so that most histories have a failure to set aside.
   var state = opened_after(["....", "x..."]), row = 12
-  var history: List<Event> = [Event.measured(:good, 1)] + List.filled(6, Event.measured(:bad, 1))
+  var history: List<Entry<Judged>> = [:read((:good, 1))]
+  history.grow_by(6, :read((:bad, 1)))
   for (stretches, response) in visits {
     for stretch in stretches {
       cell = match stretch.verdict {
@@ -208,27 +231,13 @@ test "a sample has every cycle that it was seen to survive, and no others" (visi
       }
 
       for _ in 0..stretch.rows {
-        celsius = if row % 6 < 3 { 125 } else { -40 }
-        io.append_lines(log_file, "{fixtures.time_of_row(row)},{celsius},{cell},1,1,1\n")
+        io.append_lines(log_file, log_row(row, "{cell},1,1,1"))
         row += 1
-        if stretch.verdict is some(verdict) { history.push(:measured(verdict, row / 6)) }
+        if stretch.verdict is some(verdict) { history.push(:read((verdict, row / 6))) }
       }
     }
 
-    catch_up(edit state)
-    match response {
-      :decide(action) => if state.objection(0, action) is none {
-        state.decide(0, action, noon)
-        history.push(:decided(action))
-      }
-      :undo => if history.find_last_where(event => event is :decided(_)) is some(at) {
-        state.undo(state.last_decision(0) else panic("the model has a decision"), noon)
-        _ = history.remove(at)
-      }
-      :restart => state = App.open(".")
-    }
-
-    catch_up(edit state)
+    respond(edit state, edit history, response)
     joint = state.board.channels[0].sample
     expect (joint.outcome, Int(joint.age)) == fate(history)
   }
@@ -245,7 +254,8 @@ table Cell   | text: Str | milliohms: Int? {
   blank      | ""        | none
 }
 
-type Entry = logged(row: Int, Cell) | decided(Action)
+// A cell as it was logged, with its row.
+type Logged = (Int, Cell)
 
 data Settings { has_rise: Bool, run: Run, intermittent: (Events, Within)? }
 type Run = Int where 1 <= it <= 5
@@ -256,18 +266,18 @@ data Modeled { outcome: Outcome, age: Int, failed_by: Cause?, baseline: Int?, re
 
 // A plain model of the rise and the events, for a `max_ohms` of 1.5 and a rise of 20%. It judges
 // the whole history first, and then looks back over it for a failure.
-fn modeled(whole: [Entry], settings: Settings) -> Modeled {
+fn modeled(whole: [Entry<Logged>], settings: Settings) -> Modeled {
   removal = whole.find_where(entry => entry is :decided(:removed_intact | :unplugged_intact))
-  var baseline: Int? = none, history = List<Event>()
+  var baseline: Int? = none, history = List<Entry<Judged>>()
   for entry in whole[..removal else whole.size] {
     match entry {
       :decided(action) => history.push(:decided(action))
-      :logged(_, :blank) => {}
-      :logged(row, cell) => {
+      :read((_, :blank)) => {}
+      :read((row, cell)) => {
         is_good = cell.milliohms is some(milliohms)
           and milliohms <= 1500
           and not (baseline is some(first) and milliohms * 100 > first * 120)
-        history.push(:measured(if is_good { :good } else { :bad }, (row + 1) / 6))
+        history.push(:read((if is_good { :good } else { :bad }, (row + 1) / 6)))
         if settings.has_rise
             and baseline is none
             and is_good
@@ -284,10 +294,10 @@ fn modeled(whole: [Entry], settings: Settings) -> Modeled {
   if removal is not none { return Modeled { ..sound, outcome: :removed } }
 
   failed = Modeled { ..sound, outcome: :failed }
-  start = history.find_last_where(event => event is :decided(_)) else 0
+  start = history.find_last_where(entry => entry is :decided(_)) else 0
   for end in start + 1..=history.size {
     run = history[start..end].last_items(settings.run)
-    if run.count(event => event is :measured(:bad, _)) == settings.run {
+    if run.count(entry => entry is :read((:bad, _))) == settings.run {
       return Modeled { ..failed, age: cycles_at_last_good(history[..end]), failed_by: :run }
     }
 
@@ -301,12 +311,11 @@ fn modeled(whole: [Entry], settings: Settings) -> Modeled {
 }
 
 // The ages of the recent events, among those that began at `start` or later.
-fn modeled_events(history: [Event], start: Int, settings: Settings) -> List<Int> {
+fn modeled_events(history: [Entry<Judged>], start: Int, settings: Settings) -> List<Int> {
   (_, within) = settings.intermittent else return []
   var ages = List<Int>()
   for at in start..history.size {
-    if history[at] is :measured(:bad, _)
-        and (at == 0 or history[at - 1] is not :measured(:bad, _)) {
+    if history[at] is :read((:bad, _)) and (at == 0 or history[at - 1] is not :read((:bad, _))) {
       ages.push(cycles_at_last_good(history[..at]))
     }
   }
@@ -336,31 +345,16 @@ test "baselines, events and failures agree with a plain model, with either setti
   bursts: Bursts,
 ) {
   io.save(plan_file, plan_with(settings))
-  io.save(log_file, log_header + "{fixtures.time_of_row(0)},125,,1,1,1\n")
-  var state = reopened(), row = 1, history = List<Entry>(), first_baseline: F64? = none
+  io.save(log_file, log_header + log_row(0, ",1,1,1"))
+  var state = reopened(), row = 1, history = List<Entry<Logged>>(), first_baseline: F64? = none
   for (burst, response) in bursts {
     for cell in burst.cells + List.filled(burst.sound_rows, Cell.low) {
-      celsius = if row % 6 < 3 { 125 } else { -40 }
-      io.append_lines(log_file, "{fixtures.time_of_row(row)},{celsius},{cell.text},1,1,1\n")
-      history.push(:logged(row, cell))
+      io.append_lines(log_file, log_row(row, "{cell.text},1,1,1"))
+      history.push(:read((row, cell)))
       row += 1
     }
 
-    catch_up(edit state)
-    match response {
-      some(:decide(action)) => if state.objection(0, action) is none {
-        state.decide(0, action, noon)
-        history.push(:decided(action))
-      }
-      some(:undo) => if history.find_last_where(entry => entry is :decided(_)) is some(at) {
-        state.undo(state.last_decision(0) else panic("the model has a decision"), noon)
-        _ = history.remove(at)
-      }
-      some(:restart) => state = App.open(".")
-      none => {}
-    }
-
-    catch_up(edit state)
+    respond(edit state, edit history, response)
     (joint, baseline) = (state.board.channels[0].sample, state.board.channels[0].limit.baseline)
     expect modeled(history, settings) == Modeled {
       outcome: joint.outcome,
@@ -414,8 +408,7 @@ type HalfMinutes = Int where -12 <= it <= 12
 fn log_with(mishaps: Mishaps, offset: Duration, is_repaired: Bool, rows: Int) -> Text {
   var log = Text(log_header)
   for row in 0..rows {
-    stamp = fixtures.time_of_row(row) + if row >= mishaps.from_row { offset } else { 0s }
-    text = "{stamp},{if row % 6 < 3 { 125 } else { -40 }},1,1,1,0.{row}\n"
+    text = log_row(row, "1,1,1,0.{row}", if row >= mishaps.from_row { offset } else { 0s })
     if row % 6 == 1 and mishaps.damage.get(row / 6) is some(some((damage, repair))) {
       log.add(damaged(text, damage, if is_repaired { repair } else { :leave }))
     } else {
@@ -445,7 +438,7 @@ test "a decision stays at its own row or stops the results, and only a new date 
   catch_up(edit state)
   for opened in [state, reopened()] {
     if opened.hold_up() is none {
-      own_time = fixtures.time_of_row(41) + left
+      own_time = time_of_row(41) + left
       expect opened.board.channels[0].ended is some(ended) and own_time <= ended < own_time + 1m
     } else {
       expect left != offset and opened.misfit()?.at == 0
@@ -454,8 +447,8 @@ test "a decision stays at its own row or stops the results, and only a new date 
 }
 
 test "a decision still fits if a corrected resistance makes a row a copy of the one before" {
-  row = "{fixtures.time_of_row(5)},-40,1,1,1,1\n"
-  start = log_header + log_rows(["...."])
+  row = log_row(5, "1,1,1,1")
+  start = log_of(["...."])
   io.save(plan_file, plan_json)
   io.save(log_file, start + row.replace(",1\n", ",9\n") + log_rows(["...."], 1))
   var state = reopened()

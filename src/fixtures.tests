@@ -26,17 +26,21 @@ pub const rows_per_cycle = 6
 
 pub fn time_of_row(row: Int) -> Moment { Moment.epoch() + 1m * row }
 
+// One row of the log, counted from 0, with these cells for the samples.
+pub fn log_row(row: Int, cells: Str, clock_off: Duration = 0s) -> Text {
+  celsius = if row % rows_per_cycle < 3 { 125 } else { -40 }
+  "{time_of_row(row) + clock_off},{celsius},{cells}\n"
+}
+
 // The log's rows for some whole cycles, the first of which is cycle number `first`, from 0. Each
 // cycle has a character for each sample: a dot if it's sound, x if it's open, and a space if it
 // isn't measured.
 pub fn log_rows(cycles: [Str], first: Int = 0) -> Text {
   var rows = ""
   for index, marks in cycles {
-    cells = marks.replace(".", ",1").replace("x", ",open").replace(" ", ",")
-    for step in 0..rows_per_cycle {
-      row = (first + index) * rows_per_cycle + step
-      rows.add("{time_of_row(row)},{if step < 3 { 125 } else { -40 }}{cells}\n")
-    }
+    cells = marks.replace(".", ",1").replace("x", ",open").replace(" ", ",").trim_prefix(",")
+    start = (first + index) * rows_per_cycle
+    for row in start..start + rows_per_cycle { rows.add(log_row(row, cells)) }
   }
 
   rows
