@@ -1,7 +1,7 @@
 // These tests run the real main on a simulated machine, so waiting takes no time.
 import extra/tui
 import server/scenarios { HostProcess, becomes_true, run_command, start_command, write_file }
-import ./fixtures { log_header, log_rows, plan_json }
+import ./fixtures { log_of, plan_json }
 
 fn screen(board: HostProcess) -> Text {
   var pane = tui.Pane.new(80, 24, 0)
@@ -11,6 +11,11 @@ fn screen(board: HostProcess) -> Text {
 
 fn shows(board: HostProcess, text: Str) -> Bool {
   becomes_true(2s, () => screen(board).contains(text))
+}
+
+fn write_trial(cycles: [Str]) {
+  write_file("trial/plan.json", plan_json)
+  write_file("trial/readings.csv", log_of(cycles))
 }
 
 fn start_board() -> HostProcess {
@@ -63,9 +68,9 @@ test "the screen follows the log as it grows" with scenarios {
     write_file("trial/plan.json", plan_json)
     board = start_board()
     expect shows(board, "Waiting for readings.csv")
-    write_file("trial/readings.csv", log_header + log_rows(["....", "...."]))
+    write_file("trial/readings.csv", log_of(["....", "...."]))
     expect shows(board, "2 cycles")
-    write_file("trial/readings.csv", log_header + log_rows(["....", "....", "x..."]))
+    write_file("trial/readings.csv", log_of(["....", "....", "x..."]))
     expect shows(board, "3 cycles") and shows(board, "FAILED")
   })
 }
@@ -79,11 +84,6 @@ test "a second board can't open the same test until the first has gone" with sce
     first.signal(:kill)
     _ = start_board()
   })
-}
-
-fn write_trial(cycles: [Str]) {
-  write_file("trial/plan.json", plan_json)
-  write_file("trial/readings.csv", log_header + log_rows(cycles))
 }
 
 test "a removal that was confirmed survives a power cut" with scenarios {
@@ -141,7 +141,7 @@ fn expect_kept_through_faults(keys: Str, confirmation: Str, counts: Str) {
   expect shows(restarted, "2 cycles")
   words = screen(restarted).words().list().join(" ")
   expect words.contains("1 Lead {counts}") or (not was_confirmed and words.contains("1 Lead 1 0 1"))
-  expect scenarios.read_file("trial/readings.csv") == log_header + log_rows(["....", "...."])
+  expect scenarios.read_file("trial/readings.csv") == log_of(["....", "...."])
 }
 
 test "whatever fails during a decision, none that was confirmed is lost" with scenarios {
@@ -173,7 +173,7 @@ test "s saves each sample's age and outcome, and the log is left as it was" with
       "B1,Tin,5,running,0,,1,,",
       "B2,Tin,5,running,0,,0,,",
     ]
-    expect scenarios.read_file("trial/readings.csv") == log_header + log_rows(cycles)
+    expect scenarios.read_file("trial/readings.csv") == log_of(cycles)
   })
 }
 
@@ -182,7 +182,7 @@ test "the demo runs by itself, but never in a real test's folder" with scenarios
     write_trial(["...."])
     refused = run_command("--demo trial")
     expect refused.exit_code == 1 and refused.stderr.contains("new or empty folder")
-    expect scenarios.read_file("trial/readings.csv") == log_header + log_rows(["...."])
+    expect scenarios.read_file("trial/readings.csv") == log_of(["...."])
 
     board = start_command("--demo new", has_terminal: true)
     expect shows(board, "1 cycle") and shows(board, "2 cycles") and shows(board, "SAC305")

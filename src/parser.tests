@@ -1,10 +1,9 @@
+import ./fixtures { time_of_row }
 import ./problems { Problem }
 
 const header = "time,celsius,A1,A2\n"
 
 fn new_parser() -> Parser { Parser.new(["A1", "A2"], 90s) }
-
-fn at(minute: Int) -> Moment { Moment.epoch() + 1m * minute }
 
 fn read_all(log: [u8]) -> (List<Reading>, Parser) {
   var parser = new_parser()
@@ -12,12 +11,23 @@ fn read_all(log: [u8]) -> (List<Reading>, Parser) {
   (readings, parser)
 }
 
+fn times_of(minutes: [Int]) -> List<Moment> { minutes.map(minute => time_of_row(minute)) }
+
+fn sound_rows(minutes: [Int]) -> Text {
+  minutes.map(minute => "{time_of_row(minute)},20,1,1\n").join("")
+}
+
+fn times_read(minutes: [Int]) -> List<Moment> {
+  read_all(header + sound_rows(minutes)).0.map(reading => reading.time)
+}
+
 test "columns are found by name, as a spreadsheet or a logger writes them" {
   row = "+1.5E+00,\"a, b\", -40.5,1970-01-01T01:01:00+01:00,0.25\r\n"
-  (readings, parser) = read_all("\u{feff}A2,note, celsius,time,A1\r\n\r\n{row},,,{at(2)},\r\n")
+  (readings, parser) =
+    read_all("\u{feff}A2,note, celsius,time,A1\r\n\r\n{row},,,{time_of_row(2)},\r\n")
   expect readings == [
-    Reading { time: at(1), celsius: -40.5, resistances: [:ohms(0.25), :ohms(1.5)] },
-    Reading { time: at(2), celsius: none, resistances: [none, none] },
+    Reading { time: time_of_row(1), celsius: -40.5, resistances: [:ohms(0.25), :ohms(1.5)] },
+    Reading { time: time_of_row(2), celsius: none, resistances: [none, none] },
   ]
   expect parser.problems.count == 0
 }
@@ -28,52 +38,49 @@ test "a header has to name each column once" {
     ("time,A1,A2", "it has no column named celsius"),
     ("time,celsius,A1,A2,A1", "it has two columns named A1"),
   )
-  (readings, parser) = read_all("{names}\n{header}{at(1)},20,1,1\n")
+  (readings, parser) = read_all("{names}\n{header}{sound_rows([1])}")
   expect readings.is_empty() and parser.header_problem() == reason
 }
 
 test "a blank cell is just missing, and an unreadable one is reported" {
-  (readings, parser) = read_all("{header}{at(1)},,,1\n{at(2)},20,1,ERR\n")
+  (readings, parser) = read_all("{header}{time_of_row(1)},,,1\n{time_of_row(2)},20,1,ERR\n")
   expect readings == [
-    Reading { time: at(1), celsius: none, resistances: [none, :ohms(1.0)] },
-    Reading { time: at(2), celsius: 20.0, resistances: [:ohms(1.0), none] },
+    Reading { time: time_of_row(1), celsius: none, resistances: [none, :ohms(1.0)] },
+    Reading { time: time_of_row(2), celsius: 20.0, resistances: [:ohms(1.0), none] },
   ]
   expect parser.problems.count == 1
   expect parser.problems.latest == Problem { line: 3, reason: "the resistance of A2 is unreadable" }
 }
 
 test "a thermocouple's error code is reported, and the row's resistances still count" {
-  (readings, parser) = read_all("{header}{at(1)},20,1,1\n{at(2)},9.9E+37,1,open\n")
-  expect readings[1] == Reading { time: at(2), celsius: none, resistances: [:ohms(1.0), :open] }
+  (readings, parser) = read_all("{header}{sound_rows([1])}{time_of_row(2)},9.9E+37,1,open\n")
+  expect readings[1]
+    == Reading { time: time_of_row(2), celsius: none, resistances: [:ohms(1.0), :open] }
   expect parser.problems.latest == Problem { line: 3, reason: "its temperature is unreadable" }
 }
 
 test "a damaged, repeated or backward row is left out and reported" {
-  damaged =
-    each("{at(2)},20,1", "noon,20,1,1", "{at(2)},\"20,1,1", "{at(1)},20,1,1", "{at(0)},20,1,1")
-  (readings, parser) =
-    read_all("{header}{at(0)},20,1,1\n{at(1)},20,1,1\n{damaged}\n{at(2)},20,1,1\n")
-  expect readings.map(reading => reading.time) == [at(0), at(1), at(2)]
+  damaged = each(
+    "{time_of_row(2)},20,1",
+    "noon,20,1,1",
+    "{time_of_row(2)},\"20,1,1",
+    "{time_of_row(1)},20,1,1",
+    "{time_of_row(0)},20,1,1",
+  )
+  (readings, parser) = read_all("{header}{sound_rows([0, 1])}{damaged}\n{sound_rows([2])}")
+  expect readings.map(reading => reading.time) == times_of([0, 1, 2])
   expect parser.problems.count == 1 and parser.problems.latest?.line == 4
-}
-
-fn log_at(minutes: [Int]) -> Text {
-  header + minutes.map(minute => "{at(minute)},20,1,1\n").join("")
-}
-
-fn times_read(minutes: [Int]) -> List<Moment> {
-  read_all(log_at(minutes)).0.map(reading => reading.time)
 }
 
 test "a lone time in the future is left out, and not the rows after it" {
   minutes = each([999_999, 0, 1, 2], [0, 999_999, 1, 2], [0, 1, 999_999, 2])
-  expect times_read(minutes) == [at(0), at(1), at(2)]
-  expect read_all(log_at(minutes)).1.problems.count == 1
+  expect times_read(minutes) == times_of([0, 1, 2])
+  expect read_all(header + sound_rows(minutes)).1.problems.count == 1
 }
 
 test "a real gap delays one row, and loses none" {
-  expect times_read([0, 1, 60]) == [at(0), at(1)]
-  expect times_read([0, 1, 60, 120, 121]) == [at(0), at(1), at(60), at(120), at(121)]
+  expect times_read([0, 1, 60]) == times_of([0, 1])
+  expect times_read([0, 1, 60, 120, 121]) == times_of([0, 1, 60, 120, 121])
 }
 
 test "readings always come out in order of time" (minutes: List<u8>) {
@@ -82,7 +89,8 @@ test "readings always come out in order of time" (minutes: List<u8>) {
 }
 
 test "it doesn't matter where the log is cut into pieces" {
-  log = "{header}{at(1)},125,0.5,open\r\n{at(2)},12.5,10.25,1\n{at(3)},20,1,1"
+  log = "{header}{time_of_row(1)},125,0.5,open\r\n"
+    + "{time_of_row(2)},12.5,10.25,1\n{time_of_row(3)},20,1,1"
   cut = each(0..log.size)
   var parser = new_parser(), uncut = new_parser()
   first = parser.add(log.bytes[..cut])
@@ -91,37 +99,37 @@ test "it doesn't matter where the log is cut into pieces" {
 }
 
 test "no bytes but new headings stop it from reading the rows after them" (noise: List<u8>) {
-  (readings, parser) = read_all(concat([header, noise, "\n{at(1)},20,1,1\n{at(2)},20,1,1\n"]))
+  (readings, parser) = read_all(concat([header, noise, "\n{sound_rows([1, 2])}"]))
   text = noise.utf8_lossy().lower_ascii().replace("\"", "")
   cells = text.replace("\n", ",").split(',').list()
   has_headings = ["time", "celsius", "a1", "a2"].count(name => text.contains(name)) >= 2
     or ["time", "celsius"].any(name => cells.count(cell => cell.trim().ends_with(name)) >= 2)
   is_reported =
     parser.header_problem() is not none or parser.problems.latest?.line == parser.line_number
-  expect readings.last()?.time == at(2) or (has_headings and is_reported)
+  expect readings.last()?.time == time_of_row(2) or (has_headings and is_reported)
 }
 
 test "two different cells that end in the same name, or a name with a stray quote, count as names" {
   line = each("time,\0time", `A"2,A1`)
-  (readings, parser) = read_all("{header}{line}\n{at(1)},20,1,1\n{at(2)},20,1,1\n")
+  (readings, parser) = read_all("{header}{line}\n{sound_rows([1, 2])}")
   expect readings.is_empty()
   expect parser.header_problem() is some(reason) and reason.starts_with("line 2 ")
 }
 
 test "later headings that are cut short are refused, by their line" {
-  (readings, parser) = read_all("{header}time,celsius\n{at(1)},20,1,1\n{at(2)},20,1,1\n")
+  (readings, parser) = read_all("{header}time,celsius\n{sound_rows([1, 2])}")
   expect readings.is_empty() and parser.header_problem() == "from line 2, it has no column named A1"
 }
 
 test "a logger that restarts with its columns in another order doesn't swap two samples" {
   (readings, parser) =
-    read_all("{header}{at(0)},20,1,1\n{at(1)},20,1,1\ntime,celsius,A2,A1\n{at(2)},20,open,1\n")
+    read_all("{header}{sound_rows([0, 1])}time,celsius,A2,A1\n{time_of_row(2)},20,open,1\n")
   expect readings[2].resistances == [:ohms(1.0), :open] and parser.problems.count == 0
 }
 
 test "a column that's given to something else is no longer read as the sample's" {
   (readings, parser) =
-    read_all("{header}{at(0)},20,1,1\n{at(1)},20,1,1\ntime,celsius,A1,C7\n{at(2)},20,1,open\n")
+    read_all("{header}{sound_rows([0, 1])}time,celsius,A1,C7\n{time_of_row(2)},20,1,open\n")
   expect readings.size == 2
   expect parser.header_problem() == "from line 4, it has no column named A2"
 }
@@ -140,7 +148,7 @@ test "each value is read by the headings above it, however often they change" (r
     if run.has_mark { log.add("\u{feff}") }
     log.add(order.map(column => Text(names[column])).join(",") + "\n")
     for _ in 0..2 {
-      moment = at(logged.size)
+      moment = time_of_row(logged.size)
       cells: List<Text> = ["{moment}", "20", "1", "open", "time", "celsius"]
       log.add(order.map(column => cells[column]).join(",") + "\n")
       logged.push(Reading { time: moment, celsius: 20.0, resistances: [:ohms(1.0), :open] })
@@ -164,7 +172,7 @@ test "whatever headings follow a broken row, the rows below are read rightly or 
 ) {
   (first, second) = if are_numbers { ("1", "2") } else { ("A1", "A2") }
   names = ["time", "celsius", first, second, "set_celsius", "unit"]
-  row = "{at(0)},20,1,open,125,celsius"
+  row = "{time_of_row(0)},20,1,open,125,celsius"
   var order = [0, 1, 2, 3, 4, 5]
   for (one, other) in outage.swaps { order.swap(one, other) }
 
@@ -176,10 +184,10 @@ test "whatever headings follow a broken row, the rows below are read rightly or 
     :marked => "\u{feff}{plain}"
   }
 
-  var log = "{names.join(",")}\n{row}\n{row.replace("{at(0)}", "{at(1)}")}\n"
-  log.add(row.replace("{at(0)}", "{at(2)}").first_bytes(outage.kept_bytes))
+  var log = "{names.join(",")}\n{row}\n{row.replace("{time_of_row(0)}", "{time_of_row(1)}")}\n"
+  log.add(row.replace("{time_of_row(0)}", "{time_of_row(2)}").first_bytes(outage.kept_bytes))
   log.add("{"\0".repeat(if outage.has_nuls { 40 } else { 0 })}{headings}\n")
-  cells = row.replace("{at(0)}", "{at(2)}").split(',').map(cell => Text(cell))
+  cells = row.replace("{time_of_row(0)}", "{time_of_row(2)}").split(',').map(cell => Text(cell))
   log.add(order.map(column => cells[column]).join(",") + "\n")
 
   var parser = Parser.new([first, second], 90s)
@@ -200,13 +208,14 @@ test "a damaged row isn't taken for headings by its numbers, one name, or the wo
   damaged = each("{sound},1", "20,1,2", "20,1,2,A1", "checked A1 and 2 at this time")
   var parser = Parser.new(["1", "2", "A1"], 90s)
   readings = parser.add(
-    "time,A1,celsius,1,2,trigger,unit\n{at(0)},1,{sound}\n{at(1)},1,{damaged}\n{at(1)},1,{sound}\n"
+    "time,A1,celsius,1,2,trigger,unit\n{time_of_row(0)},1,{sound}\n"
+      + "{time_of_row(1)},1,{damaged}\n{time_of_row(1)},1,{sound}\n"
   )
   expect readings.size == 2 and parser.problems.count == 1
 }
 
 test "moved headings are noticed by their samples' names alone" {
-  (readings, parser) = read_all("{header}Date,Temp,A2,A1\n{at(0)},20,1,1\n{at(1)},20,1,1\n")
+  (readings, parser) = read_all("{header}Date,Temp,A2,A1\n{sound_rows([0, 1])}")
   expect readings.is_empty()
   expect parser.header_problem() is some(reason) and reason.starts_with("line 2 ")
 }

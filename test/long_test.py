@@ -52,7 +52,7 @@ def reading(sample, cycle, step):
     return "0.9876" if sample in designs["C"] and step % 3 else "9.9E+37"
 
 
-def new_columns(sample):
+def baseline_and_cause(sample):
     cause = "events" if sample in designs["C"] else "run"
     return "0.9876" if sample in designs["B"] else "", cause if fate(sample)[1] == "failed" else ""
 
@@ -195,4 +195,4 @@ with open("results.csv", newline="") as file:
 saved = {row["sample"]: (int(row["age_cycles"]), row["outcome"]) for row in rows}
 assert saved == {sample: fate(sample) for sample in cracks}, saved
 for row in rows:
-    assert (row["baseline_ohms"], row["failed_by"]) == new_columns(row["sample"]), row
+    assert (row["baseline_ohms"], row["failed_by"]) == baseline_and_cause(row["sample"]), row
