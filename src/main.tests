@@ -3,6 +3,8 @@ import extra/tui
 import server/scenarios { HostProcess, becomes_true, run_command, start_command, write_file }
 import ./fixtures { log_of, plan_json }
 
+const readme: [u8] = embed "../README.md"
+
 fn screen(board: HostProcess) -> Text {
   var pane = tui.Pane.new(80, 24, 0)
   _ = pane.push(board.terminal_output().bytes)
@@ -174,6 +176,25 @@ test "s saves each sample's age and outcome, and the log is left as it was" with
       "B2,Tin,5,running,0,,0,,",
     ]
     expect scenarios.read_file("trial/readings.csv") == log_of(cycles)
+  })
+}
+
+// The text in README.md between these two marks.
+fn in_readme(start: Str, end: Str) -> Text {
+  (_, some(rest)) = readme.cut_bytes(start) else panic("README.md has that example")
+  rest.cut_bytes(end).0.utf8_lossy()
+}
+
+test "the example in README.md gives the table that it shows" with scenarios {
+  scenarios.run(main, autostart: false, () => {
+    write_file("tmp/lot7/plan.json", in_readme("tmp/lot7/plan.json <<'EOF'\n", "EOF\n"))
+    write_file("tmp/lot7/readings.csv", in_readme("tmp/lot7/readings.csv <<'EOF'\n", "EOF\n"))
+    board = start_command("tmp/lot7", has_terminal: true)
+    expect shows(board, "2 cycles") and shows(board, "A1 failed")
+    board.type_text("\x1b[Brysq")
+    expect board.wait_for_exit(1s) == 0
+    expect scenarios.read_file("tmp/lot7/results.csv")?.lines()
+      == in_readme("```csv\n", "```").lines()
   })
 }
 
