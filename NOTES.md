@@ -25,9 +25,9 @@ None.
 - A line isn't read until its line break is written.
 - A row that's damaged, or isn't later than the one before, is left out, and the screen gives the line of the latest such problem. A stray quote or a line break in any cell damages its row, even in a column that's ignored.
 - The first row, and any row after a gap, waits for the next one. It's left out if that one is no later, so that a single wrong date can't shut out the rest. A last row that's still unread gets no notice.
-- Damaged lines and headings aren't among the last two rows that decide whether rows are shut out. While they are, the results stay on the screen, and u works.
+- While rows are shut out, the results stay on the screen, and u works.
 - A later line that has the headings `time` and `celsius`, and no time, gives the columns of the rows below it. Like the first, it has to name every sample once, or there are no results.
-- A damaged line names a column with each different cell that is a sample's name, or ends in `time` or `celsius`. It keeps the old order if, counting from its end, those two and each sample have their old places. Only the two may then differ in case.
+- A damaged line names a column with each different cell that is a sample's name, or ends in `time` or `celsius`, leaving stray quotes aside. It keeps the old order if, counting from its end, those two and each sample have their old places. Only the two may then differ in case.
 - A log that's replaced, cut or edited is read again from the start. An edit in place that keeps the length, and arrives along with new rows, may go unnoticed until s or a restart, except while rows are shut out. One that lands while s is reading makes s begin again.
 
 ### Cycles and gaps
@@ -62,6 +62,7 @@ None.
 - While s is reading the files again, only quitting works, which leaves results.csv alone. Afterwards the same sample is chosen, or the first if it has left the plan. If the plan or the decisions would stop a start, s says why and the board goes on as it was.
 - s drops a decision if decisions.json no longer has a standing one with the same sample, action and reading, and says so even if the table then can't be saved. There's no warning when an old decisions.json brings one back.
 - The plan is read at the start and by s, and a changed one applies to the whole log. A recorded removal stands, whatever the new limits say, and sets aside any failure that they put before it. A recorded dismissal starts the run and the events afresh even if they put no failure there.
+- A test doesn't open while a standing decision names a sample that isn't in the plan. One that was undone is no obstacle.
 - An optional setting is turned off by leaving it out. A `null` is refused like any other wrong value.
 
 ### The folder
